@@ -1,0 +1,97 @@
+// One issue of the magazine: its running order, its bundles, and the changes that editors make.
+import ./bundle { Bundle }
+import ./item { Item }
+
+// These are several times what a weekly needs, and keep the page quick whatever a file holds.
+pub const max_items = 150
+pub const max_bundles = 40
+
+pub type Full = of_items | of_bundles
+
+pub type Issue {
+  pub name: Text,
+  pub readonly items: List<Item> = [],
+  pub readonly bundles: List<Bundle> = [],
+}
+  claim @items.size <= max_items and @bundles.size <= max_bundles
+  claim every later, item in @items {
+    every earlier in 0..later { @items[earlier].id != item.id }
+  }
+  claim every later, bundle in @bundles {
+    every earlier in 0..later { @bundles[earlier].id != bundle.id }
+  }
+
+pub fn Issue.new(name: Str) -> Issue { Issue { name } }
+
+pub fn Issue.printed_pages(self) -> Size { @bundles.sum(bundle => bundle.pages) }
+
+pub fn Issue.ordered_pages(self) -> Size { @items.sum(item => item.pages) }
+
+// How many pages of the running order there's no paper for.
+pub fn Issue.pages_over(self) -> Size { max(0, @ordered_pages() - @printed_pages()) }
+
+pub fn Issue.position_of(self, id: Int) -> Size? { @items.find_where(item => item.id == id) }
+
+// Puts a new item at this position, or last if there's no such place, and gives it an id.
+pub fn Issue.add_item(edit self, item: Item, at: Size) -> ignorable Int {
+  if @items.size >= max_items { fail Full.of_items }
+
+  var id = 1
+  while @items.any(other => other.id == id) { id += 1 }
+  @items.insert(min(at, @items.size), Item { ..item, id })
+  id
+}
+
+// Replaces the item that has the same id.
+pub fn Issue.update_item(edit self, item: Item) {
+  at = @position_of(item.id) else return
+  @items[at] = item
+}
+
+pub fn Issue.remove_item(edit self, id: Int) {
+  at = @position_of(id) else return
+  _ = @items.remove(at)
+}
+
+// Moves an item so that `to` others come before it.
+pub fn Issue.move_item(edit self, id: Int, to: Size) {
+  claim is_permutation(@items, old @items)
+  claim if old @position_of(id) is some(was) {
+    now = min(to, @items.size - 1)
+    @items[now] == (old @items)[was] and without(@items, now) == without(old @items, was)
+  }
+
+  from = @position_of(id) else return
+  moved = @items.remove(from)
+  @items.insert(min(to, @items.size), moved)
+}
+
+spec fn without(items: [Item], at: Int) -> [Item] { items[..at] + items[at + 1..] }
+
+// Adds a bundle at the back of the magazine, and gives it an id.
+pub fn Issue.add_bundle(edit self, bundle: Bundle) {
+  if @bundles.size >= max_bundles { fail Full.of_bundles }
+
+  var id = 1
+  while @bundles.any(other => other.id == id) { id += 1 }
+  @bundles.push(Bundle { ..bundle, id })
+}
+
+// Replaces the bundle that has the same id.
+pub fn Issue.update_bundle(edit self, bundle: Bundle) {
+  at = @bundles.find_where(other => other.id == bundle.id) else return
+  @bundles[at] = bundle
+}
+
+pub fn Issue.remove_bundle(edit self, id: Int) {
+  at = @bundles.find_where(bundle => bundle.id == id) else return
+  _ = @bundles.remove(at)
+}
+
+pub fn Issue.move_bundle(edit self, id: Int, to: Size) {
+  claim is_permutation(@bundles, old @bundles)
+
+  from = @bundles.find_where(bundle => bundle.id == id) else return
+  moved = @bundles.remove(from)
+  @bundles.insert(min(to, @bundles.size), moved)
+}
