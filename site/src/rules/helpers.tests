@@ -30,3 +30,28 @@ pub fn issue_of(items: [Item], bundles: [Bundle]) -> Issue {
 }
 
 pub fn titles(issue: Issue) -> Text { issue.items.map(item => item.title).join(" ") }
+
+// A small issue for Stet to generate. Every value makes a valid one.
+pub data Sketch { items: List<ItemSketch>, is_color: List<Bool> }
+
+pub type Few = Int where 0 <= it <= 3
+pub type Role = chapter | ad | pinned_ad
+pub data ItemSketch { role: Role, more_pages: Few, color_pages: Few, picture: Few }
+
+pub fn Sketch.issue(self) -> Issue {
+  items = @items[..min(@items.size, 150)].map(sketch => sketch.item())
+  is_color = @is_color[..min(@is_color.size, 40)]
+  issue_of(items, is_color.map(is_so => if is_so { color_paper(4) } else { newsprint(4) }))
+}
+
+fn ItemSketch.item(self) -> Item {
+  pages = 1 + @more_pages
+  Item {
+    kind: if @role == :chapter { :chapter } else { :ad },
+    title: @role.name,
+    pages,
+    color_pages: min(@color_pages, pages),
+    pictures: if 1 <= @picture < pages { [@picture] } else { [] },
+    is_pinned: @role == :pinned_ad,
+  }
+}

@@ -16,6 +16,20 @@ pub fn pages_before(items: [Item], at: Size) -> Int {
   items[..at].sum(item => item.pages)
 }
 
+// The number of each item's first page.
+pub fn start_pages(items: [Item]) -> List<Size> {
+  claim result.size == items.size
+  claim every at, start in result { start == pages_before(items, at) + 1 }
+
+  var starts = List<Size>(), next: Size = 1
+  for item in items {
+    starts.push(next)
+    next += item.pages
+  }
+
+  starts
+}
+
 // Every printed page, from the first to the last. Whatever runs past the last bundle is left off,
 // and `Issue.pages_over` says how much that is.
 pub fn lay_out(issue: Issue) -> List<Page> {
