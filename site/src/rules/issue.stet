@@ -68,6 +68,14 @@ pub fn Issue.move_item(edit self, id: Int, to: Size) {
 
 spec fn without(items: [Item], at: Int) -> [Item] { items[..at] + items[at + 1..] }
 
+// Puts the items in the order of these ids. Any that aren't named go last.
+pub fn Issue.reorder(edit self, ids: [Int]) {
+  claim is_permutation(@items, old @items)
+  claim @bundles == old @bundles and @name == old @name
+
+  @items.sort_by(item => ids.find(item.id) else ids.size)
+}
+
 // Adds a bundle at the back of the magazine, and gives it an id.
 pub fn Issue.add_bundle(edit self, bundle: Bundle) {
   if @bundles.size >= max_bundles { fail Full.of_bundles }

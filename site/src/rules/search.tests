@@ -1,0 +1,93 @@
+import random
+import ./helpers { ad, chapter, color_paper, issue_of, newsprint }
+import ./problems { problems_in }
+
+test "one advertisement turns two pictures at once" {
+  items = [chapter("A", 4, pictures: [1]), chapter("B", 4, pictures: [3]), ad("x")]
+  expect search(issue_of(items, [newsprint(12)]))
+    == Outcome { best: Arrangement { order: [3, 1, 2], moved: [3] }, is_exhaustive: true }
+}
+
+test "of two advertisements that would do, the one that renumbers less is moved" {
+  items = [ad("far"), chapter("A", 2), chapter("B", 2), ad("near"), chapter("C", 2, pictures: [1])]
+  expect search(issue_of(items, [newsprint(8)])).best
+    == Arrangement { order: [1, 2, 3, 5, 4], moved: [4] }
+}
+
+test "a search that gives up routes says so" {
+  items = [chapter("A", 4, pictures: [1]), ad("x"), ad("y", 2), ad("z", 3)]
+  expect search(issue_of(items, [newsprint(12)])).is_exhaustive
+  expect not search(issue_of(items, [newsprint(12)]), effort: 1).is_exhaustive
+}
+
+test "the search does as well as trying every place for every set of advertisements" {
+  set_time_limit(120s)
+  var improved = 0
+  for seed in 0..400 {
+    issue = random_issue(u64(seed))
+    var score = (problems_in(issue).size, 0)
+    if search(issue).best is some(best) {
+      score = score_of(issue, best) else panic("seed {seed} gave an arrangement that isn't allowed")
+      improved += 1
+    }
+
+    expect score == best_score(issue)
+  }
+
+  expect improved > 100
+}
+
+// Four chapters and three advertisements of assorted shapes, which always fit their bundles.
+fn random_issue(seed: u64) -> Issue {
+  var rng = random.new(seed), items = List<Item>()
+  for _ in 0..4 {
+    pages = 2 + rng.below(3)
+    color = if rng.below(4) == 0 { 1 + rng.below(2) } else { 0 }
+    items.push(chapter("chapter", pages, color: color, pictures: [1 + rng.below(pages - 1)]))
+  }
+
+  for _ in 0..3 {
+    var next = ad("ad", 1 + rng.below(2), color: rng.below(3) / 2, is_pinned: rng.below(8) == 0)
+    if next.pages == 2 and rng.below(2) == 0 { next.pictures = [1] }
+    items.push(next)
+  }
+
+  rng.shuffle(edit items)
+  issue_of(items, List.filled_by(6, _ => if rng.below(3) == 0 {
+    color_paper(4)
+  } else {
+    newsprint(4)
+  }))
+}
+
+// The problems left and the moves made, or none if the arrangement isn't allowed.
+fn score_of(issue: Issue, arrangement: Arrangement) -> (Int, Int)? {
+  var changed = copy issue
+  changed.reorder(arrangement.order)
+  (before, after) = (problems_in(issue), problems_in(changed))
+  if after.any(problem => not before.has(problem) or arrangement.moved.has(problem.item_id)) {
+    return none
+  }
+
+  (after.size, arrangement.moved.size)
+}
+
+fn best_score(issue: Issue) -> (Int, Int)? {
+  var choices: List<List<Int>> = [[]]
+  for item in issue.items {
+    if item.is_movable() { choices += choices.map(ids => ids + [item.id]) }
+  }
+
+  var scores = List<(Int, Int)>()
+  for moved in choices {
+    var orders: List<List<Int>> = [issue.items.map(item => item.id).filter(id => not moved.has(id))]
+    for id in moved {
+      orders =
+        orders.flat_map(ids => List.filled_by(ids.size + 1, at => ids[..at] + [id] + ids[at..]))
+    }
+
+    scores += orders.filter_map(order => score_of(issue, Arrangement { order, moved }))
+  }
+
+  scores.min()
+}
