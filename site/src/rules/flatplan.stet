@@ -1,0 +1,125 @@
+// Works out what the page plan shows, so that its views only have to draw it.
+import ./bundle { Paper, papers_of, printed_before }
+import ./facing { spread_after, turns_to }
+import ./issue { Issue }
+import ./item { Item, Kind }
+import ./layout { Page, lay_out, start_pages }
+import ./problems { Fault, faults_at }
+
+// What's sketched on a page.
+pub type Art = empty | title | panels | ad | feature | first_half | second_half
+
+// One printed page. `page` counts within its item.
+pub data Tile {
+  number: Int,
+  paper: Paper,
+  item_id: Int? = none,
+  title: Text = "",
+  page: Int = 0,
+  art: Art = :empty,
+  is_color: Bool = false,
+  is_split: Bool = false,
+}
+
+// The magazine lying open after some turns. A side with no tile is the inside of a cover.
+pub data Opening { key turns: Size, right: Tile?, left: Tile? }
+
+// The part of an item or a bundle that's in one row. `at` is its position in the issue, and
+// `column` counts from 1 at the right.
+pub data Run { key at: Size, column: Int, span: Int, is_start: Bool }
+
+pub data Row { openings: List<Opening>, items: List<Run>, bundles: List<Run> }
+
+pub fn Tile.is_on_wrong_paper(self) -> Bool { @is_color and @paper != :color }
+
+pub fn Tile.caption(self) -> Text {
+  if @art == :empty { return "Empty" }
+
+  var caption = "{@title}, page {@page}"
+  if @is_split { caption += ", split picture" }
+  if @is_on_wrong_paper() { caption += ", wrong paper" }
+  caption
+}
+
+pub fn tiles_of(issue: Issue) -> List<Tile> {
+  (papers, starts) = (papers_of(issue.bundles), start_pages(issue.items))
+  faults = List.filled_by(starts.size, at => faults_at(issue.items[at], starts[at], papers))
+  lay_out(issue).map(printed => match printed.holds {
+    :empty => Tile { number: printed.number, paper: printed.paper }
+    :part(at, page) => tile_of(printed, issue.items[at], page, faults[at])
+  })
+}
+
+fn tile_of(printed: Page, item: Item, page: Int, faults: [Fault]) -> Tile {
+  Tile {
+    number: printed.number,
+    paper: printed.paper,
+    item_id: item.id,
+    title: item.title,
+    page,
+    art: art_of(item, page),
+    is_color: page <= item.color_pages,
+    is_split: faults.has(:split(page)) or faults.has(:split(page - 1)),
+  }
+}
+
+fn art_of(item: Item, page: Int) -> Art {
+  if item.pictures.any(first => first == page) { return :first_half }
+  if item.pictures.any(first => first + 1 == page) { return :second_half }
+
+  match item.kind {
+    :chapter => if page == 1 { :title } else { :panels }
+    :ad => :ad
+    :feature => :feature
+    :empty => :empty
+  }
+}
+
+pub fn openings_of(issue: Issue) -> List<Opening> {
+  tiles = tiles_of(issue)
+  if tiles.is_empty() { return [] }
+
+  List.filled_by(turns_to(tiles.size) + 1, turns => {
+    spread = spread_after(turns, tiles.size)
+    Opening {
+      turns,
+      right: spread.right.map(number => tiles[number - 1]),
+      left: spread.left.map(number => tiles[number - 1]),
+    }
+  })
+}
+
+pub fn rows_of(issue: Issue, openings_per_row: Size) -> List<Row> {
+  require openings_per_row > 0
+
+  item_sizes: List<Int> = issue.items.map(item => item.pages)
+  bundle_sizes: List<Int> = issue.bundles.map(bundle => bundle.pages)
+  var rows = List<Row>()
+  for openings in openings_of(issue).chunks(openings_per_row) {
+    // The first row begins with the inside of the cover, which stands where a page 0 would.
+    first = openings[0].turns * 2
+    last = min(first + openings.size * 2 - 1, issue.printed_pages())
+    rows.push(Row {
+      openings,
+      items: runs(item_sizes, first, last),
+      bundles: runs(bundle_sizes, first, last),
+    })
+  }
+
+  rows
+}
+
+// Lays things of these sizes end to end from page 1, and gives what's on pages `first` to `last`.
+fn runs(sizes: [Int], first: Int, last: Int) -> List<Run> {
+  var found = List<Run>(), start = 1
+  for at, size in sizes {
+    (from, to) = (max(start, first), min(start + size - 1, last))
+    if from <= to {
+      found.push(Run { at, column: from - first + 1, span: to - from + 1, is_start: from == start })
+    }
+
+    start += size
+  }
+
+  found
+}

@@ -1,0 +1,42 @@
+import ./helpers { Sketch, ad, chapter, color_paper, issue_of, newsprint }
+
+fn small_issue() -> Issue {
+  issue_of(
+    [ad("x", 2), chapter("A", 5, color: 3, pictures: [1, 4])],
+    [color_paper(4), newsprint(4)],
+  )
+}
+
+test "each tile says what's on its page, and what's wrong with it" {
+  tiles = tiles_of(small_issue())
+  expect tiles.map(tile => tile.caption()) == [
+    "x, page 1", "x, page 2", "A, page 1, split picture", "A, page 2, split picture",
+    "A, page 3, wrong paper", "A, page 4", "A, page 5", "Empty",
+  ]
+  expect tiles.map(tile => tile.art.name).join(" ")
+    == "ad ad first_half second_half panels first_half second_half empty"
+}
+
+test "a label covers just its own pages in each row" {
+  rows = rows_of(small_issue(), 3)
+  expect rows.map(row => row.openings.size) == [3, 2]
+  expect rows[0].items == [
+    Run { at: 0, column: 2, span: 2, is_start: true },
+    Run { at: 1, column: 4, span: 3, is_start: true },
+  ]
+  expect rows[1].items == [Run { at: 1, column: 1, span: 2, is_start: false }]
+  expect rows[1].bundles == [Run { at: 1, column: 1, span: 3, is_start: false }]
+}
+
+test "reading right and then left meets every page once, in order" (sketch: Sketch) {
+  issue = sketch.issue()
+  var met = List<Int>()
+  for row in rows_of(issue, 3) {
+    for opening in row.openings {
+      if opening.right is some(tile) { met.push(tile.number) }
+      if opening.left is some(tile) { met.push(tile.number) }
+    }
+  }
+
+  expect met == List.filled_by(issue.bundles.size * 4, index => index + 1)
+}
