@@ -1,0 +1,13 @@
+// A page's paper, with a sketch that stands in for what's printed on it.
+import ../rules/flatplan { Tile }
+
+pub view Sketch(tile: Tile) {
+  <span
+    class="sketch"
+    class.in-color={tile.is_color and not tile.is_on_wrong_paper()}
+    class.faulty={tile.is_split or tile.is_on_wrong_paper()}
+    data-paper={tile.paper}
+    data-art={tile.art}
+    data-variant={tile.page % 3}
+  ></span>
+}
