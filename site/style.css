@@ -23,7 +23,9 @@
 [data-paper="blue"] { --paper: #dcebf6; --tint: #a4c8e4 }
 [data-paper="color"] { --paper: #fff; --edge: linear-gradient(120deg, #00b4f0, #f0308c, #ffd400) }
 
-.app { background: var(--desk) }
+.swatch { display: inline-block; width: 10px; height: 10px; border-radius: 50%; background: var(--edge) }
+
+.app { display: grid; grid-template: auto minmax(0, 1fr) / minmax(0, 1fr); height: 100dvh; background: var(--desk) }
 
 .masthead { display: flex; align-items: center; gap: 8px; padding: 8px 16px; background: var(--ink) }
 
@@ -42,3 +44,22 @@
 }
 
 .stage { padding: 16px }
+
+.sidebar { display: flex; flex-direction: column; height: 100%; background: var(--background) }
+
+.sidebar > header {
+  display: flex;
+  flex: none;
+  align-items: center;
+  justify-content: space-between;
+  gap: 8px;
+  min-height: 58px;
+  padding: 6px 12px;
+  border-bottom: 1px solid var(--border);
+}
+
+.sidebar h2 { margin: 0; font-size: 16px; font-weight: 800 }
+.sidebar hgroup p { margin: 0; font-size: 12px }
+
+.scrolls { position: relative; flex: 1; min-height: 0; padding: 12px; overflow: auto }
+

@@ -1,10 +1,10 @@
 // Works out what the page plan shows, so that its views only have to draw it.
-import ./bundle { Paper, papers_of, printed_before }
+import ./bundle { Paper }
 import ./facing { spread_after, turns_to }
 import ./issue { Issue }
 import ./item { Item, Kind }
-import ./layout { Page, lay_out, start_pages }
-import ./problems { Fault, faults_at }
+import ./layout { Page, lay_out }
+import ./lineup { Placed, lineup_of }
 
 // What's sketched on a page.
 pub type Art = empty | title | panels | ad | feature | first_half | second_half
@@ -42,15 +42,15 @@ pub fn Tile.caption(self) -> Text {
 }
 
 pub fn tiles_of(issue: Issue) -> List<Tile> {
-  (papers, starts) = (papers_of(issue.bundles), start_pages(issue.items))
-  faults = List.filled_by(starts.size, at => faults_at(issue.items[at], starts[at], papers))
+  lineup = lineup_of(issue)
   lay_out(issue).map(printed => match printed.holds {
     :empty => Tile { number: printed.number, paper: printed.paper }
-    :part(at, page) => tile_of(printed, issue.items[at], page, faults[at])
+    :part(at, page) => tile_of(printed, lineup[at], page)
   })
 }
 
-fn tile_of(printed: Page, item: Item, page: Int, faults: [Fault]) -> Tile {
+fn tile_of(printed: Page, placed: Placed, page: Int) -> Tile {
+  item = placed.item
   Tile {
     number: printed.number,
     paper: printed.paper,
@@ -59,7 +59,7 @@ fn tile_of(printed: Page, item: Item, page: Int, faults: [Fault]) -> Tile {
     page,
     art: art_of(item, page),
     is_color: page <= item.color_pages,
-    is_split: faults.has(:split(page)) or faults.has(:split(page - 1)),
+    is_split: placed.faults.has(:split(page)) or placed.faults.has(:split(page - 1)),
   }
 }
 

@@ -3,24 +3,12 @@ import ../rules/flatplan { Row, Tile, rows_of }
 import ../rules/issue { Issue }
 import ./sketch { Sketch }
 
-table openings_per_row(window_width: Int) -> Size {
-  0..=599     => 4
-  600..=1399  => 8
-  1400..=1799 => 10
-  else        => 12
-}
+const least_opening_width = 76
 
-pub view PagePlan(issue: Issue) {
-  var window_width = Window.size().0
-  live per_row = openings_per_row(@window_width)
+// `width` is how many pixels there are to draw in.
+pub view PagePlan(issue: Issue, width: Int) {
+  live per_row: Size = max(4, width / least_opening_width)
   live rows = rows_of(issue, @per_row)
-
-  task follow_window {
-    loop {
-      await Window.wait_for(["resize"])
-      @window_width = Window.size().0
-    }
-  }
 
   <div class="plan" style.--columns={@per_row * 2}>
     if @rows.is_empty() {

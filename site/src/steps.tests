@@ -1,0 +1,27 @@
+// Steps and questions that the page tests share.
+import test_tabs { BrowserTab, css }
+
+// Lifts a row by its handle, and carries it some places down, or up if that's negative.
+pub fn carry(tab: BrowserTab, name: Str, places: Int) {
+  tab.press_in("Move {name}", "enter")
+  for _ in 0..places.abs() {
+    tab.press(if places < 0 { "up" } else { "down" })
+  }
+}
+
+pub fn move(tab: BrowserTab, name: Str, places: Int) {
+  carry(tab, name, places)
+  tab.press("enter")
+}
+
+// Each row of the lineup, as in "Thunder Ronin 5–29".
+pub fn lineup(tab: BrowserTab) -> List<Text> {
+  (titles, pages) = (tab.texts(css(".order-row .title")), tab.texts(css(".order-row .pages")))
+  List.filled_by(titles.size, at => "{titles[at]} {pages[at]}")
+}
+
+// What the plan says is on a page.
+pub fn on_page(tab: BrowserTab, number: Int) -> Text? {
+  label = try tab.attribute(css(".page[aria-label^='Page {number}:']"), "aria-label")
+  label.strip_prefix("Page {number}: ")
+}

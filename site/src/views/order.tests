@@ -1,0 +1,38 @@
+import test_tabs { css, open_tab }
+import ../steps { carry, lineup, move, on_page }
+
+with test_tabs
+
+test "the lineup counts its items and marks those that have problems" {
+  tab = open_tab("/")
+  expect tab.texts(css("#order-counts")) == ["20 chapters, 16 ads. Drag to reorder."]
+  expect lineup(tab)[3..6] == ["Thunder Ronin 5–29", "G-Pen Ink 30", "Ghost Line Express 31–49"]
+  expect tab.texts(css(".order-row:has(.fault) .title"))
+    == ["Last Serve!", "Ronin: The Movie", "Paper Crane War"]
+  expect tab.texts(css(".order-row .fault")) == ["split", "wrong paper", "wrong paper", "split"]
+}
+
+test "moving a chapter renumbers the pages and shows the picture that it splits" {
+  tab = open_tab("/")
+  move(tab, "Ghost Line Express", -1)
+  expect lineup(tab)[4..7] == ["Ghost Line Express 30–48", "G-Pen Ink 49", "Last Serve! 50–68"]
+  expect on_page(tab, 41) == "Ghost Line Express, page 12, split picture"
+}
+
+test "the plan follows a row that's being carried, and goes back if it's let go by Escape" {
+  tab = open_tab("/")
+  before = lineup(tab)
+  carry(tab, "G-Pen Ink", 2)
+  expect on_page(tab, 68) == "G-Pen Ink, page 1"
+  tab.press("escape")
+  expect on_page(tab, 30) == "G-Pen Ink, page 1" and lineup(tab) == before
+}
+
+test "a row can be dragged with the mouse" {
+  tab = open_tab("/")
+  tab.drag(
+    css(".order-row .title", text: "Ramune Fizz"),
+    css(".order-row .title", text: "New Year Prize Draw"),
+  )
+  expect lineup(tab)[..3] == ["Ramune Fizz 1", "New Year Prize Draw 2", "Star Forge VII 3–4"]
+}
