@@ -43,8 +43,6 @@
   transform: skewX(-10deg);
 }
 
-.stage { padding: 16px }
-
 .sidebar { display: flex; flex-direction: column; height: 100%; background: var(--background) }
 
 .sidebar > header {

@@ -1,34 +1,40 @@
 // A running order for a manga weekly.
 import extra/panes { Pane, Panes }
-import ./desk
+import ./views/checks { Checks }
 import ./views/order { RunningOrder }
-import ./views/plan { PagePlan }
+import ./views/stage { Stage }
 import ./workspace
 
-const side_width = 320
+const side_width = 310
 
 const layout = [
-  Pane { label: "Running order", size: side_width, least: 270 },
-  Pane { label: "Pages", least: 380 },
+  Pane { label: "Lineup", size: side_width, least: 270 },
+  Pane { label: "Pages", least: 340 },
+  Pane { label: "Checks", size: side_width, least: 270 },
 ]
 
 view Page() {
-  var sizes = List<Int>()
-  live stage_width = workspace.window_width - (@sizes.first() else side_width)
-
   <div class="app">
     <header class="masthead">
       <h1>"Running Order"</h1>
     </header>
     <main>
-      <Panes panes={layout} sizes={edit @sizes}>
-        view pane(index) {
-          match index {
-            0 => <RunningOrder/>
-            else => <div class="stage"><PagePlan issue={desk.draft} width={@stage_width}/></div>
-          }
-        }
-      </Panes>
+      if workspace.has_panes { <ThreePanes/> } else { <Stage width={workspace.window_width}/> }
     </main>
   </div>
+}
+
+view ThreePanes() {
+  var sizes = List<Int>()
+  live sides = (@sizes.first() else side_width) + (@sizes.last() else side_width)
+
+  <Panes panes={layout} sizes={edit @sizes}>
+    view pane(index) {
+      match index {
+        0 => <RunningOrder/>
+        1 => <Stage width={workspace.window_width - @sides}/>
+        else => <Checks/>
+      }
+    }
+  </Panes>
 }

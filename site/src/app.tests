@@ -20,3 +20,14 @@ test "the pages run from right to left, and a picture's halves touch" {
   expect (first.x - (second.x + second.width)).abs() < 1.0
   expect second.x - (overleaf.x + overleaf.width) > 4.0
 }
+
+test "on a phone the side panes become tabs" {
+  tab = open_tab("/")
+  tab.resize(390, 800)
+  expect tab.texts(css("[role=tab] .count")) == ["4"]
+  expect not tab.overflows_horizontally(css("html"))
+  tab.click(role(:tab, "Lineup"))
+  expect tab.count(css(".order-row")) == 41 and tab.count(css(".page")) == 0
+  tab.resize(1200, 800)
+  expect tab.count(css(".order-row")) == 41 and tab.count(css(".page")) == 408
+}

@@ -25,3 +25,7 @@ pub fn on_page(tab: BrowserTab, number: Int) -> Text? {
   label = try tab.attribute(css(".page[aria-label^='Page {number}:']"), "aria-label")
   label.strip_prefix("Page {number}: ")
 }
+
+pub fn verdict(tab: BrowserTab) -> Text { tab.texts(css("#verdict")).join("") }
+
+pub fn totals(tab: BrowserTab) -> Text { tab.texts(css("#totals")).join("") }

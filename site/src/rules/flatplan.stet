@@ -49,6 +49,11 @@ pub fn tiles_of(issue: Issue) -> List<Tile> {
   })
 }
 
+// The numbers of the pages that have nothing on them, whether they're spare or held open.
+pub fn empty_pages_of(issue: Issue) -> List<Int> {
+  tiles_of(issue).filter(tile => tile.art == :empty).map(tile => tile.number)
+}
+
 fn tile_of(printed: Page, placed: Placed, page: Int) -> Tile {
   item = placed.item
   Tile {

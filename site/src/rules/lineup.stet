@@ -11,6 +11,14 @@ pub fn Placed.last_page(self) -> Int { @first_page + @item.pages - 1 }
 
 pub fn Placed.is_split(self) -> Bool { @faults.any(fault => fault is :split(_)) }
 
+// The page to turn to, to see a fault.
+pub fn Placed.page_of(self, fault: Fault) -> Int {
+  match fault {
+    :wrong_paper => @first_page
+    :split(first) => @first_page + first - 1
+  }
+}
+
 pub fn lineup_of(issue: Issue) -> List<Placed> {
   claim result.size == issue.items.size
   claim every at, placed in result {
@@ -25,9 +33,4 @@ pub fn lineup_of(issue: Issue) -> List<Placed> {
     first_page: starts[at],
     faults: faults_at(issue.items[at], starts[at], papers),
   })
-}
-
-// Writes "7" or "7–9".
-pub fn page_range(first: Int, last: Int) -> Text {
-  if first == last { "{first}" } else { "{first}–{last}" }
 }

@@ -2,7 +2,8 @@
 import icons { Icon }
 import extra/sortable
 import ../desk
-import ../rules/lineup { Placed, page_range }
+import ../rules/lineup { Placed }
+import ../rules/wording { page_range }
 
 pub view RunningOrder() {
   live chapters = desk.issue.items.count(item => item.kind == :chapter)

@@ -30,7 +30,10 @@
 
 .opening { grid-row: 2; grid-column: span 2; display: grid; grid-template-columns: 50% 50%; margin: 0 4px }
 
-.page { display: block; min-width: 0 }
+.page { display: block; min-width: 0; scroll-margin-top: 130px; transition: background 0.3s, box-shadow 0.3s }
+
+.page.lit { background: var(--highlight); box-shadow: 0 0 0 4px var(--highlight) }
+.page.lit .folio { color: var(--ink) }
 
 .folio {
   display: block;

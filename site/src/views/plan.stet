@@ -1,6 +1,7 @@
 // The page plan, which shows every opening of the magazine, from right to left.
 import ../rules/flatplan { Row, Tile, rows_of }
 import ../rules/issue { Issue }
+import ../workspace
 import ./sketch { Sketch }
 
 const least_opening_width = 76
@@ -58,7 +59,13 @@ view PlanRow(issue: Issue, row: Row) {
 
 view PlanPage(tile: Tile?) {
   if tile is some(shown) {
-    <div class="page" role="img" aria-label="Page {shown.number}: {shown.caption()}">
+    <div
+      id="page-{shown.number}"
+      class="page"
+      class.lit={shown.item_id is some(id) and workspace.spotlight == id}
+      role="img"
+      aria-label="Page {shown.number}: {shown.caption()}"
+    >
       <Sketch tile={shown}/>
       <span class="folio">"{shown.number}"</span>
     </div>

@@ -1,0 +1,76 @@
+// What's wrong with the issue, and what would put it right.
+import icons { Icon }
+import ../desk
+import ../rules/bundle { papers_of }
+import ../rules/problems { is_ready }
+import ../rules/wording { explain, name_fault }
+import ../workspace
+
+pub view Checks() {
+  <section class="sidebar" aria-labelledby="verdict">
+    <header>
+      <Verdict/>
+    </header>
+    <div class="scrolls checks" tabindex="-1">
+      if desk.draft.pages_over() > 0 { <TooLong/> }
+      <ProblemList/>
+    </div>
+  </section>
+}
+
+view Verdict() {
+  live printed = desk.draft.printed_pages()
+  live empty = desk.empty_pages.size
+
+  <hgroup role="status">
+    <h2 id="verdict" class.faulty={not is_ready(desk.draft)}>
+      if is_ready(desk.draft) {
+        "No problems"
+      } else {
+        {desk.problem_count.with_noun("problem", "problems")}
+      }
+    </h2>
+    <p id="totals">
+      "{@printed.with_noun("page", "pages")} printed: {@printed - @empty} filled, {@empty} empty"
+    </p>
+  </hgroup>
+}
+
+view TooLong() {
+  <div class="alert danger" id="too-long">
+    <p>
+      <strong>"{desk.draft.pages_over().with_noun("page", "pages")} too long. "</strong>
+      "Take something out, or print more pages. No ads are proposed until it fits."
+    </p>
+  </div>
+}
+
+view ProblemList() {
+  live papers = papers_of(desk.draft.bundles)
+
+  <ul class="problems">
+    for placed in desk.lineup key placed.item.id {
+      for at, fault in placed.faults key at {
+        page = placed.page_of(fault)
+        <li>
+          <button
+            class="plain problem"
+            on.click={workspace.show_page(min(page, @papers.size), placed.item.id)}
+          >
+            <span class="sign">
+              if fault == :wrong_paper {
+                <Icon name={icons.palette}/>
+              } else {
+                <Icon name={icons.scissors}/>
+              }
+            </span>
+            <strong>{placed.item.title}</strong>
+            <span class="detail">
+              <b>"{name_fault(fault)}. "</b>{explain(placed, fault, @papers)}
+            </span>
+          </button>
+        </li>
+      }
+    }
+  </ul>
+}

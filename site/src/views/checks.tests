@@ -1,0 +1,35 @@
+import test_tabs { css, open_tab, wait }
+import ../steps { move, totals, verdict }
+
+with test_tabs
+
+test "each problem is listed with its pages" {
+  tab = open_tab("/")
+  expect verdict(tab) == "4 problems"
+  expect totals(tab) == "408 pages printed: 406 filled, 2 empty"
+  expect tab.texts(css(".problem strong"))
+    == ["Last Serve!", "Ronin: The Movie", "Paper Crane War", "Paper Crane War"]
+  expect tab.texts(css(".problem .detail")) == [
+    "Split picture. Pages 57 and 58 are back to back, not facing.",
+    "Wrong paper. Color falls on newsprint on page 104.",
+    "Wrong paper. Color falls on newsprint on page 241.",
+    "Split picture. Pages 239 and 240 are back to back, not facing.",
+  ]
+}
+
+test "the problems can be fixed by hand" {
+  tab = open_tab("/")
+  move(tab, "Melon Bread Co.", -7)
+  expect verdict(tab) == "2 problems"
+  move(tab, "Pocket Dictionary", 2)
+  expect verdict(tab) == "No problems" and tab.count(css(".problem")) == 0
+}
+
+test "pressing a problem scrolls to its item, and lights it for a moment" {
+  tab = open_tab("/")
+  tab.click(css(".problems li:last-child button"))
+  expect tab.texts(css(".lit .folio")) == List.filled_by(23, offset => "{239 + offset}")
+  expect 0.0 < tab.bounding_box(css("#page-239")).y < 400.0
+  wait(4s)
+  expect tab.count(css(".lit")) == 0
+}
