@@ -27,22 +27,6 @@
 
 .app { display: grid; grid-template: auto minmax(0, 1fr) / minmax(0, 1fr); height: 100dvh; background: var(--desk) }
 
-.masthead { display: flex; align-items: center; gap: 8px; padding: 8px 16px; background: var(--ink) }
-
-.masthead h1 {
-  margin: 0 8px 0 0;
-  padding: 3px 12px;
-  background: var(--highlight);
-  box-shadow: 4px 3px 0 #e8372c;
-  color: var(--ink);
-  font-size: 18px;
-  font-weight: 900;
-  letter-spacing: -0.02em;
-  text-transform: uppercase;
-  white-space: nowrap;
-  transform: skewX(-10deg);
-}
-
 .sidebar { display: flex; flex-direction: column; height: 100%; background: var(--background) }
 
 .sidebar > header {

@@ -1,5 +1,9 @@
 // A running order for a manga weekly.
 import extra/panes { Pane, Panes }
+import widgets/shortcuts
+import widgets/tooltips
+import ./desk
+import ./views/masthead { Masthead }
 import ./views/checks { Checks }
 import ./views/order { RunningOrder }
 import ./views/stage { Stage }
@@ -13,14 +17,29 @@ const layout = [
   Pane { label: "Checks", size: side_width, least: 270 },
 ]
 
+type Command = undo | redo
+
+const commands = [
+  shortcuts.Command { id: Command.undo, label: "Undo", keys: "mod+z" },
+  shortcuts.Command { id: Command.redo, label: "Redo", keys: "mod+shift+z" },
+]
+
+fn run(command: Command) {
+  match command {
+    :undo => desk.step_back()
+    :redo => desk.step_forward()
+  }
+}
+
 view Page() {
-  <div class="app">
-    <header class="masthead">
-      <h1>"Running Order"</h1>
-    </header>
+  var listener = shortcuts.Listener()
+
+  <div class="app" on.keydown={if @listener.press(event, commands) is some(id) { run(id) }}>
+    <Masthead/>
     <main>
       if workspace.has_panes { <ThreePanes/> } else { <Stage width={workspace.window_width}/> }
     </main>
+    <tooltips.Tooltips/>
   </div>
 }
 

@@ -1,18 +1,28 @@
-// The issue that's being edited.
+// The issue that's being edited. Every change is saved in the browser, and can be undone.
+import storage
 import extra/sortable
+import extra/undo
 import ./rules/flatplan { empty_pages_of }
 import ./rules/problems { problems_in }
 import ./rules/issue { Issue }
 import ./rules/lineup { lineup_of }
 import ./rules/sample { sample_issue }
 
-pub var issue = sample_issue()
+var history = undo.History<Issue>.new(max_steps: 200)
+
+// Without clearing the history, Undo would erase what another tab has done.
+live store = storage.slot("issue", sample_issue(), on.outside_change: @history.clear())
+
+pub live issue = @store.value
+pub live is_unreadable = @store.is_unreadable
+pub live can_undo = @history.can_undo()
+pub live can_redo = @history.can_redo()
 
 pub live board = sortable.board(
   [@issue.items],
   item => item.id,
   item => item.title,
-  on.move: @issue.move_item(value.id, value.to.index),
+  on.move: change(it => it.move_item(value.id, value.to.index)),
 )
 
 // The issue as it would be if the item that's being dragged were dropped now.
@@ -22,6 +32,26 @@ pub live empty_pages = empty_pages_of(@draft)
 
 // Being too long counts as one problem, however many pages it's by.
 pub live problem_count = problems_in(@draft).size + min(@draft.pages_over(), 1)
+
+// Makes a change as one step of the history. If it fails, nothing changes.
+pub fn change<E>(make_change: fn(edit Issue) fails E) fails E {
+  var changed = copy @issue
+  make_change(edit changed)
+  if changed == @issue { return }
+
+  @history.record(@issue)
+  @store.set(changed)
+}
+
+pub fn step_back() {
+  var earlier = copy @issue
+  if @history.undo(edit earlier) { @store.set(earlier) }
+}
+
+pub fn step_forward() {
+  var later = copy @issue
+  if @history.redo(edit later) { @store.set(later) }
+}
 
 fn with_move(take moved: Issue, planned: sortable.Move<Int>?) -> Issue {
   if planned is some(move) { moved.move_item(move.id, move.to.index) }

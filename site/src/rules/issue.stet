@@ -1,4 +1,5 @@
 // One issue of the magazine: its running order, its bundles, and the changes that editors make.
+import json { Json }
 import ./bundle { Bundle }
 import ./item { Item }
 
@@ -20,6 +21,8 @@ pub type Issue {
   claim every later, bundle in @bundles {
     every earlier in 0..later { @bundles[earlier].id != bundle.id }
   }
+
+pub Issue is Json { is_saved = true }
 
 pub fn Issue.new(name: Str) -> Issue { Issue { name } }
 

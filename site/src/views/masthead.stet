@@ -1,0 +1,45 @@
+// The bar along the top, with the issue's name and what can be done to the whole issue.
+import icons { Icon }
+import unicode
+import ../desk
+
+pub view Masthead() {
+  <header>
+    <div class="masthead dark">
+      <h1>"Running Order"</h1>
+      <input
+        class="name"
+        aria-label="Issue name"
+        placeholder="Name this issue"
+        maxlength="80"
+        value={desk.issue.name}
+        on.change={desk.change(it => it.name = unicode.trim(value))}
+      />
+      <button
+        class="ghost icon"
+        aria-label="Undo"
+        data-tip="Undo"
+        data-tip-keys="Ctrl+Z"
+        disabled={not desk.can_undo}
+        on.click={desk.step_back()}
+      >
+        <Icon name={icons.undo_2}/>
+      </button>
+      <button
+        class="ghost icon"
+        aria-label="Redo"
+        data-tip="Redo"
+        data-tip-keys="Ctrl+Shift+Z"
+        disabled={not desk.can_redo}
+        on.click={desk.step_forward()}
+      >
+        <Icon name={icons.redo_2}/>
+      </button>
+    </div>
+    if desk.is_unreadable {
+      <p class="alert danger" role="alert">
+        "The issue saved in this browser couldn't be read, so this is the sample."
+      </p>
+    }
+  </header>
+}
