@@ -23,9 +23,20 @@
 [data-paper="blue"] { --paper: #dcebf6; --tint: #a4c8e4 }
 [data-paper="color"] { --paper: #fff; --edge: linear-gradient(120deg, #00b4f0, #f0308c, #ffd400) }
 
-.swatch { display: inline-block; width: 10px; height: 10px; border-radius: 50%; background: var(--edge) }
+.swatch {
+  display: inline-block;
+  width: 10px;
+  height: 10px;
+  border-radius: 50%;
+  background: var(--edge);
+}
 
-.app { display: grid; grid-template: auto minmax(0, 1fr) / minmax(0, 1fr); height: 100dvh; background: var(--desk) }
+.app {
+  display: grid;
+  grid-template: auto minmax(0, 1fr) / minmax(0, 1fr);
+  height: 100dvh;
+  background: var(--desk);
+}
 
 .sidebar { display: flex; flex-direction: column; height: 100%; background: var(--background) }
 
@@ -45,3 +56,15 @@
 
 .scrolls { position: relative; flex: 1; min-height: 0; padding: 12px; overflow: auto }
 
+.move-number {
+  display: grid;
+  flex: none;
+  place-content: center;
+  width: 20px;
+  height: 20px;
+  border-radius: 50%;
+  background: var(--blue-pencil);
+  color: var(--background);
+  font-size: 12px;
+  font-weight: 700;
+}

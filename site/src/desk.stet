@@ -25,6 +25,8 @@ pub live board = sortable.board(
   on.move: change(it => it.move_item(value.id, value.to.index)),
 )
 
+pub live is_dragging = @board.planned is not none
+
 // The issue as it would be if the item that's being dragged were dropped now.
 pub live draft = with_move(@issue, @board.planned)
 pub live lineup = lineup_of(@draft)

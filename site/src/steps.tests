@@ -1,5 +1,15 @@
 // Steps and questions that the page tests share.
-import test_tabs { BrowserTab, css }
+import json
+import test_tabs { BrowserTab, css, open_tab }
+import ./rules/issue { Issue }
+
+// Opens the page with this issue saved in place of the sample.
+pub fn open_issue(issue: Issue) -> BrowserTab {
+  tab = open_tab("/")
+  tab.store(:local, "issue", json.encode(issue))
+  tab.reload()
+  tab
+}
 
 // Lifts a row by its handle, and carries it some places down, or up if that's negative.
 pub fn carry(tab: BrowserTab, name: Str, places: Int) {

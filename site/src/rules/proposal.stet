@@ -1,5 +1,7 @@
 // Proposes advertisement moves, and holds the search's answer to what editors are promised.
 import ./issue { Issue }
+import ./item { Item }
+import ./layout { pages_before }
 import ./problems { problems_in }
 import ./search { search }
 
@@ -8,6 +10,9 @@ pub data Proposal { issue: Issue, moved: List<Int> }
 
 // `is_exhaustive` is false if the search was cut short, and may have missed something better.
 pub data Advice { proposal: Proposal? = none, is_exhaustive: Bool = true }
+
+// `from` and `to` are page numbers, and `follows` is the title that the advertisement comes after.
+pub data Move { ad: Item, from: Int, to: Int, follows: Text? }
 
 pub fn advise(issue: Issue) -> Advice {
   // Nothing is lost, added or altered, and only movable advertisements change places.
@@ -45,4 +50,21 @@ fn is_improvement(before: Issue, after: Issue) -> Bool {
       == before.items.filter(item => not item.is_movable())
     and has.size < had.size
     and has.all(problem => had.has(problem))
+}
+
+// The moves that lead from the present issue to this one, in the order of their new pages.
+pub fn Proposal.moves_from(self, present: Issue) -> List<Move> {
+  var moves = List<Move>()
+  for at, ad in @issue.items {
+    if not @moved.has(ad.id) { continue }
+    was_at = present.position_of(ad.id) else panic("a proposal adds no items")
+    moves.push(Move {
+      ad,
+      from: pages_before(present.items, was_at) + 1,
+      to: pages_before(@issue.items, at) + 1,
+      follows: @issue.items.get(at - 1)?.title,
+    })
+  }
+
+  moves
 }

@@ -1,5 +1,7 @@
 // What's wrong with the issue, and what would put it right.
 import icons { Icon }
+import ../advisor
+import ./advice { Advice }
 import ../desk
 import ../rules/bundle { papers_of }
 import ../rules/problems { is_ready }
@@ -13,6 +15,7 @@ pub view Checks() {
     </header>
     <div class="scrolls checks" tabindex="-1">
       if desk.draft.pages_over() > 0 { <TooLong/> }
+      if desk.issue.pages_over() == 0 and not advisor.problems.is_empty() { <Advice/> }
       <ProblemList/>
     </div>
   </section>

@@ -1,17 +1,58 @@
 .order-row { flex: 1; display: flex; align-items: center; gap: 4px; min-width: 0 }
 
-.about { flex: 1; display: flex; flex-wrap: wrap; align-items: center; justify-content: start; gap: 0 8px; min-width: 0; text-align: start }
+.about {
+  flex: 1;
+  display: flex;
+  flex-wrap: wrap;
+  align-items: center;
+  justify-content: start;
+  gap: 0 8px;
+  min-width: 0;
+  text-align: start;
+}
 
-.title { max-width: 100%; overflow: hidden; font-size: 12.5px; text-overflow: ellipsis; white-space: nowrap }
+.title {
+  max-width: 100%;
+  overflow: hidden;
+  font-size: 12.5px;
+  text-overflow: ellipsis;
+  white-space: nowrap;
+}
+
 [data-kind="chapter"] .title { flex-basis: 100%; font-size: 14px; font-weight: 700 }
 
-.marks { display: flex; flex-wrap: wrap; gap: 0 8px; color: var(--muted-foreground); font-size: 11.5px }
+.marks {
+  display: flex;
+  flex-wrap: wrap;
+  gap: 0 8px;
+  color: var(--muted-foreground);
+  font-size: 11.5px;
+}
+
 .marks > span { display: inline-flex; align-items: center; gap: 3px }
 .marks .kind { font-size: 10px; letter-spacing: 0.06em; text-transform: uppercase }
 .marks .fault { color: var(--red-pencil); font-weight: 700 }
 
-.pages { padding: 3px 4px; font-size: 12px; font-variant-numeric: tabular-nums; white-space: nowrap }
+.pages {
+  padding: 3px 4px;
+  font-size: 12px;
+  font-variant-numeric: tabular-nums;
+  white-space: nowrap;
+}
 
 .order { gap: 3px }
-.order > :global(li) { min-height: 0; gap: 2px; padding: 0 6px 0 2px; border-color: transparent; background: var(--desk); box-shadow: none }
-.order > :global(li:has([data-kind="chapter"])) { padding-block: 4px; border-color: var(--border); background: var(--card) }
+
+.order > :global(li) {
+  min-height: 0;
+  gap: 2px;
+  padding: 0 6px 0 2px;
+  border-color: transparent;
+  background: var(--desk);
+  box-shadow: none;
+}
+
+.order > :global(li:has([data-kind="chapter"])) {
+  padding-block: 4px;
+  border-color: var(--border);
+  background: var(--card);
+}

@@ -28,12 +28,32 @@
   font-weight: 700;
 }
 
-.opening { grid-row: 2; grid-column: span 2; display: grid; grid-template-columns: 50% 50%; margin: 0 4px }
+.opening {
+  grid-row: 2;
+  grid-column: span 2;
+  display: grid;
+  grid-template-columns: 50% 50%;
+  margin: 0 4px;
+}
 
-.page { display: block; min-width: 0; scroll-margin-top: 130px; transition: background 0.3s, box-shadow 0.3s }
+.page {
+  position: relative;
+  display: block;
+  min-width: 0;
+  scroll-margin-top: 130px;
+  transition: background 0.3s, box-shadow 0.3s;
+}
 
 .page.lit { background: var(--highlight); box-shadow: 0 0 0 4px var(--highlight) }
 .page.lit .folio { color: var(--ink) }
+
+.page .move-number {
+  position: absolute;
+  top: -11px;
+  left: calc(50% - 10px);
+  z-index: 1;
+  outline: 2px solid var(--desk);
+}
 
 .folio {
   display: block;
@@ -65,4 +85,8 @@
   white-space: nowrap;
 }
 
-.bundle-run.starts { margin-bottom: 3px; padding-right: 4px; border-right: 2px solid var(--foreground) }
+.bundle-run.starts {
+  margin-bottom: 3px;
+  padding-right: 4px;
+  border-right: 2px solid var(--foreground);
+}

@@ -2,6 +2,7 @@
 import ../rules/flatplan { Row, Tile, rows_of }
 import ../rules/issue { Issue }
 import ../workspace
+import ../advisor
 import ./sketch { Sketch }
 
 const least_opening_width = 76
@@ -67,6 +68,10 @@ view PlanPage(tile: Tile?) {
       aria-label="Page {shown.number}: {shown.caption()}"
     >
       <Sketch tile={shown}/>
+      if shown.page == 1
+          and advisor.moves.find_where(move => move.ad.id == shown.item_id) is some(at) {
+        <span class="move-number">"{at + 1}"</span>
+      }
       <span class="folio">"{shown.number}"</span>
     </div>
   } else {

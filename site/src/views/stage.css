@@ -1,6 +1,34 @@
 .stage { display: grid; grid-template: auto minmax(0, 1fr) / minmax(0, 1fr); height: 100% }
 
-.stage > :global([role="tablist"]) { margin: 0; padding-inline: 12px; background: var(--background) }
-.stage > :global([role="tabpanel"]) { display: flex; flex-direction: column; gap: 0; margin: 0; padding: 0 }
+.stage > :global([role="tablist"]) {
+  margin: 0;
+  padding-inline: 12px;
+  background: var(--background);
+}
 
-.count { padding: 0 5px; border-radius: 9px; background: var(--red-pencil); color: var(--background); font-size: 11px }
+.stage > :global([role="tabpanel"]) {
+  display: flex;
+  flex-direction: column;
+  gap: 0;
+  margin: 0;
+  padding: 0;
+}
+
+.count {
+  padding: 0 5px;
+  border-radius: 9px;
+  background: var(--red-pencil);
+  color: var(--background);
+  font-size: 11px;
+}
+
+.preview-bar {
+  display: flex;
+  align-items: center;
+  gap: 8px;
+  padding: 8px 12px;
+  border-top: 3px solid var(--blue-pencil);
+  background: var(--card);
+}
+
+.preview-bar span { flex: 1; color: var(--blue-pencil); font-weight: 700; line-height: 1.2 }

@@ -1,5 +1,6 @@
 // The middle of the window, with a tab for each way of looking at the issue.
 import widgets/tabs
+import ../advisor
 import ../desk
 import ../workspace
 import ./checks { Checks }
@@ -23,9 +24,20 @@ pub view Stage(width: Int) {
     <tabs.Panel id="stage">
       match workspace.tab {
         :lineup => <RunningOrder/>
-        :plan => <div class="scrolls"><PagePlan issue={desk.draft} width={width}/></div>
+        :plan => <PlanTab width={width}/>
         :checks => <Checks/>
       }
     </tabs.Panel>
   </div>
+}
+
+view PlanTab(width: Int) {
+  <div class="scrolls"><PagePlan issue={advisor.shown} width={width}/></div>
+  if advisor.is_previewing {
+    <div class="preview-bar" role="status">
+      <span>"This is a preview. Nothing has moved yet."</span>
+      <button class="small" on.click={advisor.set_preview(false)}>"End preview"</button>
+      <button class="small primary" on.click={advisor.apply()}>"Keep it"</button>
+    </div>
+  }
 }

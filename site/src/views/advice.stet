@@ -1,0 +1,82 @@
+// The proposed advertisement moves, to preview, apply or turn down.
+import icons { Icon }
+import ../advisor
+import ../desk
+import ../rules/proposal { Move }
+import ../workspace
+
+pub view Advice() {
+  <section class="advice" class.stale={desk.is_dragging} aria-labelledby="advice-title">
+    if advisor.moves.is_empty() { <NoProposal/> } else { <Proposal/> }
+    if not advisor.advice.is_exhaustive {
+      <p class="note">
+        "There are too many ways to place these ads to try them all, so a better one may exist."
+      </p>
+    }
+  </section>
+}
+
+view NoProposal() {
+  <h3 id="advice-title">"No helpful ad moves found"</h3>
+  <p class="note">
+    "Try moving a chapter or a bundle, unpinning an ad, or adding an ad or an empty page."
+  </p>
+}
+
+view Proposal() {
+  live fixed = advisor.problems.size - advisor.problems_left.size
+  live outcome = if advisor.problems_left.is_empty() {
+    "everything"
+  } else {
+    "{@fixed} of {advisor.problems.size}"
+  }
+
+  live unfixed = desk.issue.items.filter(
+    item => advisor.problems_left.any(problem => problem.item_id == item.id)
+  )
+
+  <h3 id="advice-title">"Move {advisor.moves.size.with_noun("ad", "ads")} to fix {@outcome}"</h3>
+  <ol>
+    for at, move in advisor.moves key move.ad.id { <ProposedMove number={at + 1} move={move}/> }
+  </ol>
+  if not @unfixed.is_empty() {
+    <p class="note" id="unfixed">
+      "Still wrong afterward: {@unfixed.map(item => item.title).join(", ")}."
+    </p>
+  }
+  <footer>
+    <button aria-pressed={advisor.is_previewing} on.click={toggle_preview()}>
+      <Icon name={icons.eye}/>"Preview"
+    </button>
+    <button class="primary" on.click={advisor.apply()}>"Move the ads"</button>
+  </footer>
+}
+
+view ProposedMove(number: Int, move: Move) {
+  place = if move.follows is some(title) { "after {title}" } else { "at the front" }
+
+  <li>
+    <span class="move-number" aria-hidden="true">"{number}"</span>
+    <button class="plain move" on.click={show_move(move)}>
+      <strong>{move.ad.title}</strong>
+      <span class="note">"Page {move.from} to {move.to}, {place}"</span>
+    </button>
+    <button
+      class="ghost icon small"
+      aria-label="Pin {move.ad.title}"
+      data-tip="Pin this ad, and find another way"
+      on.click={advisor.pin(move.ad)}
+    >
+      <Icon name={icons.pin}/>
+    </button>
+  </li>
+}
+
+fn toggle_preview() {
+  advisor.set_preview(not advisor.is_previewing)
+  if advisor.is_previewing { workspace.open(:plan) }
+}
+
+fn show_move(move: Move) {
+  workspace.show_page(if advisor.is_previewing { move.to } else { move.from }, move.ad.id)
+}
