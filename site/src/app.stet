@@ -1,7 +1,9 @@
 // A running order for a manga weekly.
 import extra/panes { Pane, Panes }
 import widgets/shortcuts
+import widgets/toasts
 import widgets/tooltips
+import ./views/item_dialog { ItemDialog }
 import ./desk
 import ./views/masthead { Masthead }
 import ./views/checks { Checks }
@@ -9,12 +11,13 @@ import ./views/order { RunningOrder }
 import ./views/stage { Stage }
 import ./workspace
 
-const side_width = 310
+const lineup_width = 340
+const checks_width = 310
 
 const layout = [
-  Pane { label: "Lineup", size: side_width, least: 270 },
-  Pane { label: "Pages", least: 340 },
-  Pane { label: "Checks", size: side_width, least: 270 },
+  Pane { label: "Lineup", size: lineup_width, least: 270 },
+  Pane { label: "Pages", least: 320 },
+  Pane { label: "Checks", size: checks_width, least: 270 },
 ]
 
 type Command = undo | redo
@@ -39,13 +42,22 @@ view Page() {
     <main>
       if workspace.has_panes { <ThreePanes/> } else { <Stage width={workspace.window_width}/> }
     </main>
+    if workspace.editing is some(editing) {
+      <ItemDialog
+        key={editing.item.id}
+        item={editing.item}
+        is_new={editing.is_new}
+        on.close={workspace.stop_editing()}
+      />
+    }
+    <toasts.ToastList/>
     <tooltips.Tooltips/>
   </div>
 }
 
 view ThreePanes() {
   var sizes = List<Int>()
-  live sides = (@sizes.first() else side_width) + (@sizes.last() else side_width)
+  live sides = (@sizes.first() else lineup_width) + (@sizes.last() else checks_width)
 
   <Panes panes={layout} sizes={edit @sizes}>
     view pane(index) {

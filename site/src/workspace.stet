@@ -1,7 +1,9 @@
 // What the editor is looking at, and how much room there is for it. None of this is saved.
+import ./rules/item { Item, Kind }
 
 // A narrower window has no room for the side panes, which become tabs.
 const least_width_for_panes = 980
+const usual_chapter_pages = 19
 
 pub table Tab | label: Str | has_pane: Bool {
   lineup      | "Lineup"   | true
@@ -9,6 +11,9 @@ pub table Tab | label: Str | has_pane: Bool {
   checks      | "Checks"   | true
 }
 
+pub data Editing { item: Item, is_new: Bool }
+
+pub var editing: Editing? = none
 pub var window_width = Window.size().0
 var chosen_tab = Tab.plan
 
@@ -27,6 +32,16 @@ task follow_window {
 }
 
 pub fn open(wanted: Tab) { @chosen_tab = wanted }
+
+pub fn edit_item(item: Item) { @editing = Editing { item, is_new: false } }
+
+pub fn start_item(kind: Kind) {
+  title = if kind == :empty { "Held open" } else { "" }
+  item = Item { kind, title, pages: if kind == :chapter { usual_chapter_pages } else { 1 } }
+  @editing = Editing { item, is_new: true }
+}
+
+pub fn stop_editing() { @editing = none }
 
 // Scrolls the plan to a page, and points out the item on it for a moment.
 pub action show_page(number: Int, item_id: Int?) {

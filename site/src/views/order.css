@@ -40,12 +40,14 @@
   white-space: nowrap;
 }
 
+.pages:hover { text-decoration: underline }
+
 .order { gap: 3px }
 
 .order > :global(li) {
   min-height: 0;
   gap: 2px;
-  padding: 0 6px 0 2px;
+  padding: 0 2px;
   border-color: transparent;
   background: var(--desk);
   box-shadow: none;

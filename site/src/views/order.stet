@@ -1,6 +1,9 @@
 // The running order, as a list to drag into shape.
 import icons { Icon }
 import extra/sortable
+import widgets/menus
+import ../rules/item { Kind }
+import ../workspace
 import ../desk
 import ../rules/lineup { Placed }
 import ../rules/wording { page_range }
@@ -17,6 +20,12 @@ pub view RunningOrder() {
           "{@chapters.with_noun("chapter", "chapters")}, {@ads.with_noun("ad", "ads")}. Drag to reorder."
         </p>
       </hgroup>
+      <menus.Menu class="small">
+        view label() { <Icon name={icons.plus}/> "Add" }
+        for kind in Kind.all {
+          <menus.MenuItem on.click={workspace.start_item(kind)}>{kind.label}</menus.MenuItem>
+        }
+      </menus.Menu>
     </header>
     <div class="scrolls">
       if desk.issue.items.is_empty() { <p class="empty">"Add a chapter to begin."</p> }
@@ -39,7 +48,21 @@ view OrderRow(placed: Placed) {
       <span class="title">{item.title}</span>
       <Marks placed={placed}/>
     </div>
-    <span class="pages">{page_range(placed.first_page, placed.last_page())}</span>
+    <button
+      class="plain pages"
+      data-tip="Show in the plan"
+      disabled={placed.first_page > desk.issue.printed_pages()}
+      on.click={workspace.show_page(placed.first_page, item.id)}
+    >
+      {page_range(placed.first_page, placed.last_page())}
+    </button>
+    <button
+      class="ghost icon small"
+      aria-label="Edit {item.title}"
+      on.click={workspace.edit_item(item)}
+    >
+      <Icon name={icons.pencil}/>
+    </button>
   </div>
 }
 

@@ -1,0 +1,81 @@
+// What has been typed about an item, and whether that makes one.
+import unicode
+import ./item { Item, Kind, PageCount, max_pages, pictures_fit }
+
+pub data ItemForm {
+  kind: Kind,
+  title: Text,
+  author: Text,
+  pages: Text,
+  color_pages: Text,
+  pictures: List<PageCount>,
+  is_pinned: Bool,
+}
+
+pub data Mistake { message: Text }
+
+pub fn form_for(item: Item) -> ItemForm {
+  ItemForm {
+    kind: item.kind,
+    title: item.title,
+    author: item.author,
+    pages: "{item.pages}",
+    color_pages: "{item.color_pages}",
+    pictures: item.pictures,
+    is_pinned: item.is_pinned,
+  }
+}
+
+pub fn ItemForm.page_count(self) -> PageCount? { PageCount.of(try read_number(@pages)) }
+
+// A page can be in only one picture, so a new one takes the place of any that it overlaps.
+pub fn ItemForm.set_picture(edit self, first: PageCount, is_picture: Bool) {
+  @pictures.retain(other => (other - first).abs() > 1)
+  if is_picture { @pictures.push(first) }
+  @pictures.sort()
+}
+
+// Fields that the form hides for this kind of item are ignored.
+pub fn ItemForm.item(self, id: Int) -> Item fails Mistake {
+  title = unicode.trim(@title)
+  if title.is_empty() { fail Mistake { message: "Give it a title." } }
+  pages = @page_count()
+    else fail Mistake { message: "The page count has to be a whole number from 1 to {max_pages}." }
+  if @kind == :empty { return Item { id, kind: :empty, title, pages } }
+
+  color_pages = if @color_pages.is_blank() {
+    0
+  } else {
+    read_number(@color_pages) else fail color_mistake(pages)
+  }
+
+  if not (0 <= color_pages <= pages) { fail color_mistake(pages) }
+  if not pictures_fit(@pictures, pages) {
+    fail Mistake { message: "A picture runs past page {pages}. Turn it off, or add pages." }
+  }
+
+  Item {
+    id,
+    kind: @kind,
+    title,
+    author: if @kind == :chapter { unicode.trim(@author) } else { "" },
+    pages,
+    color_pages,
+    pictures: @pictures,
+    is_pinned: @kind == :ad and @is_pinned,
+  }
+}
+
+fn color_mistake(pages: Int) -> Mistake {
+  Mistake { message: "Color pages has to be a whole number from 0 to {pages}." }
+}
+
+// A Japanese keyboard often types full-width digits.
+fn read_number(typed: Str) -> Int? {
+  var plain: Text = unicode.trim(typed)
+  for digit, wide in ["０", "１", "２", "３", "４", "５", "６", "７", "８", "９"] {
+    plain = plain.replace(wide, "{digit}")
+  }
+
+  plain.to_int()
+}

@@ -1,0 +1,35 @@
+import ./helpers { chapter }
+
+const example = Item {
+  kind: :chapter,
+  title: "A",
+  author: "B",
+  pages: 19,
+  color_pages: 3,
+  pictures: [2, 18],
+}
+
+test "a form that's left alone gives the same item" { expect form_for(example).item(0) == example }
+
+test "full-width digits are numbers" {
+  expect ItemForm { ..form_for(example), pages: "２１　" }.item(0).pages == 21
+}
+
+test "numbers that make no sense are refused" {
+  typed = each("-1", "2.5", "two", "121", "1 9")
+  expect ItemForm { ..form_for(chapter("A", 19)), pages: typed }.item(0) fails Mistake { .. }
+  expect ItemForm { ..form_for(example), color_pages: typed }.item(0) fails Mistake { .. }
+}
+
+test "a new picture replaces those that it overlaps" {
+  var form = form_for(chapter("A", 9, pictures: [1, 3, 7]))
+  form.set_picture(2, true)
+  expect form.pictures == [2, 7]
+  form.set_picture(7, false)
+  expect form.pictures == [2]
+}
+
+test "empty pages have no color or pictures" {
+  expect ItemForm { ..form_for(example), kind: :empty }.item(0)
+    == Item { kind: :empty, title: "A", pages: 19 }
+}

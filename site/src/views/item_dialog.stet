@@ -1,0 +1,123 @@
+// The dialog that adds an item, or changes or removes one.
+import widgets/dialog
+import widgets/toasts
+import ../desk
+import ../rules/issue { max_items }
+import ../rules/item { Item, Kind }
+import ../rules/item_form { ItemForm, Mistake, form_for }
+
+// `item` is how it was when the dialog opened, or what a new one starts from.
+pub view ItemDialog(item: Item, is_new: Bool, on.close) {
+  var form = form_for(item)
+  var position: Size = desk.issue.items.size
+  var mistake: Text? = none
+
+  fn submit() {
+    {
+      made = @form.item(item.id)
+      if is_new { add(made, @position) } else { update(item, made) }
+      on.close()
+    } catch found {
+      @mistake = found.message
+    }
+  }
+
+  fn remove() {
+    desk.change(it => it.remove_item(item.id))
+    toasts.show("Removed {item.title}. Undo brings it back.")
+    on.close()
+  }
+
+  // A stray click outside shouldn't throw away a form that's half filled.
+  <dialog.AlertDialog aria-labelledby="item-title" on.close={on.close()}>
+    <form on.submit={submit()} on.input={@mistake = none}>
+      <h2 id="item-title">
+        if is_new { "Add to the lineup" } else { "Edit {item.title}" }
+      </h2>
+      <Fields form={edit @form}/>
+      if is_new { <PlaceChoice position={edit @position}/> }
+      if @mistake is some(message) { <p class="alert danger" role="alert">{message}</p> }
+      <footer>
+        if not is_new {
+          <button type="button" class="ghost danger remove" on.click={remove()}>"Remove"</button>
+        }
+        <button type="button" on.click={on.close()}>"Cancel"</button>
+        <button class="primary">"Save"</button>
+      </footer>
+    </form>
+  </dialog.AlertDialog>
+}
+
+fn add(item: Item, position: Size) {
+  desk.change(it => { it.add_item(item, position) }) catch _ {
+    fail Mistake { message: "An issue can have at most {max_items} items." }
+  }
+}
+
+fn update(opened: Item, changed: Item) {
+  if not desk.issue.items.has(opened) {
+    fail Mistake { message: "Another tab has changed or removed this. Cancel, and look again." }
+  }
+
+  desk.change(it => it.update_item(changed))
+}
+
+view Fields(edit form: ItemForm) {
+  <div class="fields">
+    <label>"Title" <input autofocus maxlength="80" value={edit @form.title}/></label>
+    if @form.kind == :chapter {
+      <label>"Author" <input maxlength="80" value={edit @form.author}/></label>
+    }
+  </div>
+  <div class="fields">
+    <label class="kind">
+      "Kind"
+      <select value={edit @form.kind}>
+        for kind in Kind.all { <option value={kind.name}>{kind.label}</option> }
+      </select>
+    </label>
+    <label>"Page count" <input inputmode="numeric" value={edit @form.pages}/></label>
+    if @form.kind != :empty {
+      <label>"Color pages" <input inputmode="numeric" value={edit @form.color_pages}/></label>
+    }
+  </div>
+  if @form.kind != :empty { <PictureChoice form={edit @form}/> }
+  if @form.kind == :ad {
+    <label>
+      <input type="checkbox" checked={edit @form.is_pinned}/>"Pinned, so that no proposal moves it"
+    </label>
+  }
+}
+
+view PictureChoice(edit form: ItemForm) {
+  // A picture that no longer fits stays on show, so that it can be turned off.
+  live last = max((@form.page_count() else 1) - 1, @form.pictures.last() else 0)
+
+  if @last == 0 { return }
+  <fieldset>
+    <legend>"Two-page pictures, counting from its own first page"</legend>
+    <div class="pairs">
+      for first in 1..=@last {
+        is_picture = @form.pictures.has(first)
+        <button
+          type="button"
+          class="small"
+          aria-pressed={is_picture}
+          on.click={@form.set_picture(first, not is_picture)}
+        >
+          "{first}–{first + 1}"
+        </button>
+      }
+    </div>
+  </fieldset>
+}
+
+view PlaceChoice(edit position: Size) {
+  <label>
+    "Place"
+    <select value={edit @position}>
+      <option value="0">"At the front"</option>
+      for at, other in desk.issue.items { <option value="{at + 1}">"After {other.title}"</option> }
+    </select>
+  </label>
+}

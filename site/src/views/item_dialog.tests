@@ -1,0 +1,94 @@
+import test_tabs { BrowserTab, css, open_tab, role, wait }
+import ../rules/helpers { ad, chapter, issue_of, newsprint }
+import ../steps { lineup, on_page, open_issue, totals, verdict }
+
+with test_tabs
+
+fn open_small_issue() -> BrowserTab {
+  open_issue(issue_of([chapter("A", 5, pictures: [4]), ad("Soda")], [newsprint(12)]))
+}
+
+fn start_adding(tab: BrowserTab, kind: Str) {
+  tab.click("Add")
+  tab.click(kind)
+}
+
+fn mistakes(tab: BrowserTab) -> List<Text> { tab.texts(css("dialog .alert")) }
+
+test "a chapter is added in the chosen place, with its color and its picture" {
+  tab = open_small_issue()
+  start_adding(tab, "Chapter")
+  tab.type("Title", "B")
+  tab.type("Page count", "4")
+  tab.type("Color pages", "1")
+  tab.click("2–3")
+  tab.type("Place", "After A")
+  tab.click("Save")
+  expect lineup(tab) == ["A 1–5", "B 6–9", "Soda 10"]
+  expect on_page(tab, 6) == "B, page 1, wrong paper"
+    and on_page(tab, 7) == "B, page 2, split picture"
+}
+
+test "a form that's refused or canceled changes nothing, and isn't remembered" {
+  tab = open_small_issue()
+  start_adding(tab, "Chapter")
+  tab.type("Page count", "7")
+  tab.click("Save")
+  expect mistakes(tab) == ["Give it a title."]
+  tab.press("escape")
+  expect tab.is_disabled("Undo")
+  start_adding(tab, "Advertisement")
+  expect tab.value("Page count") == "1" and mistakes(tab).is_empty()
+}
+
+test "a chapter can't be shortened through its picture" {
+  tab = open_small_issue()
+  tab.click("Edit A")
+  tab.type("Page count", "4")
+  tab.click("Save")
+  expect mistakes(tab) == ["A picture runs past page 4. Turn it off, or add pages."]
+  tab.click("4–5")
+  tab.click("Save")
+  expect lineup(tab) == ["A 1–4", "Soda 5"]
+}
+
+test "a late chapter's pages can be held open, or removed" {
+  tab = open_small_issue()
+  tab.click("Edit A")
+  tab.type("Kind", "Empty pages")
+  tab.click("Save")
+  expect on_page(tab, 1) == "Empty" and totals(tab) == "12 pages printed: 1 filled, 11 empty"
+  tab.click("Edit A")
+  tab.click("Remove")
+  expect lineup(tab) == ["Soda 1"]
+}
+
+test "a lineup that's too long adds no pages, and says what doesn't fit" {
+  tab = open_small_issue()
+  tab.click("Edit A")
+  tab.type("Page count", "12")
+  tab.click("Save")
+  expect verdict(tab) == "1 problem" and tab.count(css(".page")) == 12
+  expect tab.texts(css("#too-long strong")) == ["1 page too long."]
+  expect tab.texts(css(".order-row:has(.fault) .title")) == ["Soda"]
+}
+
+test "a form doesn't overwrite what another tab did while it was open" {
+  first = open_small_issue()
+  second = open_tab("/")
+  first.click("Edit A")
+  second.click("Edit A")
+  second.type("Page count", "7")
+  second.click("Save")
+  wait(1s)
+  first.click("Save")
+  expect mistakes(first) == ["Another tab has changed or removed this. Cancel, and look again."]
+  expect lineup(second) == ["A 1–7", "Soda 8"]
+}
+
+test "a full issue says why it takes no more" {
+  tab = open_issue(issue_of(List.filled(150, ad("Soda")), []))
+  start_adding(tab, "Empty pages")
+  tab.click("Save")
+  expect mistakes(tab) == ["An issue can have at most 150 items."]
+}
