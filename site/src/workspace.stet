@@ -9,6 +9,7 @@ pub table Tab | label: Str | has_pane: Bool {
   lineup      | "Lineup"   | true
   plan        | "Pages"    | false
   checks      | "Checks"   | true
+  bundles     | "Bundles"  | false
 }
 
 pub data Editing { item: Item, is_new: Bool }

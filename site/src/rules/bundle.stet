@@ -5,6 +5,8 @@ pub const max_pages = 64
 // A folded sheet has four pages, so a bundle can't have a number in between.
 pub type BundleSize = Int where 4 <= it <= max_pages and it % 4 == 0
 
+pub const sizes: List<BundleSize> = List.filled_by(max_pages / 4, sheets => (sheets + 1) * 4)
+
 // Only `color` takes color ink. The others are the tinted newsprints of a weekly.
 pub table Paper | label: Str {
   color         | "Color paper"
@@ -16,6 +18,11 @@ pub table Paper | label: Str {
 }
 
 pub data Bundle { key id: Int = 0, pages: BundleSize, paper: Paper }
+
+// The smallest size that holds this many pages, or else the largest there is.
+pub fn size_for(pages: Int) -> BundleSize {
+  sizes.first_where(size => size >= pages) else max_pages
+}
 
 // How many pages the bundles before the one at this position have.
 pub fn printed_before(bundles: [Bundle], at: Size) -> Int {

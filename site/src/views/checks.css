@@ -2,6 +2,8 @@
 
 h2.faulty { color: var(--red-pencil) }
 
+#too-long { display: grid; gap: 8px }
+
 .problems { margin: 0; padding: 0; list-style: none }
 .problems:not(:has(li)) { display: none }
 .problems li { margin: 0 }

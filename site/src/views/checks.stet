@@ -3,7 +3,8 @@ import icons { Icon }
 import ../advisor
 import ./advice { Advice }
 import ../desk
-import ../rules/bundle { papers_of }
+import ../rules/bundle { papers_of, size_for }
+import ./bundles { add_bundle }
 import ../rules/problems { is_ready }
 import ../rules/wording { explain, name_fault }
 import ../workspace
@@ -40,11 +41,14 @@ view Verdict() {
 }
 
 view TooLong() {
+  size = size_for(desk.draft.pages_over())
+
   <div class="alert danger" id="too-long">
     <p>
       <strong>"{desk.draft.pages_over().with_noun("page", "pages")} too long. "</strong>
       "Take something out, or print more pages. No ads are proposed until it fits."
     </p>
+    <button class="primary" on.click={add_bundle(size, :white)}>"Add a bundle of {size}"</button>
   </div>
 }
 

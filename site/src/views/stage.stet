@@ -3,6 +3,7 @@ import widgets/tabs
 import ../advisor
 import ../desk
 import ../workspace
+import ./bundles { Bundles }
 import ./checks { Checks }
 import ./order { RunningOrder }
 import ./plan { PagePlan }
@@ -26,6 +27,7 @@ pub view Stage(width: Int) {
         :lineup => <RunningOrder/>
         :plan => <PlanTab width={width}/>
         :checks => <Checks/>
+        :bundles => <div class="scrolls"><Bundles/></div>
       }
     </tabs.Panel>
   </div>

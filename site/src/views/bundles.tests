@@ -1,0 +1,37 @@
+import test_tabs { BrowserTab, css, role }
+import ../rules/helpers { chapter, color_paper, issue_of, newsprint }
+import ../steps { move, open_issue, totals, verdict }
+
+with test_tabs
+
+fn open_bundles() -> BrowserTab {
+  tab = open_issue(issue_of([chapter("A", 10, color: 1)], [color_paper(4), newsprint(8)]))
+  tab.click(role(:tab, "Bundles"))
+  tab
+}
+
+test "the page total follows the bundles as they're resized, added and removed" {
+  tab = open_bundles()
+  tab.type("Size of bundle 1", "16 pages")
+  tab.click("Add newsprint")
+  expect tab.texts(css(".bundle small")) == ["1–16", "17–24", "25–56"]
+  tab.click("Remove bundle 2")
+  expect tab.texts(css("#bundle-total")) == ["48 pages, for a lineup of 10"]
+  tab.click(role(:tab, "Pages"))
+  expect tab.count(css(".page")) == 48
+}
+
+test "moving a bundle or changing its paper changes where color can go" {
+  tab = open_bundles()
+  expect verdict(tab) == "No problems"
+  move(tab, "4 pages of Color paper", 1)
+  expect verdict(tab) == "1 problem"
+  tab.type("Paper of bundle 1", "Color paper")
+  expect verdict(tab) == "No problems"
+}
+
+test "a lineup that's too long is offered the smallest bundle that holds the rest" {
+  tab = open_issue(issue_of([chapter("A", 9)], [newsprint(4)]))
+  tab.click("Add a bundle of 8")
+  expect verdict(tab) == "No problems" and totals(tab) == "12 pages printed: 9 filled, 3 empty"
+}
