@@ -68,3 +68,12 @@
   font-size: 12px;
   font-weight: 700;
 }
+
+/* Panes that scroll would be cut off on paper, so a printout is the contents list alone. */
+.printout { display: none }
+
+@media print {
+  .app { display: block; height: auto; background: none }
+  .app > header, .app > main { display: none }
+  .printout { display: block }
+}

@@ -3,6 +3,7 @@ import extra/panes { Pane, Panes }
 import widgets/shortcuts
 import widgets/toasts
 import widgets/tooltips
+import ./views/contents_page { ContentsSheet }
 import ./views/item_dialog { ItemDialog }
 import ./desk
 import ./views/masthead { Masthead }
@@ -42,6 +43,7 @@ view Page() {
     <main>
       if workspace.has_panes { <ThreePanes/> } else { <Stage width={workspace.window_width}/> }
     </main>
+    <div class="printout"><ContentsSheet/></div>
     if workspace.editing is some(editing) {
       <ItemDialog
         key={editing.item.id}

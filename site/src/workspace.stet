@@ -10,6 +10,7 @@ pub table Tab | label: Str | has_pane: Bool {
   plan        | "Pages"    | false
   checks      | "Checks"   | true
   bundles     | "Bundles"  | false
+  contents    | "Contents" | false
 }
 
 pub data Editing { item: Item, is_new: Bool }

@@ -15,9 +15,11 @@ pub type Issue {
   pub readonly bundles: List<Bundle> = [],
 }
   claim @items.size <= max_items and @bundles.size <= max_bundles
+  // allow(slow-guard): The claim above keeps the list short.
   claim every later, item in @items {
     every earlier in 0..later { @items[earlier].id != item.id }
   }
+  // allow(slow-guard): The first claim keeps this list short too.
   claim every later, bundle in @bundles {
     every earlier in 0..later { @bundles[earlier].id != bundle.id }
   }

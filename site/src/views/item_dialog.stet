@@ -3,7 +3,7 @@ import widgets/dialog
 import widgets/toasts
 import ../desk
 import ../rules/issue { max_items }
-import ../rules/item { Item, Kind }
+import ../rules/item { Item, Kind, PageCount }
 import ../rules/item_form { ItemForm, Mistake, form_for }
 
 // `item` is how it was when the dialog opened, or what a new one starts from.
@@ -98,7 +98,7 @@ view PictureChoice(edit form: ItemForm) {
     <legend>"Two-page pictures, counting from its own first page"</legend>
     <div class="pairs">
       for first in 1..=@last {
-        is_picture = @form.pictures.has(first)
+        is_picture = @form.pictures.has(PageCount(first))
         <button
           type="button"
           class="small"

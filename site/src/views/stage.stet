@@ -5,6 +5,7 @@ import ../desk
 import ../workspace
 import ./bundles { Bundles }
 import ./checks { Checks }
+import ./contents_page { ContentsTab }
 import ./order { RunningOrder }
 import ./plan { PagePlan }
 
@@ -28,6 +29,7 @@ pub view Stage(width: Int) {
         :plan => <PlanTab width={width}/>
         :checks => <Checks/>
         :bundles => <div class="scrolls"><Bundles/></div>
+        :contents => <div class="scrolls"><ContentsTab/></div>
       }
     </tabs.Panel>
   </div>

@@ -1,0 +1,67 @@
+// The contents list, which has the chapters and features but not the advertisements.
+import ./issue { Issue }
+import ./item { Item }
+import ./layout { lay_out, pages_before }
+import ./lineup { Placed, lineup_of }
+
+// `page` is none for an item that starts past the last printed page. `opens_in_color` is true only
+// if the color will really print.
+pub data Entry { item: Item, page: Size?, opens_in_color: Bool }
+
+pub fn contents_of(issue: Issue) -> List<Entry> {
+  claim result.map(entry => entry.item)
+    == issue.items.filter(item => item.kind is :chapter | :feature)
+
+  claim every entry in result {
+    any at in 0..issue.items.size { leads_to(entry, issue, at) }
+  }
+
+  total = issue.printed_pages()
+  var entries = List<Entry>()
+  for position, placed in lineup_of(issue) {
+    invariant every made in entries {
+      any at in 0..issue.items.size { leads_to(made, issue, at) }
+    }
+
+    if placed.item.kind is :chapter | :feature {
+      next = entry_for(placed, total)
+      prove leads_to(next, issue, position)
+      entries.push(next)
+    }
+  }
+
+  entries
+}
+
+// A reader who turns to the entry's page finds its item's first page there. It has no page only if
+// the paper has run out by then.
+spec fn leads_to(entry: Entry, issue: Issue, at: Size) -> Bool {
+  pages = lay_out(issue)
+  entry.item == issue.items[at] and match entry.page {
+    some(number) => 1 <= number <= pages.size and pages[number - 1].holds == :part(at, 1)
+    none => pages_before(issue.items, at) >= pages.size
+  }
+}
+
+fn entry_for(placed: Placed, total: Size) -> Entry {
+  Entry {
+    item: placed.item,
+    page: if placed.first_page <= total { placed.first_page } else { none },
+    opens_in_color: placed.item.color_pages > 0 and not placed.faults.has(:wrong_paper),
+  }
+}
+
+pub fn Entry.page_text(self) -> Text {
+  if @page is some(number) { "{number}" } else { "—" }
+}
+
+// The issue's name, and then a line for each entry, with tabs between its columns.
+pub fn contents_text(issue: Issue) -> Text {
+  var text = "{issue.name}\n"
+  for entry in contents_of(issue) {
+    note = if entry.opens_in_color { "\tColor" } else { "" }
+    text += "{entry.page_text()}\t{entry.item.title}\t{entry.item.author}{note}\n"
+  }
+
+  text
+}

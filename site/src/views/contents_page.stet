@@ -1,0 +1,56 @@
+// The contents list, set as a page to print or copy.
+import browser
+import icons { Icon }
+import widgets/toasts
+import ../desk
+import ../rules/contents { contents_of, contents_text }
+
+pub view ContentsTab() {
+  <div class="contents-tab">
+    <div class="row">
+      <button on.click={copy_contents()}><Icon name={icons.clipboard}/>"Copy as text"</button>
+      <button on.click={Window.print()}><Icon name={icons.printer}/>"Print"</button>
+    </div>
+    <ContentsSheet/>
+  </div>
+}
+
+pub view ContentsSheet() {
+  live entries = contents_of(desk.draft)
+
+  <article class="contents light">
+    <header>
+      <h2>"Contents"</h2>
+      <p>{desk.draft.name}</p>
+    </header>
+    if desk.problem_count > 0 {
+      <p class="draft">
+        "Draft: with {desk.problem_count.with_noun("problem", "problems")} to fix, these numbers may change."
+      </p>
+    }
+    if @entries.is_empty() {
+      <p class="empty">"Chapters and features will be listed here."</p>
+    }
+    <ol>
+      for entry in @entries key entry.item.id {
+        <li data-kind={entry.item.kind}>
+          <span class="page-number">{entry.page_text()}</span>
+          <span class="title">{entry.item.title}</span>
+          if entry.opens_in_color { <span class="color-note">"Color"</span> }
+          <span class="leader"></span>
+          <span class="author">{entry.item.author}</span>
+        </li>
+      }
+    </ol>
+  </article>
+}
+
+action copy_contents() {
+  skip if running
+
+  if await Clipboard.write(contents_text(desk.issue)) {
+    toasts.show("Copied the contents.", kind: :success)
+  } else {
+    toasts.show("This browser wouldn't copy the contents.", kind: :error)
+  }
+}
