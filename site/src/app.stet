@@ -5,7 +5,10 @@ import widgets/toasts
 import widgets/tooltips
 import ./views/contents_page { ContentsSheet }
 import ./views/item_dialog { ItemDialog }
+import ./advisor
 import ./desk
+import ./rules/facing { turns_to }
+import ./views/reader { Reader }
 import ./views/masthead { Masthead }
 import ./views/checks { Checks }
 import ./views/order { RunningOrder }
@@ -50,6 +53,14 @@ view Page() {
         item={editing.item}
         is_new={editing.is_new}
         on.close={workspace.stop_editing()}
+      />
+    }
+    if workspace.reading is some(number) {
+      <Reader
+        key={number}
+        issue={advisor.shown}
+        first_turns={turns_to(number)}
+        on.close={workspace.stop_reading()}
       />
     }
     <toasts.ToastList/>

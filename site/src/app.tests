@@ -5,18 +5,18 @@ with test_tabs
 test "the plan shows every printed page once, and marks the spare ones empty" {
   tab = open_tab("/")
   expect tab.texts(css(".folio")) == List.filled_by(408, index => "{index + 1}")
-  expect tab.is_visible(role(:img, "Page 5: Thunder Ronin, page 1"))
-  expect tab.is_visible(role(:img, "Page 57: Last Serve!, page 8, split picture"))
-  expect tab.is_visible(role(:img, "Page 241: Paper Crane War, page 3, wrong paper"))
-  expect tab.is_visible(role(:img, "Page 406: Contents & Next Week, page 2"))
-  expect tab.is_visible(role(:img, "Page 407: Empty"))
+  expect tab.is_visible(role(:button, "Page 5: Thunder Ronin, page 1"))
+  expect tab.is_visible(role(:button, "Page 57: Last Serve!, page 8, split picture"))
+  expect tab.is_visible(role(:button, "Page 241: Paper Crane War, page 3, wrong paper"))
+  expect tab.is_visible(role(:button, "Page 406: Contents & Next Week, page 2"))
+  expect tab.is_visible(role(:button, "Page 407: Empty"))
 }
 
 test "the pages run from right to left, and a picture's halves touch" {
   tab = open_tab("/")
-  first = tab.bounding_box(role(:img, "Page 2: Star Forge VII, page 1"))
-  second = tab.bounding_box(role(:img, "Page 3: Star Forge VII, page 2"))
-  overleaf = tab.bounding_box(role(:img, "Page 4: Ramune Fizz, page 1"))
+  first = tab.bounding_box(role(:button, "Page 2: Star Forge VII, page 1"))
+  second = tab.bounding_box(role(:button, "Page 3: Star Forge VII, page 2"))
+  overleaf = tab.bounding_box(role(:button, "Page 4: Ramune Fizz, page 1"))
   expect (first.x - (second.x + second.width)).abs() < 1.0
   expect second.x - (overleaf.x + overleaf.width) > 4.0
 }

@@ -19,6 +19,9 @@ pub var editing: Editing? = none
 pub var window_width = Window.size().0
 var chosen_tab = Tab.plan
 
+// The page that the reader was opened at, while it's open.
+pub var reading: Size? = none
+
 // The id of the item that the plan is pointing out.
 pub var spotlight: Int? = none
 
@@ -44,6 +47,10 @@ pub fn start_item(kind: Kind) {
 }
 
 pub fn stop_editing() { @editing = none }
+
+pub fn read_from(number: Size) { @reading = number }
+
+pub fn stop_reading() { @reading = none }
 
 // Scrolls the plan to a page, and points out the item on it for a moment.
 pub action show_page(number: Int, item_id: Int?) {

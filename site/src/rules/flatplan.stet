@@ -32,6 +32,8 @@ pub data Row { openings: List<Opening>, items: List<Run>, bundles: List<Run> }
 
 pub fn Tile.is_on_wrong_paper(self) -> Bool { @is_color and @paper != :color }
 
+pub fn Tile.is_faulty(self) -> Bool { @is_split or @is_on_wrong_paper() }
+
 pub fn Tile.caption(self) -> Text {
   if @art == :empty { return "Empty" }
 
@@ -39,6 +41,10 @@ pub fn Tile.caption(self) -> Text {
   if @is_split { caption += ", split picture" }
   if @is_on_wrong_paper() { caption += ", wrong paper" }
   caption
+}
+
+pub fn Opening.starts_picture(self) -> Bool {
+  @right?.art == Art.first_half or @left?.art == Art.first_half
 }
 
 pub fn tiles_of(issue: Issue) -> List<Tile> {

@@ -40,6 +40,8 @@
   position: relative;
   display: block;
   min-width: 0;
+  border-radius: 0;
+  cursor: zoom-in;
   scroll-margin-top: 130px;
   transition: background 0.3s, box-shadow 0.3s;
 }

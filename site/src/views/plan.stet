@@ -36,8 +36,8 @@ view PlanRow(issue: Issue, row: Row) {
     }
     for opening in row.openings {
       <div class="opening">
-        <PlanPage tile={opening.right}/>
-        <PlanPage tile={opening.left}/>
+        <Side tile={opening.right}/>
+        <Side tile={opening.left}/>
       </div>
     }
     for run in row.bundles {
@@ -58,23 +58,29 @@ view PlanRow(issue: Issue, row: Row) {
   </div>
 }
 
-view PlanPage(tile: Tile?) {
-  if tile is some(shown) {
-    <div
-      id="page-{shown.number}"
-      class="page"
-      class.lit={shown.item_id is some(id) and workspace.spotlight == id}
-      role="img"
-      aria-label="Page {shown.number}: {shown.caption()}"
-    >
-      <Sketch tile={shown}/>
-      if shown.page == 1
-          and advisor.moves.find_where(move => move.ad.id == shown.item_id) is some(at) {
-        <span class="move-number">"{at + 1}"</span>
-      }
-      <span class="folio">"{shown.number}"</span>
-    </div>
+view Side(tile: Tile?) {
+  if tile is some(printed) {
+    <PlanPage tile={printed}/>
   } else {
     <span class="cover">"cover"</span>
   }
+}
+
+// Hundreds of tab stops would be a trap, so the keyboard's way in is the Leaf through button.
+view PlanPage(tile: Tile) {
+  <button
+    id="page-{tile.number}"
+    class="plain page"
+    class.lit={tile.item_id is some(id) and workspace.spotlight == id}
+    tabindex="-1"
+    aria-label="Page {tile.number}: {tile.caption()}"
+    data-tip={tile.caption()}
+    on.click={workspace.read_from(tile.number)}
+  >
+    <Sketch tile={tile}/>
+    if tile.page == 1 and advisor.moves.find_where(move => move.ad.id == tile.item_id) is some(at) {
+      <span class="move-number">"{at + 1}"</span>
+    }
+    <span class="folio">"{tile.number}"</span>
+  </button>
 }

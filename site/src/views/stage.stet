@@ -1,4 +1,5 @@
 // The middle of the window, with a tab for each way of looking at the issue.
+import icons { Icon }
 import widgets/tabs
 import ../advisor
 import ../desk
@@ -36,6 +37,16 @@ pub view Stage(width: Int) {
 }
 
 view PlanTab(width: Int) {
+  <div class="overview">
+    <p><Icon name={icons.arrow_left}/>"Reads right to left. Pages that touch face each other."</p>
+    <button
+      class="small"
+      disabled={desk.issue.bundles.is_empty()}
+      on.click={workspace.read_from(1)}
+    >
+      <Icon name={icons.book_open}/>"Leaf through"
+    </button>
+  </div>
   <div class="scrolls"><PagePlan issue={advisor.shown} width={width}/></div>
   if advisor.is_previewing {
     <div class="preview-bar" role="status">
