@@ -3,7 +3,7 @@ import icons { Icon }
 import widgets/dialog
 import ../rules/flatplan { Tile, openings_of }
 import ../rules/issue { Issue }
-import ./sketch
+import ./sketch { Sketch }
 
 pub view Reader(issue: Issue, first_turns: Size, on.close) {
   var turns: Int = first_turns
@@ -61,7 +61,7 @@ pub view Reader(issue: Issue, first_turns: Size, on.close) {
 view Leaf(tile: Tile?) {
   <figure>
     if tile is some(shown) {
-      <div class="leaf"><sketch.Sketch tile={shown}/></div>
+      <div class="leaf"><Sketch tile={shown}/></div>
       <figcaption class.faulty={shown.is_faulty()}>
         <b>"{shown.number}"</b>
         <span>{shown.caption()}</span>

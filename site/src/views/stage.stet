@@ -7,6 +7,7 @@ import ../workspace
 import ./bundles { Bundles }
 import ./checks { Checks }
 import ./contents_page { ContentsTab }
+import ./edge { Edge }
 import ./order { RunningOrder }
 import ./plan { PagePlan }
 
@@ -46,6 +47,7 @@ view PlanTab(width: Int) {
     >
       <Icon name={icons.book_open}/>"Leaf through"
     </button>
+    <Edge issue={advisor.shown}/>
   </div>
   <div class="scrolls"><PagePlan issue={advisor.shown} width={width}/></div>
   if advisor.is_previewing {
