@@ -19,7 +19,7 @@ test "the sample's proposal fixes everything, moves no chapter, and is one step 
   chapters = tab.texts(css(".order-row[data-kind=chapter] .title"))
   expect tab.is_visible("Move 2 ads to fix everything")
   tab.click("Move the ads")
-  expect verdict(tab) == "No problems" and tab.count(css(".faulty, .advice")) == 0
+  expect verdict(tab) == "No problems" and tab.count(css(".plan .faulty, .advice")) == 0
   expect tab.texts(css(".order-row[data-kind=chapter] .title")) == chapters
   tab.click("Undo")
   expect verdict(tab) == "4 problems"

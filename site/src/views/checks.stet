@@ -6,10 +6,13 @@ import ../desk
 import ../rules/bundle { papers_of, size_for }
 import ./bundles { add_bundle }
 import ../rules/problems { is_ready }
-import ../rules/wording { explain, name_fault }
+import ../rules/wording { explain, name_fault, name_pages }
+import ./legend { Legend }
 import ../workspace
 
 pub view Checks() {
+  live is_passed = is_ready(desk.draft) and not desk.draft.items.is_empty()
+
   <section class="sidebar" aria-labelledby="verdict">
     <header>
       <Verdict/>
@@ -17,7 +20,10 @@ pub view Checks() {
     <div class="scrolls checks" tabindex="-1">
       if desk.draft.pages_over() > 0 { <TooLong/> }
       if desk.issue.pages_over() == 0 and not advisor.problems.is_empty() { <Advice/> }
+      if @is_passed { <Passed/> }
       <ProblemList/>
+      <EmptyPages/>
+      <Legend/>
     </div>
   </section>
 }
@@ -38,6 +44,26 @@ view Verdict() {
       "{@printed.with_noun("page", "pages")} printed: {@printed - @empty} filled, {@empty} empty"
     </p>
   </hgroup>
+}
+
+view Passed() {
+  <div class="passed">
+    <span class="stamp" aria-hidden="true">"Passed"</span>
+    <p>"Everything fits, every picture faces, and all color is on color paper."</p>
+    <button class="primary" on.click={workspace.open(:contents)}>"See the contents"</button>
+  </div>
+}
+
+view EmptyPages() {
+  first = desk.empty_pages.first() else return
+
+  <p class="detail" id="empty-pages">
+    "Nothing is printed on "
+    <button class="link" on.click={workspace.show_page(first, none)}>
+      {name_pages(desk.empty_pages)}
+    </button>
+    "."
+  </p>
 }
 
 view TooLong() {

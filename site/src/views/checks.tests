@@ -23,6 +23,10 @@ test "the problems can be fixed by hand" {
   expect verdict(tab) == "2 problems"
   move(tab, "Pocket Dictionary", 2)
   expect verdict(tab) == "No problems" and tab.count(css(".problem")) == 0
+  expect tab.texts(css("#empty-pages button")) == ["pages 407–408"]
+  tab.click("See the contents")
+  expect tab.texts(css(".contents-tab .page-number"))[..7]
+    == ["1", "5", "31", "51", "71", "90", "107"]
 }
 
 test "pressing a problem scrolls to its item, and lights it for a moment" {
