@@ -1,5 +1,6 @@
 // A running order for a manga weekly.
 import extra/panes { Pane, Panes }
+import widgets/dialog
 import widgets/shortcuts
 import widgets/toasts
 import widgets/tooltips
@@ -63,6 +64,7 @@ view Page() {
         on.close={workspace.stop_reading()}
       />
     }
+    <dialog.ConfirmDialog/>
     <toasts.ToastList/>
     <tooltips.Tooltips/>
   </div>

@@ -11,8 +11,8 @@ pub type Full = of_items | of_bundles
 
 pub type Issue {
   pub name: Text,
-  pub readonly items: List<Item> = [],
-  pub readonly bundles: List<Bundle> = [],
+  pub readonly items: List<Item>,
+  pub readonly bundles: List<Bundle>,
 }
   claim @items.size <= max_items and @bundles.size <= max_bundles
   // allow(slow-guard): The claim above keeps the list short.
@@ -26,7 +26,10 @@ pub type Issue {
 
 pub Issue is Json { is_saved = true }
 
-pub fn Issue.new(name: Str) -> Issue { Issue { name } }
+pub fn Issue.new(name: Str) -> Issue { Issue { name, items: [], bundles: [] } }
+
+// Another week's issue, which has the same bundles and nothing in them.
+pub fn Issue.emptied(self, name: Str) -> Issue { Issue { ..self, name, items: [] } }
 
 pub fn Issue.printed_pages(self) -> Size { @bundles.sum(bundle => bundle.pages) }
 

@@ -2,6 +2,7 @@
 import icons { Icon }
 import unicode
 import ../desk
+import ./issue_menu { IssueMenu }
 
 pub view Masthead() {
   <header>
@@ -35,6 +36,7 @@ pub view Masthead() {
       >
         <Icon name={icons.redo_2}/>
       </button>
+      <IssueMenu/>
     </div>
     if desk.is_unreadable {
       <p class="alert danger" role="alert">
