@@ -1,5 +1,6 @@
 // The proposal for the issue as it stands, and whether the plan is previewing it.
 import ./desk
+import ./rules/hint { hint_for }
 import ./rules/issue { Issue }
 import ./rules/item { Item }
 import ./rules/problems { problems_in }
@@ -14,6 +15,7 @@ pub live problems = problems_in(desk.issue)
 // The issue after the proposal, or as it is if there's none.
 live proposed: Issue = @advice.proposal?.issue else desk.issue
 pub live problems_left = problems_in(@proposed)
+pub live color_hint = hint_for(desk.issue, @problems_left)
 
 // A drag needs the plan for itself.
 pub live is_previewing = @wants_preview and not desk.is_dragging

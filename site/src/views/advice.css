@@ -35,3 +35,6 @@ li { display: flex; align-items: center; gap: 8px; margin: 0 }
 
 footer { display: flex; gap: 8px }
 footer .primary { flex: 1 }
+
+.hint { display: grid; gap: 8px; padding-top: 10px; border-top: 1px dashed var(--blue-pencil) }
+.hint button { height: auto; white-space: normal }

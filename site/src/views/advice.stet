@@ -2,6 +2,7 @@
 import icons { Icon }
 import ../advisor
 import ../desk
+import ../rules/hint { Hint }
 import ../rules/proposal { Move }
 import ../workspace
 
@@ -13,6 +14,7 @@ pub view Advice() {
         "There are too many ways to place these ads to try them all, so a better one may exist."
       </p>
     }
+    if advisor.color_hint is some(found) { <ColorHint hint={found}/> }
   </section>
 }
 
@@ -53,13 +55,11 @@ view Proposal() {
 }
 
 view ProposedMove(number: Int, move: Move) {
-  place = if move.follows is some(title) { "after {title}" } else { "at the front" }
-
   <li>
     <span class="move-number" aria-hidden="true">"{number}"</span>
     <button class="plain move" on.click={show_move(move)}>
       <strong>{move.ad.title}</strong>
-      <span class="note">"Page {move.from} to {move.to}, {place}"</span>
+      <span class="note">"Page {move.from} to {move.to}, {name_place(move.follows)}"</span>
     </button>
     <button
       class="ghost icon small"
@@ -70,6 +70,28 @@ view ProposedMove(number: Int, move: Move) {
       <Icon name={icons.pin}/>
     </button>
   </li>
+}
+
+view ColorHint(hint: Hint) {
+  outcome = if hint.problems_left == 0 {
+    "everything"
+  } else {
+    "all but {hint.problems_left.with_noun("problem", "problems")}"
+  }
+
+  <div class="hint">
+    <p class="note" id="hint">
+      "Ads alone leave {hint.item.title} on newsprint. "
+      "If it went {name_place(hint.follows)}, {outcome} could be fixed."
+    </p>
+    <button on.click={desk.change(it => it.move_item(hint.item.id, hint.to))}>
+      "Move {hint.item.title} there"
+    </button>
+  </div>
+}
+
+fn name_place(follows: Text?) -> Text {
+  if follows is some(title) { "after {title}" } else { "at the front" }
 }
 
 fn toggle_preview() {

@@ -1,6 +1,6 @@
 import test_tabs { BrowserTab, css, open_tab }
 import ../rules/helpers { ad, chapter, issue_of, newsprint }
-import ../steps { lineup, on_page, open_issue, verdict }
+import ../steps { lineup, move, on_page, open_issue, verdict }
 
 with test_tabs
 
@@ -66,4 +66,16 @@ test "a proposal that fixes only some problems names what's left" {
   expect tab.is_visible("Move 1 ad to fix 1 of 2")
   expect tab.texts(css(".move .note, #unfixed"))
     == ["Page 3 to 1, at the front", "Still wrong afterward: B."]
+}
+
+test "a color chapter that's out of the advertisements' reach is pointed back to color paper" {
+  tab = open_tab("/")
+  tab.click("Move the ads")
+  move(tab, "Detective Tanuki", -3)
+  expect tab.texts(css("#hint")) == [
+    "Ads alone leave Moonlit Mecha on newsprint. If it went after Cat Landlord, everything could be fixed.",
+  ]
+  tab.click("Move Moonlit Mecha there")
+  tab.click("Move the ads")
+  expect verdict(tab) == "No problems"
 }
