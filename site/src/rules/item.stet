@@ -36,6 +36,11 @@ pub fn pictures_fit(pictures: [PageCount], pages: Int) -> Bool {
   pictures.all(first => first < pages)
 }
 
+// Two pictures that start an odd number of pages apart can't both face, wherever the item goes.
+pub fn Item.has_clashing_pictures(self) -> Bool {
+  @pictures.any(first => first % 2 == 0) and @pictures.any(first => first % 2 == 1)
+}
+
 pub fn Item.is_movable(self) -> Bool {
   claim if result { @kind == :ad and not @is_pinned }
 

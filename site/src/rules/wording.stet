@@ -1,5 +1,6 @@
 // Puts pages and problems into an editor's words.
 import ./bundle { Paper }
+import ./item { Item }
 import ./lineup { Placed }
 import ./problems { Fault }
 
@@ -28,15 +29,18 @@ pub table name_fault(fault: Fault) -> Str {
 
 pub fn explain(placed: Placed, fault: Fault, papers: [Paper]) -> Text {
   match fault {
-    :split(first) => explain_split(placed.first_page + first - 1, papers.size)
+    :split(_) => explain_split(placed.item, placed.page_of(fault), papers.size)
     :wrong_paper => explain_paper(placed, papers)
   }
 }
 
-fn explain_split(number: Int, total: Size) -> Text {
+fn explain_split(item: Item, number: Int, total: Size) -> Text {
   if number >= total { return "The picture runs past the last page." }
 
-  "Pages {number} and {number + 1} are back to back, not facing."
+  fact = "Pages {number} and {number + 1} are back to back, not facing."
+  if not item.has_clashing_pictures() { return fact }
+
+  "{fact} Its pictures start an odd number of pages apart, so no move can make them all face."
 }
 
 fn explain_paper(placed: Placed, papers: [Paper]) -> Text {

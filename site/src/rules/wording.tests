@@ -19,3 +19,9 @@ test "pages that aren't printed aren't said to be on newsprint, or back to back"
   expect explanations(issue_of(items, [newsprint(4)]))
     == ["The picture runs past the last page.", "Its color runs past the last page."]
 }
+
+test "an editor is told when no move could mend a chapter's pictures" {
+  expect explanations(issue_of([chapter("A", 6, pictures: [2, 5])], [newsprint(8)])) == [
+    "Pages 5 and 6 are back to back, not facing. Its pictures start an odd number of pages apart, so no move can make them all face.",
+  ]
+}
