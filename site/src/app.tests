@@ -1,4 +1,6 @@
 import test_tabs { css, open_tab, role }
+import ./rules/helpers { ad, chapter, color_paper, issue_of, newsprint }
+import ./steps { open_issue }
 
 with test_tabs
 
@@ -30,4 +32,27 @@ test "on a phone the side panes become tabs" {
   expect tab.count(css(".order-row")) == 41 and tab.count(css(".page")) == 0
   tab.resize(1200, 800)
   expect tab.count(css(".order-row")) == 41 and tab.count(css(".page")) == 408
+}
+
+test "the largest issue is drawn whole, and gets a proposal that admits it may not be the best" {
+  set_time_limit(120s)
+  items = List.filled_by(150, at => if at % 2 == 0 {
+    chapter("C{at}", 23, pictures: [2 + at % 3])
+  } else {
+    ad("A{at}", 1 + at % 11)
+  })
+
+  tab = open_issue(issue_of(items, List.filled(40, newsprint(64))))
+  expect tab.count(css(".page")) == 2560
+  expect tab.has_text(css(".advice"), "a better one may exist")
+  before = tab.count(css(".problem"))
+  tab.click("Move the ads")
+  expect tab.count(css(".problem")) < before
+}
+
+test "nothing that a person does at random breaks the page" {
+  set_time_limit(120s)
+  items = [ad("Soda"), chapter("A", 5, pictures: [2]), chapter("B", 6, color: 2), ad("Gum")]
+  tab = open_issue(issue_of(items, [color_paper(4), newsprint(12)]))
+  tab.run_random_steps(150)
 }
