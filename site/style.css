@@ -8,7 +8,7 @@
   --font-size: 14px;
   --red-pencil: light-dark(#d21c1c, #ff6b61);
   --blue-pencil: light-dark(#1f5fd0, #7fb0ff);
-  --desk: light-dark(#f1eee8, #141312);
+  --desk: light-dark(#f1eee8, #22201e);
   --ink: #16130f;
   --highlight: #ffd92e;
   print-color-adjust: exact;

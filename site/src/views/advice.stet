@@ -59,7 +59,7 @@ view ProposedMove(number: Int, move: Move) {
     <span class="move-number" aria-hidden="true">"{number}"</span>
     <button class="plain move" on.click={show_move(move)}>
       <strong>{move.ad.title}</strong>
-      <span class="note">"Page {move.from} to {move.to}, {name_place(move.follows)}"</span>
+      <span class="note">"From page {move.from} to {move.to}, {name_place(move.follows)}"</span>
     </button>
     <button
       class="ghost icon small"

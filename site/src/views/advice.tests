@@ -27,7 +27,7 @@ test "the sample's proposal fixes everything, moves no chapter, and is one step 
 
 test "an advertisement lands where the proposal says" {
   tab = open_split_issue()
-  expect tab.texts(css(".move > *")) == ["Soda", "Page 6 to 3, after A"]
+  expect tab.texts(css(".move > *")) == ["Soda", "From page 6 to 3, after A"]
   expect tab.texts(css("#page-6 .move-number")) == ["1"]
   tab.click("Move the ads")
   expect lineup(tab) == ["A 1–2", "Soda 3", "B 4–6", "C 7", "Gum 8"]
@@ -51,7 +51,7 @@ test "a preview changes only the plan, until it's kept" {
 test "pinning an advertisement brings another proposal, until none is left" {
   tab = open_split_issue()
   tab.click("Pin Soda")
-  expect tab.texts(css(".move > *")) == ["Gum", "Page 8 to 3, after A"]
+  expect tab.texts(css(".move > *")) == ["Gum", "From page 8 to 3, after A"]
   tab.click("Pin Gum")
   expect tab.is_visible("No helpful ad moves found") and not tab.is_visible("Move the ads")
 }
@@ -65,7 +65,7 @@ test "a proposal that fixes only some problems names what's left" {
   )
   expect tab.is_visible("Move 1 ad to fix 1 of 2")
   expect tab.texts(css(".move .note, #unfixed"))
-    == ["Page 3 to 1, at the front", "Still wrong afterward: B."]
+    == ["From page 3 to 1, at the front", "Still wrong afterward: B."]
 }
 
 test "a color chapter that's out of the advertisements' reach is pointed back to color paper" {

@@ -10,7 +10,7 @@
 .bundles :global(li) { padding-block: 6px }
 
 .bundle { flex: 1; display: flex; align-items: center; gap: 8px; min-width: 0 }
-.about { flex: 1; display: grid; white-space: nowrap }
+.about { flex: 1 0 auto; display: grid; white-space: nowrap }
 
 .sheets {
   flex: none;
@@ -22,6 +22,6 @@
 }
 
 .choices { display: flex; flex-wrap: wrap; justify-content: end; gap: 4px 8px; min-width: 0 }
-.choices select { width: auto; max-width: 100% }
+.choices select { flex: auto; width: auto; max-width: 100% }
 
 footer button { border-color: var(--border); background: var(--card) }

@@ -37,8 +37,10 @@ pub view ContentsSheet() {
           <span class="page-number">{entry.page_text()}</span>
           <span class="title">{entry.item.title}</span>
           if entry.opens_in_color { <span class="color-note">"Color"</span> }
-          <span class="leader"></span>
-          <span class="author">{entry.item.author}</span>
+          if not entry.item.author.is_empty() {
+            <span class="leader"></span>
+            <span class="author">{entry.item.author}</span>
+          }
         </li>
       }
     </ol>

@@ -12,7 +12,7 @@ fn open_contents(items: [Item]) -> BrowserTab {
 }
 
 fn listed(tab: BrowserTab) -> Text {
-  tab.texts(css(".contents-tab li span")).filter(text => not text.is_empty()).join(" ")
+  tab.texts(css(".contents-tab li span:not(.leader)")).join(" ")
 }
 
 test "the contents follow the proposal, and promise color only once it will print" {

@@ -4,6 +4,8 @@ h2 { overflow-wrap: anywhere }
 .fields label { flex: 1; min-width: 0 }
 .fields .kind { flex: 1.8 }
 
+small { margin-top: -10px }
+
 .pairs {
   display: grid;
   grid-template-columns: repeat(auto-fill, minmax(60px, 1fr));

@@ -81,7 +81,10 @@ view Fields(edit form: ItemForm) {
       <label>"Color pages" <input inputmode="numeric" value={edit @form.color_pages}/></label>
     }
   </div>
-  if @form.kind != :empty { <PictureChoice form={edit @form}/> }
+  if @form.kind != :empty {
+    <small class="muted">"Its color pages are the ones that it opens with."</small>
+    <PictureChoice form={edit @form}/>
+  }
   if @form.kind == :ad {
     <label>
       <input type="checkbox" checked={edit @form.is_pinned}/>"Pinned, so that no proposal moves it"

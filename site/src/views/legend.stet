@@ -7,7 +7,7 @@ const plain = Tile { number: 1, paper: :white }
 pub view Legend() {
   <ul aria-label="Key to the plan">
     <Example name="Chapter opens" tiles={[Tile { ..plain, art: :title }]}/>
-    <Example name="Picture" tiles={halves(false)}/>
+    <Example name="Facing picture" tiles={halves(false)}/>
     <Example
       name="In color"
       tiles={[Tile { ..plain, art: :title, is_color: true, paper: :color }]}

@@ -1,34 +1,22 @@
 .order-row { flex: 1; display: flex; align-items: center; gap: 4px; min-width: 0 }
 
+/* Nothing wraps, since marks come and go during a drag and a row's height has to stay the same. */
 .about {
   flex: 1;
   display: flex;
-  flex-wrap: wrap;
   align-items: center;
-  justify-content: start;
   gap: 0 8px;
   min-width: 0;
-  text-align: start;
-}
-
-.title {
-  max-width: 100%;
   overflow: hidden;
-  font-size: 12.5px;
-  text-overflow: ellipsis;
   white-space: nowrap;
 }
 
-[data-kind="chapter"] .title { flex-basis: 100%; font-size: 14px; font-weight: 700 }
+[data-kind="chapter"] .about { display: grid; grid-template-columns: minmax(0, 1fr) }
 
-.marks {
-  display: flex;
-  flex-wrap: wrap;
-  gap: 0 8px;
-  color: var(--muted-foreground);
-  font-size: 11.5px;
-}
+.title { min-width: 3em; overflow: hidden; font-size: 12.5px; text-overflow: ellipsis }
+[data-kind="chapter"] .title { font-size: 14px; font-weight: 700 }
 
+.marks { display: flex; gap: 8px; color: var(--muted-foreground); font-size: 11.5px }
 .marks > span { display: inline-flex; align-items: center; gap: 3px }
 .marks .kind { font-size: 10px; letter-spacing: 0.06em; text-transform: uppercase }
 .marks .fault { color: var(--red-pencil); font-weight: 700 }
@@ -41,6 +29,8 @@
 }
 
 .pages:hover { text-decoration: underline }
+
+.order-row > .icon :global(svg) { width: 13px; height: 13px }
 
 .order { gap: 3px }
 
