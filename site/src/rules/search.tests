@@ -1,6 +1,7 @@
 import random
 import ./helpers { ad, chapter, color_paper, issue_of, newsprint }
 import ./problems { problems_in }
+import ./sample { sample_issue }
 
 test "one advertisement turns two pictures at once" {
   items = [chapter("A", 4, pictures: [1]), chapter("B", 4, pictures: [3]), ad("x")]
@@ -35,6 +36,21 @@ test "the search does as well as trying every place for every set of advertiseme
   }
 
   expect improved > 100
+}
+
+// A search with no limit on its effort needs ten moves for each of these. Before there was an
+// outlook, the usual effort found nothing at all.
+test "with 28 advertisements the search is cut short, and still finds the best answer" {
+  var rng = random.new(each(2, 9)), issue = sample_issue()
+  issue.add_bundle(newsprint(32))
+  for n in 0..12 {
+    extra = Item { ..ad("x", 1 + n % 4), pictures: if n % 8 == 1 { [1] } else { [] } }
+    issue.add_item(extra, 4 + rng.below(38))
+  }
+
+  outcome = search(issue)
+  expect not outcome.is_exhaustive
+  expect outcome.best is some(best) and score_of(issue, best) == (0, 10)
 }
 
 // Four chapters and three advertisements of assorted shapes, which always fit their bundles.

@@ -1,0 +1,67 @@
+// What the search for advertisement moves needs to know about an issue, and what its steps cost.
+import ./bundle { Paper, papers_of }
+import ./issue { Issue }
+import ./item { Item }
+import ./lineup { Placed, lineup_of }
+import ./problems { faults_at }
+
+// The fields are in order of importance. Lifting an advertisement out is one detour, and dropping
+// it in is another.
+pub data Cost { problems: Int = 0, detours: Int = 0, renumbered: Int = 0 }
+pub Cost is Ordered
+
+pub const detour_cost = Cost { detours: 1 }
+
+// Movable advertisements that have the same pages, color and pictures.
+pub data Shape { example: Item, count: Int }
+
+// `shape_of` has each item's position in `shapes`, or none if it isn't movable.
+pub data Survey {
+  lineup: List<Placed>,
+  papers: List<Paper>,
+  shapes: List<Shape>,
+  shape_of: List<Size?>,
+}
+
+pub fn Cost.plus(self, other: Cost) -> Cost {
+  Cost {
+    problems: @problems + other.problems,
+    detours: @detours + other.detours,
+    renumbered: @renumbered + other.renumbered,
+  }
+}
+
+pub fn Survey.new(issue: Issue) -> Survey {
+  shapes = shapes_among(issue.items)
+  shape_of: List<Size?> = issue.items.map(item => shapes.find_where(shape => shape.fits(item)))
+  Survey { lineup: lineup_of(issue), papers: papers_of(issue.bundles), shapes, shape_of }
+}
+
+// What it costs for an item to start on this page, or none if that would give it a new problem.
+pub fn Survey.cost_to_keep(self, at: Size, start: Int) -> Cost? {
+  placed = @lineup[at]
+  faults = faults_at(placed.item, start, @papers)
+  if faults.any(fault => not placed.faults.has(fault)) { return none }
+
+  Cost { problems: faults.size, renumbered: if start == placed.first_page { 0 } else { 1 } }
+}
+
+fn shapes_among(items: [Item]) -> List<Shape> {
+  var shapes = List<Shape>()
+  for item in items {
+    if shapes.find_where(shape => shape.fits(item)) is some(at) {
+      shapes[at].count += 1
+    } else if item.is_movable() {
+      shapes.push(Shape { example: item, count: 1 })
+    }
+  }
+
+  shapes
+}
+
+pub fn Shape.fits(self, item: Item) -> Bool {
+  item.is_movable()
+    and item.pages == @example.pages
+    and item.color_pages == @example.color_pages
+    and item.pictures == @example.pictures
+}
