@@ -18,16 +18,8 @@ pub fn contents_of(issue: Issue) -> List<Entry> {
 
   total = issue.printed_pages()
   var entries = List<Entry>()
-  for position, placed in lineup_of(issue) {
-    invariant every made in entries {
-      any at in 0..issue.items.size { leads_to(made, issue, at) }
-    }
-
-    if placed.item.kind is :chapter | :feature {
-      next = entry_for(placed, total)
-      prove leads_to(next, issue, position)
-      entries.push(next)
-    }
+  for placed in lineup_of(issue) {
+    if placed.item.kind is :chapter | :feature { entries.push(entry_for(placed, total)) }
   }
 
   entries

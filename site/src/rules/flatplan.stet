@@ -2,7 +2,7 @@
 import ./bundle { Paper }
 import ./facing { spread_after, turns_to }
 import ./issue { Issue }
-import ./item { Item, Kind }
+import ./item { Item }
 import ./layout { Page, lay_out }
 import ./lineup { Placed, lineup_of }
 

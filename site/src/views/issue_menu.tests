@@ -1,5 +1,5 @@
 import json
-import test_tabs { BrowserTab, css, open_tab }
+import test_tabs { BrowserTab, open_tab }
 import ../rules/helpers { ad, chapter, issue_of, newsprint }
 import ../steps { lineup, open_issue, totals }
 

@@ -1,4 +1,4 @@
-import test_tabs { BrowserTab, css, open_tab, role, wait }
+import test_tabs { BrowserTab, css, open_tab, wait }
 import ../rules/helpers { ad, chapter, issue_of, newsprint }
 import ../steps { lineup, on_page, open_issue, totals, verdict }
 

@@ -1,4 +1,4 @@
-import test_tabs { BrowserTab, css, open_tab, wait }
+import test_tabs { BrowserTab, css, open_tab }
 import ../rules/helpers { chapter, issue_of, newsprint }
 import ../steps { open_issue }
 
