@@ -92,3 +92,14 @@ test "a full issue says why it takes no more" {
   tab.click("Save")
   expect mistakes(tab) == ["An issue can have at most 150 items."]
 }
+
+test "an advertisement that's unpinned in its form can be proposed again" {
+  tab = open_issue(
+    issue_of([chapter("A", 2, pictures: [1]), ad("Soda", is_pinned: true)], [newsprint(4)])
+  )
+  expect not tab.is_visible("Move the ads")
+  tab.click("Edit Soda")
+  tab.click("Pinned, so that no proposal moves it")
+  tab.click("Save")
+  expect tab.is_visible("Move the ads")
+}
