@@ -1,6 +1,6 @@
 import test_tabs { css, open_tab, role }
-import ./rules/helpers { ad, chapter, color_paper, issue_of, newsprint }
-import ./steps { open_issue }
+import ./rules/helpers { ad, chapter, color_paper, issue_of, largest_issue, newsprint }
+import ./steps { open_issue, verdict }
 
 with test_tabs
 
@@ -36,18 +36,21 @@ test "on a phone the side panes become tabs" {
 
 test "the largest issue is drawn whole, and gets a proposal that admits it may not be the best" {
   set_time_limit(120s)
-  items = List.filled_by(150, at => if at % 2 == 0 {
-    chapter("C{at}", 23, pictures: [2 + at % 3])
-  } else {
-    ad("A{at}", 1 + at % 11)
-  })
-
-  tab = open_issue(issue_of(items, List.filled(40, newsprint(64))))
+  tab = open_issue(largest_issue())
   expect tab.count(css(".page")) == 2560
   expect tab.has_text(css(".advice"), "a better one may exist")
   before = tab.count(css(".problem"))
   tab.click("Move the ads")
   expect tab.count(css(".problem")) < before
+}
+
+test "the largest issue with color gets a hint" {
+  set_time_limit(120s)
+  tab = open_issue(largest_issue(has_color: true))
+  expect verdict(tab) == "49 problems"
+  expect tab.texts(css("#hint")) == [
+    "Ads alone leave C30 on newsprint. If it went after A21, all but 10 problems could be fixed.",
+  ]
 }
 
 test "nothing that a person does at random breaks the page" {

@@ -55,3 +55,17 @@ fn ItemSketch.item(self) -> Item {
     is_pinned: @role == :pinned_ad,
   }
 }
+
+// As many items and pages as an issue can have, with 75 advertisements of 11 sizes. With color,
+// every fifth chapter has two color pages, and bundles 5, 14, 23 and 32 are color paper.
+pub fn largest_issue(has_color: Bool = false) -> Issue {
+  items = List.filled_by(150, at => if at % 2 == 0 {
+    color = if has_color and at % 10 == 0 { 2 } else { 0 }
+    chapter("C{at}", 23, color: color, pictures: [2 + at % 3])
+  } else {
+    ad("A{at}", 1 + at % 11)
+  })
+
+  is_color = List.filled_by(40, at => has_color and at % 9 == 4)
+  issue_of(items, is_color.map(is_so => if is_so { color_paper(64) } else { newsprint(64) }))
+}

@@ -5,11 +5,16 @@ import ./issue { Issue }
 import ./item { Item }
 import ./layout { pages_before }
 import ./lineup { Placed, lineup_of }
+import ./outlook { Outlook }
 import ./problems { Problem, problems_in }
 import ./proposal { advise }
+import ./survey { Survey }
 
-// Each try is a whole search, so only the shortest moves are tried.
+// A try can take a whole search, so only the shortest moves are tried.
 const max_tries = 5
+
+// A search that's cut short has used all of its effort, and the page waits for it.
+const max_long_searches = 2
 
 // `to` is a position for `Issue.move_item`, and `problems_left` is how many there would be after
 // both this move and the next proposal.
@@ -17,8 +22,38 @@ pub data Hint { item: Item, to: Size, follows: Text?, problems_left: Size }
 
 data Candidate { item: Item, to: Size, distance: Int }
 
+// The issue after a candidate's move. No proposal can leave it fewer problems than `at_best`, and
+// the shortest move has the lowest `rank`.
+data Trial { candidate: Candidate, rank: Int, issue: Issue, at_best: Int }
+
+// `searches` lets a test limit the work without a clock.
+data Findings { hint: Hint? = none, searches: Int = 0 }
+
 // `unfixed` has the problems that advertisements alone would leave. A hint has to leave fewer.
-pub fn hint_for(issue: Issue, unfixed: [Problem]) -> Hint? {
+pub fn hint_for(issue: Issue, unfixed: [Problem]) -> Hint? { look_for_hint(issue, unfixed).hint }
+
+// Searches the most promising trials first, and stops once none of the rest could win.
+fn look_for_hint(issue: Issue, unfixed: [Problem]) -> Findings {
+  var findings = Findings {}, long_searches = 0
+  var to_beat: (Int, Int) = (unfixed.size, 0)
+  for trial in trials_of(issue, shortest_moves(issue, unfixed)) {
+    if (trial.at_best, trial.rank) >= to_beat or long_searches == max_long_searches { break }
+
+    advice = advise(trial.issue)
+    findings.searches += 1
+    if not advice.is_exhaustive { long_searches += 1 }
+
+    left: Int = problems_in(advice.proposal?.issue else trial.issue).size
+    if (left, trial.rank) < to_beat {
+      to_beat = (left, trial.rank)
+      findings.hint = trial.hint(left)
+    }
+  }
+
+  findings
+}
+
+fn shortest_moves(issue: Issue, unfixed: [Problem]) -> List<Candidate> {
   var candidates = List<Candidate>()
   for placed in lineup_of(issue) {
     is_stranded = unfixed.has(Problem { item_id: placed.item.id, fault: :wrong_paper })
@@ -27,9 +62,7 @@ pub fn hint_for(issue: Issue, unfixed: [Problem]) -> Hint? {
 
   candidates.sort_by(candidate => candidate.distance)
   candidates.truncate(max_tries)
-  hints = candidates.map(candidate => try_out(issue, candidate))
-  best = try hints.min_by(hint => hint.problems_left)
-  if best.problems_left < unfixed.size { best } else { none }
+  candidates
 }
 
 // For each color bundle, the position where the item would start closest to it.
@@ -53,13 +86,19 @@ fn places_near_color(issue: Issue, placed: Placed) -> List<Candidate> {
   candidates
 }
 
-fn try_out(take issue: Issue, candidate: Candidate) -> Hint {
-  issue.move_item(candidate.item.id, candidate.to)
-  advice = advise(issue)
-  Hint {
-    item: candidate.item,
-    to: candidate.to,
-    follows: issue.items.get(candidate.to - 1)?.title,
-    problems_left: problems_in(advice.proposal?.issue else issue).size,
+fn trials_of(issue: Issue, candidates: [Candidate]) -> List<Trial> {
+  var trials = List<Trial>()
+  for rank, candidate in candidates {
+    var moved = issue
+    moved.move_item(candidate.item.id, candidate.to)
+    least = Outlook(Survey(moved)).least_cost(0, 0) else panic("moving no ads adds no problem")
+    trials.push(Trial { candidate, rank, issue: moved, at_best: least.problems })
   }
+
+  trials.sorted_by(trial => trial.at_best)
+}
+
+fn Trial.hint(self, problems_left: Size) -> Hint {
+  follows = @issue.items.get(@candidate.to - 1)?.title
+  Hint { item: @candidate.item, to: @candidate.to, follows, problems_left }
 }

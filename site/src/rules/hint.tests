@@ -1,4 +1,6 @@
-import ./helpers { ad, chapter, color_paper, issue_of, newsprint }
+import random
+import ./helpers { ad, chapter, color_paper, issue_of, largest_issue, newsprint }
+import ./sample { sample_issue }
 
 test "a color chapter is pointed to where an advertisement can finish the job" {
   items = [chapter("A", 3), chapter("B", 6), ad("x"), chapter("C", 4, color: 4)]
@@ -16,4 +18,59 @@ test "a hint doesn't move a pinned advertisement" {
   issue =
     issue_of([chapter("A", 6), ad("x", color: 1, is_pinned: true)], [color_paper(4), newsprint(4)])
   expect hint_for(issue, problems_in(issue)) is none
+}
+
+test "the largest issue's hint takes one search" {
+  set_time_limit(120s)
+  issue = largest_issue(has_color: true)
+  findings = look_for_hint(issue, left_by_ads(issue))
+  expect findings.searches == 1
+  expect findings.hint is some(hint) and hint.item.title == "C30" and hint.problems_left == 10
+}
+
+test "of four promising moves whose searches are cut short, only two are searched" {
+  set_time_limit(120s)
+  issue = stirred_sample(3, more_ads: 12)
+  unfixed = left_by_ads(issue)
+  trials = trials_of(issue, shortest_moves(issue, unfixed))
+  expect trials.count(trial => trial.at_best < unfixed.size) == 4
+  expect look_for_hint(issue, unfixed).searches == 2
+}
+
+test "a weekly gets the hint that searching every move would give, and what it promises is so" {
+  set_time_limit(120s)
+  var hinted = 0
+  for seed in 0..24 {
+    issue = stirred_sample(u64(seed))
+    unfixed = left_by_ads(issue)
+    best = shortest_moves(issue, unfixed)
+      .map(move => (move.item.id, move.to, left_after_move(issue, move)))
+      .filter(outcome => outcome.2 < unfixed.size)
+      .min_by(outcome => outcome.2)
+    expect hint_for(issue, unfixed).map(hint => (hint.item.id, hint.to, hint.problems_left)) == best
+    if best is not none { hinted += 1 }
+  }
+
+  expect hinted > 15
+}
+
+fn left_by_ads(issue: Issue) -> List<Problem> {
+  problems_in(advise(issue).proposal?.issue else issue)
+}
+
+fn left_after_move(take issue: Issue, move: Candidate) -> Size {
+  issue.move_item(move.item.id, move.to)
+  left_by_ads(issue).size
+}
+
+// The sample after three moves at random, which usually strand a color opening.
+fn stirred_sample(seed: u64, more_ads: Int = 0) -> Issue {
+  var rng = random.new(seed), issue = sample_issue()
+  if more_ads > 0 { issue.add_bundle(newsprint(32)) }
+  for n in 0..more_ads { issue.add_item(ad("x", 1 + n % 4), 4 + rng.below(38)) }
+  for _ in 0..3 {
+    issue.move_item(1 + rng.below(issue.items.size), rng.below(issue.items.size))
+  }
+
+  issue
 }
