@@ -24,11 +24,14 @@ pub fn Outlook.least_cost(self, at: Size, ad_pages: Int) -> Cost? { @costs[at][a
 // The costs from an item on, if it's kept or lifted straight away.
 fn passing(survey: Survey, at: Size, after: [Cost?]) -> List<Cost?> {
   item = survey.lineup[at].item
-  fixed_pages =
-    survey.lineup[..at].sum(placed => if placed.item.is_movable() { 0 } else { placed.item.pages })
+  var fixed_pages = 0
+  for earlier, placed in survey.lineup[..at] {
+    if not survey.may_move(earlier) { fixed_pages += placed.item.pages }
+  }
+
   List.filled_by(after.size, ad_pages => {
     kept = survey.cost_to_keep(at, fixed_pages + ad_pages + 1)
-    if not item.is_movable() { return both(kept, after[ad_pages]) }
+    if not survey.may_move(at) { return both(kept, after[ad_pages]) }
 
     cheaper(
       both(kept, after.get(ad_pages + item.pages) else none),

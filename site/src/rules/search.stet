@@ -10,10 +10,7 @@ import ./issue { Issue }
 import ./item { Item }
 import ./outlook { Outlook }
 import ./problems { faults_at }
-import ./survey { Cost, Survey, detour_cost }
-
-// About how many steps a search may try. Past that it follows only its cheapest routes.
-pub const usual_effort = 400_000
+import ./survey { Cost, Survey, detour_cost, usual_effort }
 
 // `order` has every item's id, and `moved` those of the advertisements that were lifted.
 pub data Arrangement { order: List<Int>, moved: List<Int> }
@@ -43,9 +40,10 @@ pub fn search(issue: Issue, effort: Int = usual_effort) -> Outcome {
   survey = Survey(issue)
   outlook = Outlook(survey)
   problem_count = survey.lineup.sum(placed => placed.faults.size)
-  ad_count = issue.items.count(item => item.is_movable())
+  ad_count: Size = survey.shapes.sum(shape => shape.count)
   width = max(1, effort / ((issue.items.size + 1) * (ad_count + 1) * (survey.shapes.size + 2)))
-  var frontier = Frontier(ad_count), is_exhaustive = true
+  var frontier = Frontier(ad_count)
+  var is_exhaustive = ad_count == issue.items.count(item => item.is_movable())
   frontier.offer(Route { placed: List.filled(survey.shapes.size, 0) })
 
   for at in 0..=issue.items.size {
@@ -109,7 +107,7 @@ fn Route.keeping(self, survey: Survey, at: Size) -> Route? {
 }
 
 fn Route.lifting(self, survey: Survey, at: Size) -> Route? {
-  if (try survey.lineup.get(at)).item.is_movable() { @taking(:lift(at)) } else { none }
+  if survey.may_move(at) { @taking(:lift(at)) } else { none }
 }
 
 fn Route.dropping(self, survey: Survey, shape: Size, before: Size) -> Route? {

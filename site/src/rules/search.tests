@@ -53,6 +53,37 @@ test "with 28 advertisements the search is cut short, and still finds the best a
   expect outcome.best is some(best) and score_of(issue, best) == (0, 10)
 }
 
+// The usual effort has room for 19 of the 135 shapes. Trying them all took 37 times the work, and
+// found nothing.
+test "if nearly every advertisement has its own shape, only the smallest are moved" {
+  set_time_limit(120s)
+  items = List.filled_by(150, at => if at % 10 == 0 {
+    chapter("C", 5, pictures: [2 + at % 3])
+  } else {
+    pages = 8 + at / 10
+    Item { ..ad("A", pages), pictures: if at % 10 < 8 { [at % 10] } else { [1, at % 10 - 5] } }
+  })
+
+  issue = issue_of(items, List.filled(40, newsprint(64)))
+  expect Survey(issue).shapes.map(shape => Int(shape.example.pages))
+    == List.filled(9, 8) + List.filled(9, 9) + [10]
+  outcome = search(issue)
+  expect not outcome.is_exhaustive
+  expect outcome.best is some(best)
+    and score_of(issue, best) is some(score)
+    and score.0 < problems_in(issue).size
+}
+
+test "the outlook never expects more problems than the best arrangement leaves" {
+  set_time_limit(120s)
+  for seed in 0..100 {
+    issue = random_issue(u64(seed))
+    expect Outlook(Survey(issue)).least_cost(0, 0) is some(least)
+      and best_score(issue) is some(best)
+      and least.problems <= best.0
+  }
+}
+
 // Four chapters and three advertisements of assorted shapes, which always fit their bundles.
 fn random_issue(seed: u64) -> Issue {
   var rng = random.new(seed), items = List<Item>()

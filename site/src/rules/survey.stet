@@ -5,6 +5,9 @@ import ./item { Item }
 import ./lineup { Placed, lineup_of }
 import ./problems { faults_at }
 
+// About how many steps a search may try. Past that it follows only its cheapest routes.
+pub const usual_effort = 400_000
+
 // The fields are in order of importance. Lifting an advertisement out is one detour, and dropping
 // it in is another.
 pub data Cost { problems: Int = 0, detours: Int = 0, renumbered: Int = 0 }
@@ -15,7 +18,7 @@ pub const detour_cost = Cost { detours: 1 }
 // Movable advertisements that have the same pages, color and pictures.
 pub data Shape { example: Item, count: Int }
 
-// `shape_of` has each item's position in `shapes`, or none if it isn't movable.
+// `shape_of` has each item's position in `shapes`, or none if the search won't move it.
 pub data Survey {
   lineup: List<Placed>,
   papers: List<Paper>,
@@ -32,10 +35,22 @@ pub fn Cost.plus(self, other: Cost) -> Cost {
 }
 
 pub fn Survey.new(issue: Issue) -> Survey {
-  shapes = shapes_among(issue.items)
+  var shapes = shapes_among(issue.items)
+
+  // Even the narrowest search tries each shape at each item, for each number of advertisements. If
+  // that's too much, it moves only the smallest, which make the finest adjustments.
+  ad_count = shapes.sum(shape => shape.count)
+  max_shapes = usual_effort / ((issue.items.size + 1) * (ad_count + 1))
+  if shapes.size > max_shapes {
+    shapes.sort_by(shape => shape.example.pages)
+    shapes.truncate(max_shapes)
+  }
+
   shape_of: List<Size?> = issue.items.map(item => shapes.find_where(shape => shape.fits(item)))
   Survey { lineup: lineup_of(issue), papers: papers_of(issue.bundles), shapes, shape_of }
 }
+
+pub fn Survey.may_move(self, at: Size) -> Bool { @shape_of.get(at) is some(some(_)) }
 
 // What it costs for an item to start on this page, or none if that would give it a new problem.
 pub fn Survey.cost_to_keep(self, at: Size, start: Int) -> Cost? {
