@@ -29,7 +29,11 @@ pub Issue is Json { is_saved = true }
 pub fn Issue.new(name: Str) -> Issue { Issue { name, items: [], bundles: [] } }
 
 // Another week's issue, which has the same bundles and nothing in them.
-pub fn Issue.emptied(self, name: Str) -> Issue { Issue { ..self, name, items: [] } }
+pub fn Issue.emptied(self, name: Str) -> Issue {
+  claim result.items.is_empty() and result.bundles == @bundles and result.name == name
+
+  Issue { ..self, name, items: [] }
+}
 
 pub fn Issue.printed_pages(self) -> Size { @bundles.sum(bundle => bundle.pages) }
 
@@ -42,6 +46,14 @@ pub fn Issue.position_of(self, id: Int) -> Size? { @items.find_where(item => ite
 
 // Puts a new item at this position, or last if there's no such place, and gives it an id.
 pub fn Issue.add_item(edit self, item: Item, at: Size) -> ignorable Int {
+  claim fails == (old @items.size == 150)
+  claim @bundles == old @bundles and @name == old @name
+  claim if fails { @items == old @items }
+  claim if succeeds {
+    now = min(at, old @items.size)
+    @items.get(now) == Item { ..item, id: result } and without(@items, now) == old @items
+  }
+
   if @items.size >= max_items { fail Full.of_items }
 
   var id = 1
@@ -52,11 +64,17 @@ pub fn Issue.add_item(edit self, item: Item, at: Size) -> ignorable Int {
 
 // Replaces the item that has the same id.
 pub fn Issue.update_item(edit self, item: Item) {
+  claim @items == (old @items).map(other => if other.id == item.id { item } else { other })
+  claim @bundles == old @bundles and @name == old @name
+
   at = @position_of(item.id) else return
   @items[at] = item
 }
 
 pub fn Issue.remove_item(edit self, id: Int) {
+  claim @items == (old @items).filter(item => item.id != id)
+  claim @bundles == old @bundles and @name == old @name
+
   at = @position_of(id) else return
   _ = @items.remove(at)
 }
@@ -64,9 +82,10 @@ pub fn Issue.remove_item(edit self, id: Int) {
 // Moves an item so that `to` others come before it.
 pub fn Issue.move_item(edit self, id: Int, to: Size) {
   claim is_permutation(@items, old @items)
-  claim if old @position_of(id) is some(was) {
-    now = min(to, @items.size - 1)
-    @items[now] == (old @items)[was] and without(@items, now) == without(old @items, was)
+  claim @bundles == old @bundles and @name == old @name
+  claim if (old @items).all(item => item.id != id) { @items == old @items }
+  claim every was, item in old @items {
+    if item.id == id { is_move(old @items, was, @items, to) }
   }
 
   from = @position_of(id) else return
@@ -74,7 +93,15 @@ pub fn Issue.move_item(edit self, id: Int, to: Size) {
   @items.insert(min(to, @items.size), moved)
 }
 
-spec fn without(items: [Item], at: Int) -> [Item] { items[..at] + items[at + 1..] }
+// What was at one position is now at `to`, or else last, and the others are in the same order.
+spec fn is_move<T: Equal + Copy>(before: [T], was: Int, after: [T], to: Int) -> Bool {
+  now = min(to, before.size - 1)
+  after.size == before.size
+    and after[now] == before[was]
+    and without(after, now) == without(before, was)
+}
+
+spec fn without<T: Copy>(list: [T], at: Int) -> [T] { list[..at] + list[at + 1..] }
 
 // Puts the items in the order of these ids. Any that aren't named go last.
 pub fn Issue.reorder(edit self, ids: [Int]) {
@@ -86,6 +113,14 @@ pub fn Issue.reorder(edit self, ids: [Int]) {
 
 // Adds a bundle at the back of the magazine, and gives it an id.
 pub fn Issue.add_bundle(edit self, bundle: Bundle) {
+  claim fails == (old @bundles.size == 40)
+  claim @items == old @items and @name == old @name
+  claim if fails { @bundles == old @bundles }
+  claim if succeeds {
+    @bundles.last() is some(added)
+      and @bundles == old @bundles + [Bundle { ..bundle, id: added.id }]
+  }
+
   if @bundles.size >= max_bundles { fail Full.of_bundles }
 
   var id = 1
@@ -95,17 +130,29 @@ pub fn Issue.add_bundle(edit self, bundle: Bundle) {
 
 // Replaces the bundle that has the same id.
 pub fn Issue.update_bundle(edit self, bundle: Bundle) {
+  claim @bundles == (old @bundles).map(other => if other.id == bundle.id { bundle } else { other })
+  claim @items == old @items and @name == old @name
+
   at = @bundles.find_where(other => other.id == bundle.id) else return
   @bundles[at] = bundle
 }
 
 pub fn Issue.remove_bundle(edit self, id: Int) {
+  claim @bundles == (old @bundles).filter(bundle => bundle.id != id)
+  claim @items == old @items and @name == old @name
+
   at = @bundles.find_where(bundle => bundle.id == id) else return
   _ = @bundles.remove(at)
 }
 
+// Moves a bundle so that `to` others come before it.
 pub fn Issue.move_bundle(edit self, id: Int, to: Size) {
   claim is_permutation(@bundles, old @bundles)
+  claim @items == old @items and @name == old @name
+  claim if (old @bundles).all(bundle => bundle.id != id) { @bundles == old @bundles }
+  claim every was, bundle in old @bundles {
+    if bundle.id == id { is_move(old @bundles, was, @bundles, to) }
+  }
 
   from = @bundles.find_where(bundle => bundle.id == id) else return
   moved = @bundles.remove(from)
