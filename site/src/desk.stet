@@ -3,7 +3,7 @@ import storage
 import extra/sortable
 import extra/undo
 import ./rules/flatplan { empty_pages_of }
-import ./rules/problems { problems_in }
+import ./rules/problems { count_problems }
 import ./rules/issue { Issue }
 import ./rules/lineup { lineup_of }
 import ./rules/sample { sample_issue }
@@ -31,9 +31,7 @@ pub live is_dragging = @board.planned is not none
 pub live draft = with_move(@issue, @board.planned)
 pub live lineup = lineup_of(@draft)
 pub live empty_pages = empty_pages_of(@draft)
-
-// Being too long counts as one problem, however many pages it's by.
-pub live problem_count = problems_in(@draft).size + min(@draft.pages_over(), 1)
+pub live problem_count = count_problems(@draft)
 
 // Makes a change as one step of the history. If it fails, nothing changes.
 pub fn change<E>(make_change: fn(edit Issue) fails E) fails E {

@@ -42,7 +42,7 @@ pub fn Item.has_clashing_pictures(self) -> Bool {
 }
 
 pub fn Item.is_movable(self) -> Bool {
-  claim if result { @kind == :ad and not @is_pinned }
+  claim result == (@kind == :ad and not @is_pinned)
 
   @kind == :ad and not @is_pinned
 }

@@ -18,6 +18,13 @@ pub fn faults_at(item: Item, start: Int, papers: [Paper]) -> List<Fault> {
     result.has(:split(first)) == not faces_next(start + first - 1, papers.size)
   }
 
+  // Nothing is split but a picture, and no fault is listed twice.
+  claim every fault in result {
+    fault == :wrong_paper or any first in item.pictures { fault == :split(first) }
+  }
+
+  claim result.all_distinct(fault => fault)
+
   var faults = List<Fault>()
   if not is_color_paper(papers, start, item.color_pages) { faults.push(:wrong_paper) }
   for first in item.pictures {
@@ -51,33 +58,68 @@ pub fn problems_in(issue: Issue) -> List<Problem> {
     }
   }
 
+  claim result.all_distinct(problem => problem)
+
+  // A proof can only use the claims of a call that's known to return.
+  claim every at, item in issue.items {
+    faults_at(item, start_pages(issue.items)[at], papers_of(issue.bundles)) returns _
+  }
+
   papers = papers_of(issue.bundles)
   starts = start_pages(issue.items)
   var problems = List<Problem>()
   for at, item in issue.items {
-    for fault in faults_at(item, starts[at], papers) {
-      problems.push(Problem { item_id: item.id, fault })
+    invariant problems.all_distinct(problem => problem)
+    invariant every problem in problems {
+      every later in at..issue.items.size { issue.items[later].id != problem.item_id }
     }
+
+    faults = faults_at(item, starts[at], papers)
+    problems += faults.map(fault => Problem { item_id: item.id, fault })
   }
 
   problems
 }
 
-// Whether the issue can go to the printer. The claims say what a reader would then find.
+// Whether the issue can go to the printer, which is just when a reader would find nothing wrong.
 pub fn is_ready(issue: Issue) -> Bool {
-  claim if result {
-    every at in 0..issue.items.size { reads_well(lay_out(issue), issue.items, at) }
+  claim result == every at in 0..issue.items.size { reads_well(lay_out(issue), issue.items, at) }
+
+  problems = problems_in(issue)
+  spec pages = lay_out(issue)
+  prove every at in 0..issue.items.size {
+    reads_well(pages, issue.items, at) == is_faultless(issue, problems, at)
+  } by {
+    problems_are_what_readers_find(issue, at)
   }
 
-  issue.pages_over() == 0 and problems_in(issue).is_empty()
+  prove if issue.pages_over() > 0 { not is_faultless(issue, problems, issue.items.size - 1) }
+  prove problems.is_empty() or any item in issue.items { item.id == problems[0].item_id }
+  prove every at, item in issue.items {
+    pages_before(issue.items, at) + item.pages <= issue.ordered_pages()
+  }
+
+  issue.pages_over() == 0 and problems.is_empty()
+}
+
+// Being too long counts as one problem, however many pages it's by.
+pub fn count_problems(issue: Issue) -> Int {
+  spec is_too_long = issue.items.sum(item => item.pages) > issue.bundles.sum(bundle => bundle.pages)
+  claim result == problems_in(issue).size + if is_too_long { 1 } else { 0 }
+  claim (result == 0) == is_ready(issue)
+
+  problems_in(issue).size + min(issue.pages_over(), 1)
 }
 
 // The item's last page is printed, its color pages are on color paper, and each of its pictures
 // begins on an even page and ends on the next.
 spec fn reads_well(pages: [Page], items: [Item], at: Size) -> Bool {
+  opaque
+
   item = items[at]
   before = pages_before(items, at)
-  is_whole = before + item.pages <= pages.size
+  if before + item.pages > pages.size { return false }
+
   has_its_color = every index in before..before + item.color_pages { pages[index].paper == :color }
   has_whole_pictures = every first in item.pictures {
     right = pages[before + first - 1]
@@ -85,5 +127,33 @@ spec fn reads_well(pages: [Page], items: [Item], at: Size) -> Bool {
     right.number % 2 == 0 and right.holds == :part(at, first) and left.holds == :part(at, first + 1)
   }
 
-  is_whole and has_its_color and has_whole_pictures
+  has_its_color and has_whole_pictures
+}
+
+spec fn fits(issue: Issue, at: Size) -> Bool {
+  pages_before(issue.items, at) + issue.items[at].pages <= issue.printed_pages()
+}
+
+spec fn is_faultless(issue: Issue, problems: [Problem], at: Size) -> Bool {
+  fits(issue, at) and every problem in problems { problem.item_id != issue.items[at].id }
+}
+
+proof fn problems_are_what_readers_find(issue: Issue, at: Size) {
+  require at < issue.items.size
+  claim reads_well(lay_out(issue), issue.items, at) == is_faultless(issue, problems_in(issue), at)
+
+  faults = faults_at(issue.items[at], start_pages(issue.items)[at], papers_of(issue.bundles))
+  faults_are_what_readers_find(issue, at, faults)
+  prove faults.is_empty() or faults.has(faults[0])
+  prove faults.is_empty()
+    == every problem in problems_in(issue) { problem.item_id != issue.items[at].id }
+}
+
+proof fn faults_are_what_readers_find(issue: Issue, at: Size, faults: [Fault]) {
+  require at < issue.items.size
+  require faults
+    == faults_at(issue.items[at], start_pages(issue.items)[at], papers_of(issue.bundles))
+  claim reads_well(lay_out(issue), issue.items, at) == (faults.is_empty() and fits(issue, at))
+
+  prove faults.is_empty() or faults.has(faults[0])
 }

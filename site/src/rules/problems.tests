@@ -26,6 +26,11 @@ test "an issue that's a page too long isn't ready" {
   expect not is_ready(issue_of([chapter("A", 5)], [newsprint(4)]))
 }
 
+test "being too long counts as one problem, beside the others" {
+  expect count_problems(issue_of([chapter("A", 4)], [newsprint(4)])) == 0
+  expect count_problems(issue_of([chapter("A", 9, color: 2, pictures: [1])], [newsprint(4)])) == 3
+}
+
 test "the problems are those that a reader meets by turning the leaves" (sketch: Sketch) {
   issue = sketch.issue()
   var unread = Deque<Paper>()
