@@ -48,6 +48,15 @@ pub fn Opening.starts_picture(self) -> Bool {
 }
 
 pub fn tiles_of(issue: Issue) -> List<Tile> {
+  // Each printed page has one tile, in order.
+  claim result.size == issue.bundles.sum(bundle => bundle.pages)
+  claim every index, tile in result {
+    tile.number == index + 1 and tile.paper == lay_out(issue)[index].paper
+  }
+
+  claim every index, tile in result { names(tile, lay_out(issue)[index], issue.items) }
+  claim every index, tile in result { is_marked_for(tile, lay_out(issue)[index], issue) }
+
   lineup = lineup_of(issue)
   lay_out(issue).map(printed => match printed.holds {
     :empty => Tile { number: printed.number, paper: printed.paper }
@@ -55,9 +64,66 @@ pub fn tiles_of(issue: Issue) -> List<Tile> {
   })
 }
 
+// The tile has the page's item, says which of its pages this is, and draws any half of a picture.
+spec fn names(tile: Tile, printed: Page, items: [Item]) -> Bool {
+  :part(at, page) = printed.holds else return tile.item_id is none and tile.title == ""
+  item = items[at]
+  tile.item_id == item.id
+    and tile.title == item.title
+    and tile.page == page
+    and tile.is_color == (page <= item.color_pages)
+    and if item.kind != :empty {
+      (tile.art == :first_half) == item.pictures.any(first => page == first)
+        and (tile.art == :second_half) == item.pictures.any(first => page == first + 1)
+    }
+}
+
+// The tile has each mark just when the page deserves it.
+spec fn is_marked_for(tile: Tile, printed: Page, issue: Issue) -> Bool {
+  is_split = is_lone_half(printed, issue.items, issue.printed_pages())
+  is_on_wrong_paper = is_color_on_newsprint(printed, issue.items)
+  (tile.art == :empty) == is_blank(printed, issue.items)
+    and tile.is_split == is_split
+    and tile.is_on_wrong_paper() == is_on_wrong_paper
+    and tile.is_faulty() == (is_split or is_on_wrong_paper)
+}
+
+spec fn is_blank(printed: Page, items: [Item]) -> Bool {
+  :part(at, _) = printed.holds else return true
+  items[at].kind == :empty
+}
+
+spec fn is_color_on_newsprint(printed: Page, items: [Item]) -> Bool {
+  :part(at, page) = printed.holds else return false
+  page <= items[at].color_pages and printed.paper != :color
+}
+
+// Whether the page has half of a picture, and the other half isn't beside it. A first half belongs
+// on the right with a page to its left, and a second half belongs on the left.
+spec fn is_lone_half(printed: Page, items: [Item], total: Int) -> Bool {
+  :part(at, page) = printed.holds else return false
+  is_on_right = printed.number % 2 == 0
+  any first in items[at].pictures {
+    (page == first and (not is_on_right or printed.number == total))
+      or (page == first + 1 and is_on_right)
+  }
+}
+
 // The numbers of the pages that have nothing on them, whether they're spare or held open.
 pub fn empty_pages_of(issue: Issue) -> List<Int> {
-  tiles_of(issue).filter(tile => tile.art == :empty).map(tile => tile.number)
+  claim result
+    == lay_out(issue).filter(page => is_blank(page, issue.items)).map(page => page.number)
+
+  spec pages = lay_out(issue)
+  var numbers = List<Int>()
+  for index, tile in tiles_of(issue) {
+    invariant numbers
+      == pages[..index].filter(page => is_blank(page, issue.items)).map(page => page.number)
+
+    if tile.art == :empty { numbers.push(tile.number) }
+  }
+
+  numbers
 }
 
 fn tile_of(printed: Page, placed: Placed, page: Int) -> Tile {
@@ -75,14 +141,14 @@ fn tile_of(printed: Page, placed: Placed, page: Int) -> Tile {
 }
 
 fn art_of(item: Item, page: Int) -> Art {
-  if item.pictures.any(first => first == page) { return :first_half }
-  if item.pictures.any(first => first + 1 == page) { return :second_half }
-
   match item.kind {
+    // A file can give pictures to pages that are held open, though the form doesn't.
+    :empty => :empty
+    _ if item.pictures.any(first => first == page) => :first_half
+    _ if item.pictures.any(first => first + 1 == page) => :second_half
     :chapter => if page == 1 { :title } else { :panels }
     :ad => :ad
     :feature => :feature
-    :empty => :empty
   }
 }
 

@@ -17,6 +17,11 @@ test "each tile says what's on its page, and what's wrong with it" {
     == "ad ad first_half second_half panels first_half second_half empty"
 }
 
+test "pages that are held open are marked empty, even if a file gave them a picture" {
+  held = Item { kind: :empty, title: "Held", pages: 2, pictures: [1] }
+  expect empty_pages_of(issue_of([ad("x"), held], [newsprint(4)])) == [2, 3, 4]
+}
+
 test "a label covers just its own pages in each row" {
   rows = rows_of(small_issue(), 3)
   expect rows.map(row => row.openings.size) == [3, 2]
