@@ -153,6 +153,20 @@ fn art_of(item: Item, page: Int) -> Art {
 }
 
 pub fn openings_of(issue: Issue) -> List<Opening> {
+  // Every page shows, an even one on the right and the next on its left.
+  claim every tile in tiles_of(issue) {
+    result.get(tile.number / 2) is some(opening)
+      and (if tile.number % 2 == 0 { opening.right } else { opening.left }) == tile
+  }
+
+  // Nothing else does, so no page shows twice, and no opening is bare.
+  claim every turns, opening in result {
+    opening.turns == turns
+      and opening.right == tiles_of(issue).get(turns * 2 - 1)
+      and opening.left == tiles_of(issue).get(turns * 2)
+      and (opening.right is not none or opening.left is not none)
+  }
+
   tiles = tiles_of(issue)
   if tiles.is_empty() { return [] }
 
@@ -168,11 +182,17 @@ pub fn openings_of(issue: Issue) -> List<Opening> {
 
 pub fn rows_of(issue: Issue, openings_per_row: Size) -> List<Row> {
   require openings_per_row > 0
+  claim result.flat_map(row => row.openings) == openings_of(issue)
+  claim every row in result { 1 <= row.openings.size <= openings_per_row }
 
   item_sizes: List<Int> = issue.items.map(item => item.pages)
   bundle_sizes: List<Int> = issue.bundles.map(bundle => bundle.pages)
+  all_openings = openings_of(issue)
   var rows = List<Row>()
-  for openings in openings_of(issue).chunks(openings_per_row) {
+  for openings in all_openings.chunks(openings_per_row) {
+    invariant rows.flat_map(row => row.openings) + _rest.remaining().flat_map(chunk => chunk)
+      == all_openings
+
     // The first row begins with the inside of the cover, which stands where a page 0 would.
     first = openings[0].turns * 2
     last = min(first + openings.size * 2 - 1, issue.printed_pages())

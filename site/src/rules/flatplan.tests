@@ -45,3 +45,28 @@ test "reading right and then left meets every page once, in order" (sketch: Sket
 
   expect met == List.filled_by(issue.bundles.size * 4, index => index + 1)
 }
+
+test "each page has its own item's label above it, and its own bundle's below" (sketch: Sketch) {
+  issue = sketch.issue()
+  for row in rows_of(issue, each(1, 3, 4)) {
+    sides: List<Tile?> = row.openings.flat_map(opening => [opening.right, opening.left])
+    for column in 0..sides.size + 2 {
+      var item_labels = List<(Int, Bool)>(), bundle_labels = List<(Int, Bool)>()
+      if sides.get(column - 1) is some(some(tile)) {
+        // A sketch's bundles have four pages each, and its ids count from 1.
+        bundle_labels.push(((tile.number - 1) / 4, tile.number % 4 == 1))
+        if tile.item_id is some(id) { item_labels.push((id - 1, tile.page == 1)) }
+      }
+
+      expect labels_at(row.items, column) == item_labels
+      expect labels_at(row.bundles, column) == bundle_labels
+    }
+  }
+}
+
+// The position of each thing whose label covers a column, and whether it's shown as starting there.
+fn labels_at(labels: [Run], column: Int) -> List<(Int, Bool)> {
+  labels
+    .filter(run => run.column <= column < run.column + run.span)
+    .map(run => (Int(run.at), run.is_start and run.column == column))
+}
