@@ -19,14 +19,31 @@ pub fn advise(issue: Issue) -> Advice {
   claim if result.proposal is some(proposal) {
     is_permutation(proposal.issue.items, issue.items)
       and proposal.issue.bundles == issue.bundles
-      and proposal.issue.items.filter(item => item.kind != :ad or item.is_pinned)
-        == issue.items.filter(item => item.kind != :ad or item.is_pinned)
+      and proposal.issue.name == issue.name
+      and immovable(proposal.issue.items) == immovable(issue.items)
   }
 
   // Something is fixed, and nothing that was right goes wrong.
   claim if result.proposal is some(proposal) {
     problems_in(proposal.issue).size < problems_in(issue).size
       and every problem in problems_in(proposal.issue) { problems_in(issue).has(problem) }
+  }
+
+  // Whatever isn't listed keeps its order. Each one that's listed is an unpinned advertisement, is
+  // listed once, and has no problem where it lands.
+  claim if result.proposal is some(proposal) {
+    moved = proposal.moved
+    unlisted(proposal.issue.items, moved) == unlisted(issue.items, moved)
+      and (every id in moved { moved.count(other => other == id) == 1 })
+      and (every id in moved {
+        any item in issue.items { item.id == id and item.kind == :ad and not item.is_pinned }
+      })
+      and every problem in problems_in(proposal.issue) { not moved.has(problem.item_id) }
+  }
+
+  // No proposal leaves a page unprinted.
+  claim if result.proposal is some(proposal) {
+    proposal.issue.items.sum(item => item.pages) <= issue.bundles.sum(bundle => bundle.pages)
   }
 
   // While the issue is too long, a move could push more of a chapter off the end.
@@ -36,7 +53,9 @@ pub fn advise(issue: Issue) -> Advice {
   best = outcome.best else return Advice { is_exhaustive: outcome.is_exhaustive }
   var proposed = issue
   proposed.reorder(best.order)
-  if not is_improvement(issue, proposed) { panic("the search broke its own rules") }
+  if not is_improvement(issue, proposed) or not lists_its_moves(issue, proposed, best.moved) {
+    panic("the search broke its own rules")
+  }
 
   Advice {
     proposal: Proposal { issue: proposed, moved: best.moved },
@@ -44,7 +63,17 @@ pub fn advise(issue: Issue) -> Advice {
   }
 }
 
+spec fn immovable(items: [Item]) -> [Item] {
+  items.filter(item => item.kind != :ad or item.is_pinned)
+}
+
+spec fn unlisted(items: [Item], moved: [Int]) -> [Item] {
+  items.filter(item => not moved.has(item.id))
+}
+
 fn is_improvement(before: Issue, after: Issue) -> Bool {
+  claim if result { immovable(after.items) == immovable(before.items) }
+
   (had, has) = (problems_in(before), problems_in(after))
   after.items.filter(item => not item.is_movable())
       == before.items.filter(item => not item.is_movable())
@@ -52,8 +81,31 @@ fn is_improvement(before: Issue, after: Issue) -> Bool {
     and has.all(problem => had.has(problem))
 }
 
+fn lists_its_moves(before: Issue, after: Issue, moved: [Int]) -> Bool {
+  claim if result {
+    unlisted(after.items, moved) == unlisted(before.items, moved)
+  }
+
+  after.items.filter(item => not moved.has(item.id))
+      == before.items.filter(item => not moved.has(item.id))
+    and moved.all(id => moved.count(other => other == id) == 1)
+    and moved.all(id => before.items.any(item => item.id == id and item.is_movable()))
+    and problems_in(after).all(problem => not moved.has(problem.item_id))
+}
+
 // The moves that lead from the present issue to this one, in the order of their new pages.
 pub fn Proposal.moves_from(self, present: Issue) -> List<Move> {
+  claim result.map(move => move.ad) == @issue.items.filter(item => @moved.has(item.id))
+  claim every move in result {
+    any at, item in present.items {
+      item.id == move.ad.id and move.from == pages_before(present.items, at) + 1
+    }
+  }
+
+  claim every move in result {
+    any at in 0..@issue.items.size { lands_at(move, @issue.items, at) }
+  }
+
   var moves = List<Move>()
   for at, ad in @issue.items {
     if not @moved.has(ad.id) { continue }
@@ -67,4 +119,10 @@ pub fn Proposal.moves_from(self, present: Issue) -> List<Move> {
   }
 
   moves
+}
+
+spec fn lands_at(move: Move, items: [Item], at: Size) -> Bool {
+  items[at] == move.ad
+    and move.to == pages_before(items, at) + 1
+    and if at == 0 { move.follows is none } else { move.follows == items[at - 1].title }
 }

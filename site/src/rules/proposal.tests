@@ -32,3 +32,21 @@ test "there's no proposal for an issue that's right, or too long" {
 }
 
 test "the search's answer always passes the check" (sketch: Sketch) { _ = advise(sketch.issue()) }
+
+test "the check refuses a list of moves that doesn't match the order" {
+  items = [chapter("A", 2), ad("x"), ad("y"), ad("pinned", is_pinned: true)]
+  before = issue_of(items, [newsprint(8)])
+  var after = copy before
+  after.move_item(2, 0)
+  expect lists_its_moves(before, after, [2])
+  wrong: List<List<Int>> = [[], [3], [1], [2, 2], [2, 4], [2, 9]]
+  expect not lists_its_moves(before, after, each(wrong))
+}
+
+test "an advertisement isn't moved to where it would still have a problem" {
+  before = issue_of([chapter("A", 2, pictures: [1]), ad("x", color: 1)], [newsprint(4)])
+  var after = copy before
+  after.move_item(2, 0)
+  expect is_improvement(before, after) and not lists_its_moves(before, after, [2])
+  expect advise(before) == Advice {}
+}

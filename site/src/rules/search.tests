@@ -38,6 +38,21 @@ test "the search does as well as trying every place for every set of advertiseme
   expect improved > 100
 }
 
+// Any other answer would fail the check in proposal.stet, which blanks the advice.
+test "a search that's cut short still gives only arrangements that are allowed" {
+  set_time_limit(120s)
+  var cut_short = 0
+  for seed in 0..1000 {
+    issue = random_issue(u64(seed), ad_count: 6)
+    outcome = search(issue, effort: 1)
+    best = outcome.best else continue
+    expect score_of(issue, best) is some(score) and score.0 < problems_in(issue).size
+    if not outcome.is_exhaustive { cut_short += 1 }
+  }
+
+  expect cut_short > 500
+}
+
 // A search with no limit on its effort needs ten moves for each of these. Before there was an
 // outlook, the usual effort found nothing at all.
 test "with 28 advertisements the search is cut short, and still finds the best answer" {
@@ -84,8 +99,8 @@ test "the outlook never expects more problems than the best arrangement leaves" 
   }
 }
 
-// Four chapters and three advertisements of assorted shapes, which always fit their bundles.
-fn random_issue(seed: u64) -> Issue {
+// Four chapters and a few advertisements of assorted shapes, which always fit their bundles.
+fn random_issue(seed: u64, ad_count: Size = 3) -> Issue {
   var rng = random.new(seed), items = List<Item>()
   for _ in 0..4 {
     pages = 2 + rng.below(3)
@@ -93,14 +108,14 @@ fn random_issue(seed: u64) -> Issue {
     items.push(chapter("chapter", pages, color: color, pictures: [1 + rng.below(pages - 1)]))
   }
 
-  for _ in 0..3 {
+  for _ in 0..ad_count {
     var next = ad("ad", 1 + rng.below(2), color: rng.below(3) / 2, is_pinned: rng.below(8) == 0)
     if next.pages == 2 and rng.below(2) == 0 { next.pictures = [1] }
     items.push(next)
   }
 
   rng.shuffle(edit items)
-  issue_of(items, List.filled_by(6, _ => if rng.below(3) == 0 {
+  issue_of(items, List.filled_by(4 + ad_count.ceil_div(2), _ => if rng.below(3) == 0 {
     color_paper(4)
   } else {
     newsprint(4)
@@ -111,6 +126,12 @@ fn random_issue(seed: u64) -> Issue {
 fn score_of(issue: Issue, arrangement: Arrangement) -> (Int, Int)? {
   var changed = copy issue
   changed.reorder(arrangement.order)
+  unlisted = issue.items.filter(item => not (item.is_movable() and arrangement.moved.has(item.id)))
+  if changed.items.filter(item => unlisted.has(item)) != unlisted
+      or unlisted.size + arrangement.moved.size != issue.items.size {
+    return none
+  }
+
   (before, after) = (problems_in(issue), problems_in(changed))
   if after.any(problem => not before.has(problem) or arrangement.moved.has(problem.item_id)) {
     return none
