@@ -1,4 +1,5 @@
 // The contents list, which has the chapters and features but not the advertisements.
+import ./bundle { Paper, papers_of }
 import ./issue { Issue }
 import ./item { Item }
 import ./layout { lay_out, pages_before }
@@ -13,7 +14,7 @@ pub fn contents_of(issue: Issue) -> List<Entry> {
     == issue.items.filter(item => item.kind is :chapter | :feature)
 
   claim every entry in result {
-    any at in 0..issue.items.size { leads_to(entry, issue, at) }
+    any at in 0..issue.items.size { leads_to(entry, issue, at) and tells_color(entry, issue, at) }
   }
 
   total = issue.printed_pages()
@@ -33,6 +34,17 @@ spec fn leads_to(entry: Entry, issue: Issue, at: Size) -> Bool {
     some(number) => 1 <= number <= pages.size and pages[number - 1].holds == :part(at, 1)
     none => pages_before(issue.items, at) >= pages.size
   }
+}
+
+// The entry promises color just when its item has some, and all of that is on color paper.
+spec fn tells_color(entry: Entry, issue: Issue, at: Size) -> Bool {
+  (before, count) = (pages_before(issue.items, at), issue.items[at].color_pages)
+  papers = papers_of(issue.bundles)
+  is_printed = every number in before + 1..before + 1 + count {
+    papers.get(number - 1) == Paper.color
+  }
+
+  entry.opens_in_color == (count > 0 and is_printed)
 }
 
 fn entry_for(placed: Placed, total: Size) -> Entry {
