@@ -74,6 +74,6 @@
 
 @media print {
   .app { display: block; height: auto; background: none }
-  .app > header, .app > main { display: none }
+  .app > header, .app > main, .app dialog[open] { display: none }
   .printout { display: block }
 }

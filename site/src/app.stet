@@ -4,7 +4,7 @@ import widgets/dialog
 import widgets/shortcuts
 import widgets/toasts
 import widgets/tooltips
-import ./views/contents_page { ContentsSheet }
+import ./views/contents_page { BrowserPrinter, ContentsSheet, Printer }
 import ./views/item_dialog { ItemDialog }
 import ./advisor
 import ./desk
@@ -15,6 +15,8 @@ import ./views/checks { Checks }
 import ./views/order { RunningOrder }
 import ./views/stage { Stage }
 import ./workspace
+
+with Printer = BrowserPrinter {}
 
 const lineup_width = 340
 const checks_width = 310

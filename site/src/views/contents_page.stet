@@ -5,11 +5,22 @@ import widgets/toasts
 import ../desk
 import ../rules/contents { contents_of, contents_text }
 
+// A test can't see the browser's own print dialog, so it watches this port.
+pub port Printer {
+  print()
+}
+
+pub data BrowserPrinter {}
+
+pub BrowserPrinter is Printer {
+  fn print(self) { Window.print() }
+}
+
 pub view ContentsTab() {
   <div class="contents-tab">
     <div class="row">
       <button on.click={copy_contents()}><Icon name={icons.clipboard}/>"Copy as text"</button>
-      <button on.click={Window.print()}><Icon name={icons.printer}/>"Print"</button>
+      <button on.click={Printer.print()}><Icon name={icons.printer}/>"Print"</button>
     </div>
     <ContentsSheet/>
   </div>

@@ -35,3 +35,56 @@ test "a chapter that isn't printed gets no page number" {
   tab = open_contents([chapter("A", 11), chapter("B", 1), chapter("C", 3)])
   expect listed(tab) == "1 A 12 B — C"
 }
+
+data FakePrinter {}
+
+FakePrinter is Printer {
+  fn print(self) {}
+}
+
+test "the Print button prints once" with Printer = FakePrinter {} {
+  tab = open_contents([chapter("A", 3)])
+  tab.click("Print")
+  expect Printer.print.calls.size == 1
+}
+
+fn printout(tab: BrowserTab) -> Text {
+  tab.set_printing(true)
+  printed = tab.screen()
+  tab.set_printing(false)
+  printed
+}
+
+test "a printout is the contents list alone, whatever is open on the screen" {
+  set_time_limit(120s)
+  tab = open_contents([ad("Soda"), Item { ..chapter("A", 3, color: 1), author: "Oda" }])
+  just_contents = "at /\nContents Test Weekly 2AColorOda"
+  expect printout(tab) == just_contents and not tab.is_visible(css(".printout"))
+
+  tab.click("Copy as text")
+  expect tab.is_visible("Copied the contents.") and printout(tab) == just_contents
+
+  tab.click("Edit A")
+  expect printout(tab) == just_contents
+
+  tab.click("Cancel")
+  tab.click(role(:tab, "Pages"))
+  tab.click("Leaf through")
+  expect printout(tab) == just_contents
+}
+
+test "a printout during a preview has the real page numbers, and says that it's a draft" {
+  tab = open_contents([ad("Soda"), chapter("A", 3), chapter("B", 4, color: 1)])
+  tab.click("Preview")
+  tab.set_printing(true)
+  expect tab.texts(css(".page-number")) == ["2", "5"]
+  expect tab.texts(css(".draft")) == ["Draft: with 1 problem to fix, these numbers may change."]
+}
+
+test "a list that's longer than the window is printed whole" {
+  tab = open_issue(issue_of(List.filled(60, chapter("A", 1)), [newsprint(64)]))
+  tab.set_printing(true)
+  expect tab.texts(css(".page-number")) == List.filled_by(60, index => "{index + 1}")
+  (last, app) = (tab.bounding_box(css(".printout li:last-child")), tab.bounding_box(css(".app")))
+  expect 1000.0 < last.y + last.height <= app.y + app.height
+}
