@@ -11,12 +11,16 @@ import ./rules/sample { sample_issue }
 var history = undo.History<Issue>.new(max_steps: 200)
 
 // Without clearing the history, Undo would erase what another tab has done.
-live store = storage.slot("issue", sample_issue(), on.outside_change: @history.clear())
+live store =
+  storage.slot("issue", sample_issue(), shows_notice: false, on.outside_change: @history.clear())
 
 pub live issue = @store.value
 pub live is_unreadable = @store.is_unreadable
 pub live can_undo = @history.can_undo()
 pub live can_redo = @history.can_redo()
+
+// The masthead shows this, since the slot's own notice doesn't come back once it's dismissed.
+pub live is_unsaved = @store.has_failed
 
 pub live board = sortable.board(
   [@issue.items],

@@ -1,7 +1,20 @@
-import test_tabs { css, open_tab, wait }
-import ./steps { move, on_page, verdict }
+import json
+import test_tabs { BrowserTab, css, open_tab, role, wait }
+import ./rules/helpers { chapter, issue_of, newsprint }
+import ./steps { move, on_page, open_issue, verdict }
 
 with test_tabs
+
+fn open_small_issue() -> BrowserTab { open_issue(issue_of([chapter("A", 3)], [newsprint(4)])) }
+
+fn rename(tab: BrowserTab, name: Str) {
+  tab.type("Issue name", name)
+  tab.press("enter")
+}
+
+fn says_unsaved(tab: BrowserTab) -> Bool {
+  tab.count(role(:alert), showing: "couldn't be saved") > 0
+}
 
 test "a move can be undone and redone, by button or by key" {
   tab = open_tab("/")
@@ -41,4 +54,76 @@ test "a saved issue that's damaged is reported" {
   tab.store(:local, "issue", "\{")
   tab.reload()
   expect tab.count(css("header .alert")) == 1 and verdict(tab) == "4 problems"
+}
+
+test "the last 200 changes can be undone and redone, one at a time, and no more" {
+  set_time_limit(4m)
+  tab = open_small_issue()
+  for number in 1..=201 { rename(tab, "{number}") }
+
+  for number in reverse 1..201 {
+    tab.click("Undo")
+    expect tab.value("Issue name") == "{number}"
+  }
+
+  expect tab.is_disabled("Undo")
+  for number in 2..=201 {
+    tab.click("Redo")
+    expect tab.value("Issue name") == "{number}"
+  }
+
+  expect tab.is_disabled("Redo")
+}
+
+test "an edit that changes nothing isn't a step, and one that does ends Redo" {
+  tab = open_small_issue()
+  rename(tab, "First")
+  tab.click("Undo")
+  tab.click("Edit A")
+  tab.click("Save")
+  expect tab.is_disabled("Undo") and tab.is_enabled("Redo")
+  rename(tab, "Second")
+  expect tab.is_enabled("Undo") and tab.is_disabled("Redo")
+}
+
+test "what's undone or redone is saved too" {
+  tab = open_small_issue()
+  rename(tab, "Changed")
+  tab.click("Undo")
+  expect open_tab("/").value("Issue name") == "Test Weekly"
+  tab.click("Redo")
+  expect open_tab("/").value("Issue name") == "Changed"
+}
+
+test "with the storage full, the page says so, and the work can still be undone and downloaded" {
+  tab = open_small_issue()
+  tab.set_storage_full(true)
+  rename(tab, "First")
+  rename(tab, "Second")
+  tab.click("Undo")
+  wait(10m)
+  expect says_unsaved(tab) and tab.value("Issue name") == "First"
+  tab.click("Issue menu")
+  tab.click("Download as a file")
+  expect json.decode<Issue>(tab.downloads()[0].body.utf8_lossy()).name == "First"
+
+  // What was saved before is unharmed.
+  tab.reload()
+  expect tab.value("Issue name") == "Test Weekly"
+}
+
+test "the warning can't be dismissed, and goes once there's room and a change saves everything" {
+  tab = open_small_issue()
+  tab.set_storage_full(true)
+  tab.click(role(:tab, "Bundles"))
+  tab.click("Add color paper")
+  expect says_unsaved(tab) and tab.count(css("[role=alert] button")) == 0
+  rename(tab, "No room")
+  expect says_unsaved(tab)
+
+  tab.set_storage_full(false)
+  rename(tab, "Room")
+  expect not says_unsaved(tab)
+  tab.reload()
+  expect tab.value("Issue name") == "Room" and tab.count(css(".page")) == 8
 }

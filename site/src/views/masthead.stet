@@ -38,7 +38,11 @@ pub view Masthead() {
       </button>
       <IssueMenu/>
     </div>
-    if desk.is_unreadable {
+    if desk.is_unsaved {
+      <p class="alert danger" role="alert">
+        "Your changes couldn't be saved in this browser. To keep them, download the issue from the Issue menu."
+      </p>
+    } else if desk.is_unreadable {
       <p class="alert danger" role="alert">
         "The issue saved in this browser couldn't be read, so this is the sample."
       </p>
