@@ -70,6 +70,8 @@ pub fn problems_in(issue: Issue) -> List<Problem> {
   var problems = List<Problem>()
   for at, item in issue.items {
     invariant problems.all_distinct(problem => problem)
+
+    // No two items share an id, so the problems still to come can't repeat these.
     invariant every problem in problems {
       every later in at..issue.items.size { issue.items[later].id != problem.item_id }
     }
@@ -95,9 +97,6 @@ pub fn is_ready(issue: Issue) -> Bool {
 
   prove if issue.pages_over() > 0 { not is_faultless(issue, problems, issue.items.size - 1) }
   prove problems.is_empty() or any item in issue.items { item.id == problems[0].item_id }
-  prove every at, item in issue.items {
-    pages_before(issue.items, at) + item.pages <= issue.ordered_pages()
-  }
 
   issue.pages_over() == 0 and problems.is_empty()
 }
@@ -138,15 +137,14 @@ spec fn is_faultless(issue: Issue, problems: [Problem], at: Size) -> Bool {
   fits(issue, at) and every problem in problems { problem.item_id != issue.items[at].id }
 }
 
+// The first lemma goes from the issue's problems to one item's faults, and the second from those to
+// its pages.
 proof fn problems_are_what_readers_find(issue: Issue, at: Size) {
   require at < issue.items.size
   claim reads_well(lay_out(issue), issue.items, at) == is_faultless(issue, problems_in(issue), at)
 
   faults = faults_at(issue.items[at], start_pages(issue.items)[at], papers_of(issue.bundles))
   faults_are_what_readers_find(issue, at, faults)
-  prove faults.is_empty() or faults.has(faults[0])
-  prove faults.is_empty()
-    == every problem in problems_in(issue) { problem.item_id != issue.items[at].id }
 }
 
 proof fn faults_are_what_readers_find(issue: Issue, at: Size, faults: [Fault]) {
