@@ -1,7 +1,9 @@
 // Short ways to write the issues that tests use.
+import random
 import ./bundle { Bundle, BundleSize }
 import ./issue { Issue }
 import ./item { Item, PageCount }
+import ./sample { sample_issue }
 
 pub fn chapter(
   title: Str,
@@ -68,4 +70,20 @@ pub fn largest_issue(has_color: Bool = false) -> Issue {
 
   is_color = List.filled_by(40, at => has_color and at % 9 == 4)
   issue_of(items, is_color.map(is_so => if is_so { color_paper(64) } else { newsprint(64) }))
+}
+
+// The sample, which has 16 advertisements, with more of assorted shapes and three moves at random.
+pub fn crowded_weekly(seed: u64, more_ads: Int) -> Issue {
+  var rng = random.new(seed), issue = sample_issue()
+  for _ in 0..more_ads {
+    pages = 1 + rng.below(4)
+    var extra = ad("x", pages, color: if rng.below(5) == 0 { pages } else { 0 })
+    if pages > 1 and rng.below(4) == 0 { extra.pictures = [1] }
+    issue.add_item(extra, 4 + rng.below(38))
+  }
+
+  while issue.pages_over() > 0 { issue.add_bundle(newsprint(32)) }
+  for _ in 0..3 { issue.move_item(1 + rng.below(issue.items.size), rng.below(issue.items.size)) }
+
+  issue
 }

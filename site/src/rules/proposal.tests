@@ -1,4 +1,4 @@
-import ./helpers { Sketch, ad, chapter, color_paper, issue_of, newsprint, titles }
+import ./helpers { Sketch, ad, chapter, color_paper, crowded_weekly, issue_of, newsprint, titles }
 
 fn proposed_order(issue: Issue) -> Text? { titles((try advise(issue).proposal).issue) }
 
@@ -49,4 +49,8 @@ test "an advertisement isn't moved to where it would still have a problem" {
   after.move_item(2, 0)
   expect is_improvement(before, after) and not lists_its_moves(before, after, [2])
   expect advise(before) == Advice {}
+}
+
+test "a weekly with 24 advertisements gets a proposal" {
+  expect advise(crowded_weekly(12, 8)).proposal is not none
 }
