@@ -1,5 +1,5 @@
 import random
-import ./helpers { ad, chapter, color_paper, issue_of, newsprint }
+import ./helpers { ad, chapter, color_paper, crowded_weekly, issue_of, newsprint }
 import ./problems { problems_in }
 import ./sample { sample_issue }
 
@@ -51,6 +51,20 @@ test "a search that's cut short still gives only arrangements that are allowed" 
   }
 
   expect cut_short > 500
+}
+
+test "with the least effort, a search does as well as the best single move" {
+  set_time_limit(120s)
+  for seed in 0..400 {
+    issue = random_issue(u64(seed), ad_count: 6)
+    expect left_by(search(issue, effort: 1), issue) <= left_by_one_move(issue)
+  }
+}
+
+test "on a crowded weekly, a search does as well as the best single move" {
+  set_time_limit(120s)
+  issue = crowded_weekly(u64(each(0..10)), each(14, 50))
+  expect left_by(search(issue), issue) <= left_by_one_move(issue)
 }
 
 // A search with no limit on its effort needs ten moves for each of these. Before there was an
@@ -158,4 +172,25 @@ fn best_score(issue: Issue) -> (Int, Int)? {
   }
 
   scores.min()
+}
+
+// The fewest problems that can be left by moving one advertisement, or none.
+fn left_by_one_move(issue: Issue) -> Int {
+  var fewest: Int = problems_in(issue).size
+  for item in issue.items.filter(item => item.is_movable()) {
+    others = issue.items.map(other => other.id).filter(id => id != item.id)
+    for at in 0..=others.size {
+      order = others[..at] + [item.id] + others[at..]
+      if score_of(issue, Arrangement { order, moved: [item.id] }) is some(score) {
+        fewest = min(fewest, score.0)
+      }
+    }
+  }
+
+  fewest
+}
+
+fn left_by(outcome: Outcome, issue: Issue) -> Int {
+  best = outcome.best else return problems_in(issue).size
+  (score_of(issue, best) else panic("the arrangement isn't allowed")).0
 }
