@@ -83,7 +83,9 @@ pub fn crowded_weekly(seed: u64, more_ads: Int) -> Issue {
   }
 
   while issue.pages_over() > 0 { issue.add_bundle(newsprint(32)) }
-  for _ in 0..3 { issue.move_item(1 + rng.below(issue.items.size), rng.below(issue.items.size)) }
+  for _ in 0..3 {
+    issue.move_item(1 + rng.below(issue.items.size), rng.below(issue.items.size))
+  }
 
   issue
 }

@@ -28,12 +28,12 @@ test "the largest issue's hint takes one search" {
   expect findings.hint is some(hint) and hint.item.title == "C30" and hint.problems_left == 10
 }
 
-test "of four promising moves whose searches are cut short, only two are searched" {
+test "of five promising moves whose searches are cut short, only two are searched" {
   set_time_limit(120s)
-  issue = stirred_sample(3, more_ads: 12)
+  issue = stirred_sample(17, more_ads: 12)
   unfixed = left_by_ads(issue)
   trials = trials_of(issue, shortest_moves(issue, unfixed))
-  expect trials.count(trial => trial.at_best < unfixed.size) == 4
+  expect trials.count(trial => trial.at_best < unfixed.size) == 5
   expect look_for_hint(issue, unfixed).searches == 2
 }
 

@@ -5,6 +5,10 @@
 // interchangeable, so two routes that have placed as many of each shape have reached the same page
 // with the same choices left, and only the cheaper one goes on.
 //
+// If there are too many routes, it follows the most promising. Those can all be dead ends, as when
+// a color advertisement is lifted and has nowhere to land. So it also follows each route that's
+// within one advertisement of the present order, which covers every single move.
+//
 // Nothing here is proved. proposal.stet checks each answer before anyone sees it.
 import ./issue { Issue }
 import ./item { Item }
@@ -44,14 +48,19 @@ pub fn search(issue: Issue, effort: Int = usual_effort) -> Outcome {
   width = max(1, effort / ((issue.items.size + 1) * (ad_count + 1) * (survey.shapes.size + 2)))
   var frontier = Frontier(ad_count)
   var is_exhaustive = ad_count == issue.items.count(item => item.is_movable())
-  frontier.offer(Route { placed: List.filled(survey.shapes.size, 0) })
+  var placed_now = List.filled(survey.shapes.size, 0)
+  frontier.offer(Route { placed: placed_now })
 
   for at in 0..=issue.items.size {
     var next = Frontier(ad_count)
     for group in 0..=ad_count {
       routes = by_promise(frontier.groups[group].values(), outlook, at, problem_count)
-      if routes.size > width { is_exhaustive = false }
-      for route in routes[..min(width, routes.size)] {
+      for rank, route in routes {
+        if rank >= width and route.distance_from(placed_now) > 1 {
+          is_exhaustive = false
+          continue
+        }
+
         for shape in 0..survey.shapes.size { frontier.offer(route.dropping(survey, shape, at)) }
         next.offer(route.keeping(survey, at))
         next.offer(route.lifting(survey, at))
@@ -59,6 +68,7 @@ pub fn search(issue: Issue, effort: Int = usual_effort) -> Outcome {
     }
 
     frontier = next
+    if survey.shape_of.get(at) is some(some(shape)) { placed_now[shape] += 1 }
   }
 
   [finished] = frontier.groups[ad_count].values() else return Outcome { best: none, is_exhaustive }
@@ -79,6 +89,14 @@ fn by_promise(
 
 fn Route.at_best(self, outlook: Outlook, at: Size) -> Cost? {
   @cost.plus(try outlook.least_cost(at, @ad_pages))
+}
+
+// By how many advertisements the route differs from one that has placed these.
+fn Route.distance_from(self, placed: [Int]) -> Int {
+  var distance = 0
+  for shape, count in placed { distance += (@placed[shape] - count).abs() }
+
+  distance
 }
 
 fn Frontier.new(ad_count: Size) -> Frontier {
