@@ -54,3 +54,9 @@ test "an advertisement isn't moved to where it would still have a problem" {
 test "a weekly with 24 advertisements gets a proposal" {
   expect advise(crowded_weekly(12, 8)).proposal is not none
 }
+
+test "a weekly with 20 advertisements isn't told to move one for nothing" {
+  proposal = advise(crowded_weekly(7, 4)).proposal else panic("there's no proposal")
+  expect problems_in(proposal.issue).size == 1
+  expect proposal.moved.size <= 7
+}
