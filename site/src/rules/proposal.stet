@@ -53,14 +53,56 @@ pub fn advise(issue: Issue) -> Advice {
   best = outcome.best else return Advice { is_exhaustive: outcome.is_exhaustive }
   var proposed = issue
   proposed.reorder(best.order)
-  if not is_improvement(issue, proposed) or not lists_its_moves(issue, proposed, best.moved) {
-    panic("the search broke its own rules")
+  proposal = Proposal { issue: proposed, moved: best.moved }.without_needless_moves(issue)
+  if not proposal.keeps_the_rules(issue) { panic("the search broke its own rules") }
+
+  Advice { proposal, is_exhaustive: outcome.is_exhaustive }
+}
+
+// A search that's cut short can move more than it needs to.
+fn Proposal.without_needless_moves(self, present: Issue) -> Proposal {
+  claim is_permutation(result.issue.items, @issue.items)
+  claim result.issue.bundles == @issue.bundles and result.issue.name == @issue.name
+
+  var shortest = self
+  while shortest.with_one_move_less(present) is some(shorter) { shortest = shorter }
+
+  shortest
+}
+
+// Puts back one advertisement, if that leaves no more problems.
+fn Proposal.with_one_move_less(self, present: Issue) -> Proposal? {
+  problem_count = problems_in(@issue).size
+  for id in @moved {
+    for to in @places_to_put_back(id, present) {
+      var shorter = Proposal { issue: @issue, moved: @moved.filter(other => other != id) }
+      shorter.issue.move_item(id, to)
+      if problems_in(shorter.issue).size <= problem_count and shorter.keeps_the_rules(present) {
+        return shorter
+      }
+    }
   }
 
-  Advice {
-    proposal: Proposal { issue: proposed, moved: best.moved },
-    is_exhaustive: outcome.is_exhaustive,
+  none
+}
+
+// The positions at which a moved advertisement would follow the same unmoved items as it does now.
+// There are several if others have been moved to where it was.
+fn Proposal.places_to_put_back(self, id: Int, present: Issue) -> List<Size> {
+  was_at = present.position_of(id) else panic("a proposal adds no items")
+  wanted = present.items[..was_at].count(item => not @moved.has(item.id))
+  others = @issue.items.filter(item => item.id != id)
+  var places = List<Size>(), passed = 0
+  for to in 0..=others.size {
+    if passed == wanted { places.push(to) }
+    if others.get(to) is some(item) and not @moved.has(item.id) { passed += 1 }
   }
+
+  places
+}
+
+fn Proposal.keeps_the_rules(self, present: Issue) -> Bool {
+  is_improvement(present, @issue) and lists_its_moves(present, @issue, @moved)
 }
 
 spec fn immovable(items: [Item]) -> [Item] {
