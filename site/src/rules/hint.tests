@@ -14,6 +14,12 @@ test "there's no hint if no move would help" {
   expect hint_for(issue, problems_in(issue)) is none
 }
 
+test "there's no hint for a chapter that stays on newsprint, even if its move mends a picture" {
+  items = [chapter("A", 2, pictures: [1]), chapter("B", 5, color: 5)]
+  issue = issue_of(items, [color_paper(4), newsprint(4)])
+  expect hint_for(issue, problems_in(issue)) is none
+}
+
 test "a hint doesn't move a pinned advertisement" {
   issue =
     issue_of([chapter("A", 6), ad("x", color: 1, is_pinned: true)], [color_paper(4), newsprint(4)])
