@@ -29,8 +29,27 @@ data Trial { candidate: Candidate, rank: Int, issue: Issue, at_best: Int }
 // `searches` lets a test limit the work without a clock.
 data Findings { hint: Hint? = none, searches: Int = 0 }
 
-// `unfixed` has the problems that advertisements alone would leave. A hint has to leave fewer.
-pub fn hint_for(issue: Issue, unfixed: [Problem]) -> Hint? { look_for_hint(issue, unfixed).hint }
+// `unfixed` has the problems that advertisements alone would leave.
+pub fn hint_for(issue: Issue, unfixed: [Problem]) -> Hint? {
+  claim if result is some(hint) { is_worth_following(hint, issue, unfixed) }
+
+  look_for_hint(issue, unfixed).hint
+}
+
+// An editor who moves the item, and then accepts any proposal, finds its color on color paper.
+// There are as many problems left as the hint said, and fewer than without it.
+spec fn is_worth_following(hint: Hint, issue: Issue, unfixed: [Problem]) -> Bool {
+  moved = with_move(issue, hint.item.id, hint.to)
+  left = problems_in(advise(moved).proposal?.issue else moved)
+  not left.has(Problem { item_id: hint.item.id, fault: :wrong_paper })
+    and left.size == hint.problems_left
+    and left.size < unfixed.size
+}
+
+fn with_move(take issue: Issue, id: Int, to: Size) -> Issue {
+  issue.move_item(id, to)
+  issue
+}
 
 // Searches the most promising trials first, and stops once none of the rest could win.
 fn look_for_hint(issue: Issue, unfixed: [Problem]) -> Findings {
@@ -89,8 +108,7 @@ fn places_near_color(issue: Issue, placed: Placed) -> List<Candidate> {
 fn trials_of(issue: Issue, candidates: [Candidate]) -> List<Trial> {
   var trials = List<Trial>()
   for rank, candidate in candidates {
-    var moved = issue
-    moved.move_item(candidate.item.id, candidate.to)
+    moved = with_move(issue, candidate.item.id, candidate.to)
     least = Outlook(Survey(moved)).least_cost(0, 0) else panic("moving no ads adds no problem")
     trials.push(Trial { candidate, rank, issue: moved, at_best: least.problems })
   }
