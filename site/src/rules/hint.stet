@@ -24,7 +24,7 @@ data Candidate { item: Item, to: Size, distance: Int }
 
 // The issue after a candidate's move. No proposal can leave it fewer problems than `at_best`, and
 // the shortest move has the lowest `rank`.
-data Trial { candidate: Candidate, rank: Int, issue: Issue, at_best: Int }
+data Trial { candidate: Candidate, rank: Size, issue: Issue, at_best: Int }
 
 // `searches` lets a test limit the work without a clock.
 data Findings { hint: Hint? = none, searches: Int = 0 }
@@ -53,30 +53,41 @@ fn with_move(take issue: Issue, id: Int, to: Size) -> Issue {
 
 // Searches the most promising trials first, and stops once none of the rest could win.
 fn look_for_hint(issue: Issue, unfixed: [Problem]) -> Findings {
+  claim if result.hint is some(hint) { is_worth_following(hint, issue, unfixed) }
+
   var findings = Findings {}, long_searches = 0
   var to_beat: (Int, Int) = (unfixed.size, 0)
   for trial in trials_of(issue, shortest_moves(issue, unfixed)) {
+    invariant to_beat <= (unfixed.size, 0)
+    invariant if findings.hint is some(hint) { is_worth_following(hint, issue, unfixed) }
+
     if (trial.at_best, trial.rank) >= to_beat or long_searches == max_long_searches { break }
 
     advice = advise(trial.issue)
     findings.searches += 1
     if not advice.is_exhaustive { long_searches += 1 }
 
-    left: Int = problems_in(advice.proposal?.issue else trial.issue).size
-    if (left, trial.rank) < to_beat {
-      to_beat = (left, trial.rank)
-      findings.hint = trial.hint(left)
+    left = problems_in(advice.proposal?.issue else trial.issue)
+    score: (Int, Int) = (left.size, trial.rank)
+    if score < to_beat and not is_stranded(trial.candidate.item, left) {
+      to_beat = score
+      findings.hint = trial.hint(left.size)
     }
   }
 
   findings
 }
 
+fn is_stranded(item: Item, problems: [Problem]) -> Bool {
+  problems.has(Problem { item_id: item.id, fault: :wrong_paper })
+}
+
 fn shortest_moves(issue: Issue, unfixed: [Problem]) -> List<Candidate> {
   var candidates = List<Candidate>()
   for placed in lineup_of(issue) {
-    is_stranded = unfixed.has(Problem { item_id: placed.item.id, fault: :wrong_paper })
-    if is_stranded and placed.item.kind != :ad { candidates += places_near_color(issue, placed) }
+    if is_stranded(placed.item, unfixed) and placed.item.kind != :ad {
+      candidates += places_near_color(issue, placed)
+    }
   }
 
   candidates.sort_by(candidate => candidate.distance)
@@ -106,6 +117,10 @@ fn places_near_color(issue: Issue, placed: Placed) -> List<Candidate> {
 }
 
 fn trials_of(issue: Issue, candidates: [Candidate]) -> List<Trial> {
+  claim every trial in result {
+    identical(trial.issue, with_move(issue, trial.candidate.item.id, trial.candidate.to))
+  }
+
   var trials = List<Trial>()
   for rank, candidate in candidates {
     moved = with_move(issue, candidate.item.id, candidate.to)

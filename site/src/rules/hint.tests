@@ -50,7 +50,8 @@ test "a weekly gets the hint that searching every move would give, and what it p
     issue = stirred_sample(u64(seed))
     unfixed = left_by_ads(issue)
     best = shortest_moves(issue, unfixed)
-      .map(move => (move.item.id, move.to, left_after_move(issue, move)))
+      .filter(move => reaches_color(issue, move))
+      .map(move => (move.item.id, move.to, left_after_move(issue, move).size))
       .filter(outcome => outcome.2 < unfixed.size)
       .min_by(outcome => outcome.2)
     expect hint_for(issue, unfixed).map(hint => (hint.item.id, hint.to, hint.problems_left)) == best
@@ -64,9 +65,13 @@ fn left_by_ads(issue: Issue) -> List<Problem> {
   problems_in(advise(issue).proposal?.issue else issue)
 }
 
-fn left_after_move(take issue: Issue, move: Candidate) -> Size {
+fn left_after_move(take issue: Issue, move: Candidate) -> List<Problem> {
   issue.move_item(move.item.id, move.to)
-  left_by_ads(issue).size
+  left_by_ads(issue)
+}
+
+fn reaches_color(issue: Issue, move: Candidate) -> Bool {
+  not left_after_move(issue, move).has(Problem { item_id: move.item.id, fault: :wrong_paper })
 }
 
 // The sample after three moves at random, which usually strand a color opening.
