@@ -1,5 +1,5 @@
 import test_tabs { BrowserTab, css, open_tab }
-import ../rules/helpers { ad, chapter, issue_of, newsprint }
+import ../rules/helpers { ad, chapter, color_paper, issue_of, newsprint }
 import ../steps { lineup, move, on_page, open_issue, verdict }
 
 with test_tabs
@@ -78,4 +78,16 @@ test "a color chapter that's out of the advertisements' reach is pointed back to
   tab.click("Move Moonlit Mecha there")
   tab.click("Move the ads")
   expect verdict(tab) == "No problems"
+}
+
+test "a hint that takes the color paper from another chapter says so" {
+  items = [chapter("A", 5, color: 2), chapter("B", 3, color: 2, pictures: [2])]
+  tab = open_issue(issue_of(items, [color_paper(4), newsprint(4)]))
+  expect tab.texts(css(".problem strong")) == ["B", "B"]
+  hint = tab.texts(css("#hint"))
+  tab.click("Move B there")
+  expect tab.texts(css(".problem strong")) == ["A"]
+  expect hint == [
+    "Ads alone leave B on newsprint. If it went at the front, that could be fixed, but A would get a new problem, leaving 1 in all.",
+  ]
 }
