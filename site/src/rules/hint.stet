@@ -17,8 +17,8 @@ const max_tries = 5
 const max_long_searches = 2
 
 // `to` is a position for `Issue.move_item`, and `problems_left` is how many there would be after
-// both this move and the next proposal.
-pub data Hint { item: Item, to: Size, follows: Text?, problems_left: Size }
+// both this move and the next proposal. `spoils` has the items that would then have a new one.
+pub data Hint { item: Item, to: Size, follows: Text?, problems_left: Size, spoils: List<Item> = [] }
 
 data Candidate { item: Item, to: Size, distance: Int }
 
@@ -37,13 +37,19 @@ pub fn hint_for(issue: Issue, unfixed: [Problem]) -> Hint? {
 }
 
 // An editor who moves the item, and then accepts any proposal, finds its color on color paper.
-// There are as many problems left as the hint said, and fewer than without it.
+// There are as many problems left as the hint said, and fewer than without it. It warned of just
+// the items that have a new one.
 spec fn is_worth_following(hint: Hint, issue: Issue, unfixed: [Problem]) -> Bool {
   moved = with_move(issue, hint.item.id, hint.to)
   left = problems_in(advise(moved).proposal?.issue else moved)
   not left.has(Problem { item_id: hint.item.id, fault: :wrong_paper })
     and left.size == hint.problems_left
     and left.size < unfixed.size
+    and every item in issue.items {
+      hint.spoils.has(item) == any problem in left {
+        problem.item_id == item.id and not problems_in(issue).has(problem)
+      }
+    }
 }
 
 fn with_move(take issue: Issue, id: Int, to: Size) -> Issue {
