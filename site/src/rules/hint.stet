@@ -18,7 +18,7 @@ const max_long_searches = 2
 
 // `to` is a position for `Issue.move_item`, and `problems_left` is how many there would be after
 // both this move and the next proposal. `spoils` has the items that would then have a new one.
-pub data Hint { item: Item, to: Size, follows: Text?, problems_left: Size, spoils: List<Item> = [] }
+pub data Hint { item: Item, to: Size, follows: Text?, problems_left: Size, spoils: List<Item> }
 
 data Candidate { item: Item, to: Size, distance: Int }
 
@@ -77,7 +77,7 @@ fn look_for_hint(issue: Issue, unfixed: [Problem]) -> Findings {
     score: (Int, Int) = (left.size, trial.rank)
     if score < to_beat and not is_stranded(trial.candidate.item, left) {
       to_beat = score
-      findings.hint = trial.hint(left.size)
+      findings.hint = trial.hint(issue, left)
     }
   }
 
@@ -137,7 +137,15 @@ fn trials_of(issue: Issue, candidates: [Candidate]) -> List<Trial> {
   trials.sorted_by(trial => trial.at_best)
 }
 
-fn Trial.hint(self, problems_left: Size) -> Hint {
-  follows = @issue.items.get(@candidate.to - 1)?.title
-  Hint { item: @candidate.item, to: @candidate.to, follows, problems_left }
+fn Trial.hint(self, present: Issue, left: [Problem]) -> Hint {
+  had = problems_in(present)
+  Hint {
+    item: @candidate.item,
+    to: @candidate.to,
+    follows: @issue.items.get(@candidate.to - 1)?.title,
+    problems_left: left.size,
+    spoils: present.items.filter(
+      item => left.any(problem => problem.item_id == item.id and not had.has(problem))
+    ),
+  }
 }

@@ -73,21 +73,26 @@ view ProposedMove(number: Int, move: Move) {
 }
 
 view ColorHint(hint: Hint) {
-  outcome = if hint.problems_left == 0 {
-    "everything"
-  } else {
-    "all but {hint.problems_left.with_noun("problem", "problems")}"
-  }
-
   <div class="hint">
     <p class="note" id="hint">
       "Ads alone leave {hint.item.title} on newsprint. "
-      "If it went {name_place(hint.follows)}, {outcome} could be fixed."
+      "If it went {name_place(hint.follows)}, {name_outcome(hint)}."
     </p>
     <button on.click={desk.change(it => it.move_item(hint.item.id, hint.to))}>
       "Move {hint.item.title} there"
     </button>
   </div>
+}
+
+fn name_outcome(hint: Hint) -> Text {
+  left = hint.problems_left
+  if left == 0 { return "everything could be fixed" }
+  if hint.spoils.is_empty() {
+    return "all but {left.with_noun("problem", "problems")} could be fixed"
+  }
+
+  spoiled = hint.spoils.map(item => item.title).join(" and ")
+  "that could be fixed, but {spoiled} would get a new problem, leaving {left} in all"
 }
 
 fn name_place(follows: Text?) -> Text {
