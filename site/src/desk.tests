@@ -127,3 +127,28 @@ test "the warning can't be dismissed, and goes once there's room and a change sa
   tab.reload()
   expect tab.value("Issue name") == "Room" and tab.count(css(".page")) == 8
 }
+
+// Saves another tab's issue without telling this one, as happens to a tab that's frozen.
+fn miss_a_save(tab: BrowserTab) {
+  theirs = issue_of([chapter("Theirs", 7)], [newsprint(8)])
+  tab.store(:local, "issue", json.encode(theirs), is_heard: false)
+}
+
+test "a tab that missed another's save doesn't erase it" {
+  tab = open_small_issue()
+  miss_a_save(tab)
+  rename(tab, "Mine")
+  expect steps.lineup(open_tab("/")) == ["Theirs 1–7"]
+}
+
+test "a tab that couldn't save doesn't erase what another has saved since" {
+  tab = open_small_issue()
+  tab.set_storage_full(true)
+  rename(tab, "Mine")
+  tab.set_storage_full(false)
+  rename(open_tab("/"), "Theirs")
+  wait(1s)
+  rename(tab, "Mine again")
+  expect open_tab("/").value("Issue name") == "Theirs"
+  expect says_unsaved(tab) and tab.value("Issue name") == "Mine again"
+}
