@@ -1,6 +1,6 @@
 import json
 import test_tabs { BrowserTab, css, open_tab, role, wait }
-import ./rules/helpers { chapter, issue_of, newsprint }
+import ./rules/helpers { ad, chapter, issue_of, newsprint }
 import ./steps { move, on_page, open_issue, verdict }
 
 with test_tabs
@@ -151,4 +151,51 @@ test "a tab that couldn't save doesn't erase what another has saved since" {
   rename(tab, "Mine again")
   expect open_tab("/").value("Issue name") == "Theirs"
   expect says_unsaved(tab) and tab.value("Issue name") == "Mine again"
+}
+
+type Edit = rename | add | update | remove | propose | pin | bundle | new_issue | undo | redo
+
+fn make(tab: BrowserTab, one: Edit) {
+  clicks: List<Text> = match one {
+    :rename => return rename(tab, "Mine")
+    :add => ["Add", "Empty pages", "Save"]
+    :update => ["Edit A", "1–2", "Save"]
+    :remove => ["Edit A", "Remove"]
+    :propose => ["Move the ads"]
+    :pin => ["Pin Soda"]
+    :bundle => [role(:tab, "Bundles"), "Remove bundle 1"]
+    :new_issue => ["Issue menu", "Start a new issue", "Replace"]
+    :undo => ["Undo"]
+    :redo => ["Redo"]
+  }
+
+  for target in clicks { tab.click(target) }
+}
+
+test "whatever the edit, a tab that's out of date saves nothing, catches up, and says so" {
+  set_time_limit(120s)
+  one = each(Edit.all)
+  expect_refused(tab => make(tab, one))
+}
+
+// A drag needs Chromium, which would make the test above slow.
+test "so does a tab that's out of date when a row is dragged" {
+  expect_refused(tab => move(tab, "A", 1))
+}
+
+fn expect_refused(make_edit: fn(BrowserTab)) {
+  tab = open_issue(issue_of([chapter("A", 2, pictures: [1]), ad("Soda")], [newsprint(4)]))
+  rename(tab, "First")
+  rename(tab, "Second")
+  tab.click("Undo")
+  miss_a_save(tab)
+  theirs = tab.stored(:local, "issue")
+
+  make_edit(tab)
+  expect tab.stored(:local, "issue") == theirs
+  expect tab.has_text(css("body"), "Another tab has changed")
+  expect not tab.has_text(css("body"), "Removed A")
+  if tab.is_visible("Cancel") { tab.click("Cancel") }
+  expect steps.lineup(tab) == ["Theirs 1–7"] and tab.is_disabled("Undo") and tab.is_disabled("Redo")
+  expect tab.value("Issue name") == "Test Weekly"
 }
