@@ -2,6 +2,7 @@
 import storage
 import extra/sortable
 import extra/undo
+import widgets/toasts
 import ./rules/flatplan { empty_pages_of }
 import ./rules/problems { count_problems }
 import ./rules/issue { Issue }
@@ -37,24 +38,42 @@ pub live lineup = lineup_of(@draft)
 pub live empty_pages = empty_pages_of(@draft)
 pub live problem_count = count_problems(@draft)
 
-// Makes a change as one step of the history. If it fails, nothing changes.
-pub fn change<E>(make_change: fn(edit Issue) fails E) fails E {
+// Makes a change as one step of the history. If it fails, nothing changes. It returns false if the
+// change was refused because another tab had got there first.
+pub fn change<E>(make_change: fn(edit Issue) fails E) -> ignorable Bool fails E {
   var changed = copy @issue
   make_change(edit changed)
-  if changed == @issue { return }
+  if changed == @issue { return true }
 
   @history.record(@issue)
-  @store.set(changed)
+  save(changed)
 }
 
 pub fn step_back() {
   var earlier = copy @issue
-  if @history.undo(edit earlier) { @store.set(earlier) }
+  if @history.undo(edit earlier) { save(earlier) }
 }
 
 pub fn step_forward() {
   var later = copy @issue
-  if @history.redo(edit later) { @store.set(later) }
+  if @history.redo(edit later) { save(later) }
+}
+
+type OutOfDate {}
+
+// A tab can miss another's save, as when it's frozen. So this saves only over the issue that the
+// editor was looking at.
+fn save(changed: Issue) -> ignorable Bool {
+  seen = @issue
+  @store.change(it => if it == seen { it = changed } else { fail OutOfDate {} }) catch _ {
+    toasts.show(
+      "Another tab has changed this issue, so that wasn't done. Look again.",
+      kind: :error,
+    )
+    return false
+  }
+
+  true
 }
 
 fn with_move(take moved: Issue, planned: sortable.Move<Int>?) -> Issue {

@@ -15,15 +15,15 @@ pub view ItemDialog(item: Item, is_new: Bool, on.close) {
   fn submit() {
     {
       made = @form.item(item.id)
-      if is_new { add(made, @position) } else { update(item, made) }
-      on.close()
+      is_done = if is_new { add(made, @position) } else { update(item, made) }
+      if is_done { on.close() }
     } catch found {
       @mistake = found.message
     }
   }
 
   fn remove() {
-    desk.change(it => it.remove_item(item.id))
+    if not desk.change(it => it.remove_item(item.id)) { return }
     toasts.show("Removed {item.title}. Undo brings it back.")
     on.close()
   }
@@ -48,13 +48,13 @@ pub view ItemDialog(item: Item, is_new: Bool, on.close) {
   </dialog.AlertDialog>
 }
 
-fn add(item: Item, position: Size) {
+fn add(item: Item, position: Size) -> Bool {
   desk.change(it => { it.add_item(item, position) }) catch _ {
     fail Mistake { message: "An issue can have at most {max_items} items." }
   }
 }
 
-fn update(opened: Item, changed: Item) {
+fn update(opened: Item, changed: Item) -> Bool {
   if not desk.issue.items.has(opened) {
     fail Mistake { message: "Another tab has changed or removed this. Cancel, and look again." }
   }
