@@ -1,12 +1,16 @@
+import json
 import test_tabs { BrowserTab, css, open_tab, wait }
 import ../rules/helpers { ad, chapter, issue_of, newsprint }
+import ../rules/issue { Issue }
 import ../steps { lineup, on_page, open_issue, totals, verdict }
 
 with test_tabs
 
-fn open_small_issue() -> BrowserTab {
-  open_issue(issue_of([chapter("A", 5, pictures: [4]), ad("Soda")], [newsprint(12)]))
+fn small_issue() -> Issue {
+  issue_of([chapter("A", 5, pictures: [4]), ad("Soda")], [newsprint(12)])
 }
+
+fn open_small_issue() -> BrowserTab { open_issue(small_issue()) }
 
 fn start_adding(tab: BrowserTab, kind: Str) {
   tab.click("Add")
@@ -102,4 +106,28 @@ test "an advertisement that's unpinned in its form can be proposed again" {
   tab.click("Pinned, so that no proposal moves it")
   tab.click("Save")
   expect tab.is_visible("Move the ads")
+}
+
+fn save_in_another_tab(tab: BrowserTab, issue: Issue) {
+  tab.store(:local, "issue", json.encode(issue))
+  wait(1s)
+}
+
+test "Remove doesn't take out another tab's item that has the same id" {
+  tab = open_small_issue()
+  tab.click("Edit A")
+  save_in_another_tab(tab, issue_of([chapter("Theirs", 3)], [newsprint(12)]))
+  tab.click("Remove")
+  expect lineup(open_tab("/")) == ["Theirs 1–3"]
+}
+
+test "a new item follows the one that was chosen, even if another tab has moved that" {
+  tab = open_small_issue()
+  start_adding(tab, "Empty pages")
+  tab.type("Place", "After A")
+  var theirs = small_issue()
+  theirs.move_item(1, 1)
+  save_in_another_tab(tab, theirs)
+  tab.click("Save")
+  expect lineup(tab) == ["Soda 1", "A 2–6", "Held open 7"]
 }
