@@ -1,6 +1,6 @@
 import json
 import test_tabs { BrowserTab, css, open_tab, wait }
-import ../rules/helpers { ad, chapter, issue_of, newsprint }
+import ../rules/helpers { ad, chapter, issue_of, newsprint, titles }
 import ../rules/issue { Issue }
 import ../steps { lineup, on_page, open_issue, totals, verdict }
 
@@ -130,4 +130,49 @@ test "a new item follows the one that was chosen, even if another tab has moved 
   save_in_another_tab(tab, theirs)
   tab.click("Save")
   expect lineup(tab) == ["Soda 1", "A 2–6", "Held open 7"]
+}
+
+type OtherEdit = move_it | change_it | remove_it | replace_it | add_before_it
+
+// The small issue, after something has been done to A, whose id is 1.
+fn after(other_edit: OtherEdit) -> Issue {
+  var issue = small_issue()
+  match other_edit {
+    :move_it => issue.move_item(1, 1)
+    :change_it => issue.update_item(Item { ..chapter("A", 7), id: 1 })
+    :remove_it => issue.remove_item(1)
+    :replace_it => issue.update_item(Item { ..chapter("B", 2), id: 1 })
+    :add_before_it => { issue.add_item(chapter("B", 2), 0) }
+  }
+
+  issue
+}
+
+test "whatever another tab does, a form acts on the item that it named, or says that it can't" {
+  set_time_limit(120s)
+  (theirs, wanted) = (after(each(OtherEdit.all)), each("follow", "retitle", "remove"))
+  tab = open_small_issue()
+  if wanted == "follow" {
+    start_adding(tab, "Empty pages")
+    tab.type("Place", "After A")
+  } else {
+    tab.click("Edit A")
+  }
+
+  tab.type("Title", "N")
+  save_in_another_tab(tab, theirs)
+  tab.click(if wanted == "remove" { "Remove" } else { "Save" })
+
+  saved = json.decode<Issue>(tab.stored(:local, "issue") else "")
+  if theirs.items.has(small_issue().items[0]) {
+    in_its_place = match wanted {
+      "follow" => "A N "
+      "retitle" => "N "
+      else => ""
+    }
+
+    expect "{titles(saved)} " == "{titles(theirs)} ".replace("A ", in_its_place)
+  } else {
+    expect saved == theirs and tab.has_text(css("dialog .alert"), "Another tab has changed")
+  }
 }
