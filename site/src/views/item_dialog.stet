@@ -9,13 +9,16 @@ import ../rules/item_form { ItemForm, Mistake, form_for }
 // `item` is how it was when the dialog opened, or what a new one starts from.
 pub view ItemDialog(item: Item, is_new: Bool, on.close) {
   var form = form_for(item)
-  var position: Size = desk.issue.items.size
   var mistake: Text? = none
+
+  // The choice of place is from the lineup as it was, so that another tab can't shift it.
+  var choices = desk.issue.items
+  var position: Size = desk.issue.items.size
 
   fn submit() {
     {
       made = @form.item(item.id)
-      is_done = if is_new { add(made, @position) } else { update(item, made) }
+      is_done = if is_new { add(made, @choices.get(@position - 1)) } else { update(item, made) }
       if is_done { on.close() }
     } catch found {
       @mistake = found.message
@@ -23,6 +26,11 @@ pub view ItemDialog(item: Item, is_new: Bool, on.close) {
   }
 
   fn remove() {
+    check_unchanged(item) catch found {
+      @mistake = found.message
+      return
+    }
+
     if not desk.change(it => it.remove_item(item.id)) { return }
     toasts.show("Removed {item.title}. Undo brings it back.")
     on.close()
@@ -35,7 +43,9 @@ pub view ItemDialog(item: Item, is_new: Bool, on.close) {
         if is_new { "Add to the lineup" } else { "Edit {item.title}" }
       </h2>
       <Fields form={edit @form}/>
-      if is_new { <PlaceChoice position={edit @position}/> }
+      if is_new {
+        <PlaceChoice items={@choices} position={edit @position}/>
+      }
       if @mistake is some(message) { <p class="alert danger" role="alert">{message}</p> }
       <footer>
         if not is_new {
@@ -48,18 +58,31 @@ pub view ItemDialog(item: Item, is_new: Bool, on.close) {
   </dialog.AlertDialog>
 }
 
-fn add(item: Item, position: Size) -> Bool {
+fn add(item: Item, follows: Item?) -> Bool {
+  var position: Size = 0
+  if follows is some(other) {
+    at = desk.issue.items.find(other) else fail Mistake {
+      message: "Another tab has changed or removed {other.title}. Choose another place.",
+    }
+
+    position = at + 1
+  }
+
   desk.change(it => { it.add_item(item, position) }) catch _ {
     fail Mistake { message: "An issue can have at most {max_items} items." }
   }
 }
 
 fn update(opened: Item, changed: Item) -> Bool {
+  check_unchanged(opened)
+  desk.change(it => it.update_item(changed))
+}
+
+// The id alone won't do, since a removed item's goes to the next that's added.
+fn check_unchanged(opened: Item) {
   if not desk.issue.items.has(opened) {
     fail Mistake { message: "Another tab has changed or removed this. Cancel, and look again." }
   }
-
-  desk.change(it => it.update_item(changed))
 }
 
 view Fields(edit form: ItemForm) {
@@ -115,12 +138,12 @@ view PictureChoice(edit form: ItemForm) {
   </fieldset>
 }
 
-view PlaceChoice(edit position: Size) {
+view PlaceChoice(items: [Item], edit position: Size) {
   <label>
     "Place"
     <select value={edit @position}>
       <option value="0">"At the front"</option>
-      for at, other in desk.issue.items { <option value="{at + 1}">"After {other.title}"</option> }
+      for at, other in items { <option value="{at + 1}">"After {other.title}"</option> }
     </select>
   </label>
 }
