@@ -1,13 +1,13 @@
 // Steps and questions that the page tests share.
 import json
-import test_tabs { BrowserTab, css, open_tab }
+import test_tabs { BrowserTab, css, open_blank_tab }
 import ./rules/issue { Issue }
 
 // Opens the page with this issue saved in place of the sample.
 pub fn open_issue(issue: Issue) -> BrowserTab {
-  tab = open_tab("/")
+  tab = open_blank_tab()
   tab.store(:local, "issue", json.encode(issue))
-  tab.reload()
+  tab.visit("/")
   tab
 }
 
