@@ -59,3 +59,12 @@ test "nothing that a person does at random breaks the page" {
   tab = open_issue(issue_of(items, [color_paper(4), newsprint(12)]))
   tab.run_random_steps(150)
 }
+
+test "the browser asks before a reload loses changes that couldn't be saved" {
+  tab = open_issue(issue_of([chapter("A", 3)], [newsprint(4)]))
+  tab.set_storage_full(true)
+  tab.click(role(:tab, "Bundles"))
+  tab.click("Add color paper")
+  tab.reload()
+  expect tab.browser_messages() == ["Leave site?"]
+}
