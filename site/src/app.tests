@@ -68,3 +68,51 @@ test "the browser asks before a reload loses changes that couldn't be saved" {
   tab.reload()
   expect tab.browser_messages() == ["Leave site?"]
 }
+
+type Work = name | new_item | title | picture
+type Ending = unfinished | saved | storage_full
+
+test "whatever the work, the browser asks before a reload just when it would be lost" {
+  set_time_limit(120s)
+  (work, ending) = (each(Work.all), each(Ending.all))
+  tab = open_issue(issue_of([chapter("A", 3)], [newsprint(4)]))
+  before = tab.stored(:local, "issue")
+  match work {
+    :name => tab.type("Issue name", "No. 8")
+    :new_item => {
+      tab.click("Add")
+      tab.click("Advertisement")
+      tab.type("Title", "Soda")
+    }
+    :title => {
+      tab.click("Edit A")
+      tab.type("Title", "B")
+    }
+    :picture => {
+      tab.click("Edit A")
+      tab.click("2–3")
+    }
+  }
+
+  tab.set_storage_full(ending == :storage_full)
+  if ending != :unfinished {
+    tab.press_in(if work == :name { "Issue name" } else { "Title" }, "enter")
+  }
+
+  tab.reload()
+  is_lost = tab.stored(:local, "issue") == before
+  expect is_lost == (ending != :saved)
+  expect tab.browser_messages().has("Leave site?") == is_lost
+}
+
+test "it doesn't ask about a form that's untouched or canceled, or a name that's as it was" {
+  tab = open_issue(issue_of([chapter("A", 3)], [newsprint(4)]))
+  tab.click("Edit A")
+  tab.reload()
+  tab.click("Edit A")
+  tab.type("Title", "B")
+  tab.click("Cancel")
+  tab.type("Issue name", "Test Weekly")
+  tab.reload()
+  expect tab.browser_messages().is_empty()
+}
