@@ -5,6 +5,7 @@ import ../desk
 import ../rules/issue { max_items }
 import ../rules/item { Item, Kind, PageCount }
 import ../rules/item_form { ItemForm, Mistake, form_for }
+import ./unsaved { AskBeforeLeaving }
 
 // `item` is how it was when the dialog opened, or what a new one starts from.
 pub view ItemDialog(item: Item, is_new: Bool, on.close) {
@@ -55,6 +56,7 @@ pub view ItemDialog(item: Item, is_new: Bool, on.close) {
         <button class="primary">"Save"</button>
       </footer>
     </form>
+    if @form != form_for(item) { <AskBeforeLeaving/> }
   </dialog.AlertDialog>
 }
 

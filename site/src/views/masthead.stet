@@ -3,8 +3,12 @@ import icons { Icon }
 import unicode
 import ../desk
 import ./issue_menu { IssueMenu }
+import ./unsaved { AskBeforeLeaving }
 
 pub view Masthead() {
+  // The name is saved once it's finished, so that it's one step to undo.
+  var new_name: Text? = none
+
   <header>
     <div class="masthead dark">
       <h1>"Running Order"</h1>
@@ -13,8 +17,12 @@ pub view Masthead() {
         aria-label="Issue name"
         placeholder="Name this issue"
         maxlength="80"
-        value={desk.issue.name}
-        on.change={desk.change(it => it.name = unicode.trim(value))}
+        value={@new_name else desk.issue.name}
+        on.input={@new_name = if value == desk.issue.name { none } else { value }}
+        on.change={
+          @new_name = none
+          desk.change(it => it.name = unicode.trim(value))
+        }
       />
       <button
         class="ghost icon"
@@ -47,5 +55,6 @@ pub view Masthead() {
         "The issue saved in this browser couldn't be read, so this is the sample."
       </p>
     }
+    if desk.is_unsaved or @new_name is not none { <AskBeforeLeaving/> }
   </header>
 }
