@@ -1,7 +1,7 @@
 import test_tabs { BrowserTab, css, role }
 import ../rules/helpers { ad, chapter, color_paper, issue_of, newsprint }
 import ../rules/item { Item }
-import ../steps { open_issue }
+import ../steps { carry, open_issue }
 
 with test_tabs
 
@@ -79,6 +79,13 @@ test "a printout during a preview has the real page numbers, and says that it's 
   tab.set_printing(true)
   expect tab.texts(css(".page-number")) == ["2", "5"]
   expect tab.texts(css(".draft")) == ["Draft: with 1 problem to fix, these numbers may change."]
+}
+
+test "a row that's being carried doesn't change the printout" {
+  tab = open_contents([chapter("A", 3), chapter("B", 2)])
+  carry(tab, "A", 1)
+  expect listed(tab) == "1 B 3 A"
+  expect printout(tab) == "at /\nContents Test Weekly 1A 4B"
 }
 
 test "a list that's longer than the window is printed whole" {
