@@ -1,4 +1,4 @@
-import test_tabs { BrowserTab, css, role }
+import test_tabs { BrowserTab, css, open_tab, role }
 import ../rules/helpers { ad, chapter, color_paper, issue_of, newsprint }
 import ../rules/item { Item }
 import ../steps { carry, open_issue }
@@ -86,6 +86,32 @@ test "a row that's being carried doesn't change the printout" {
   carry(tab, "A", 1)
   expect listed(tab) == "1 B 3 A"
   expect printout(tab) == "at /\nContents Test Weekly 1A 4B"
+}
+
+type Unfinished = carrying | dragging | previewing | editing | renaming
+
+test "whatever is unfinished, the printout is of the issue that's saved" {
+  set_time_limit(120s)
+  tab = open_contents([ad("Soda"), chapter("A", 3), chapter("B", 4, color: 1)])
+  match each(Unfinished.all) {
+    :carrying => carry(tab, "Soda", 2)
+    :dragging => {
+      tab.hover("Move Soda")
+      tab.pointer_down()
+      tab.point_at("Move B", 5.0, 40.0)
+      expect listed(tab) == "1 A 4 B Color"
+    }
+    :previewing => tab.click("Preview")
+    :editing => {
+      tab.click("Edit A")
+      tab.type("Page count", "2")
+    }
+    :renaming => tab.type("Issue name", "No. 8")
+  }
+
+  // Printing takes the focus from a name, which saves it. So the new tab has to open afterward.
+  printed = printout(tab)
+  expect printed == printout(open_tab("/"))
 }
 
 test "a list that's longer than the window is printed whole" {
