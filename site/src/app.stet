@@ -49,7 +49,7 @@ view Page() {
     <main>
       if workspace.has_panes { <ThreePanes/> } else { <Stage width={workspace.window_width}/> }
     </main>
-    <div class="printout"><ContentsSheet/></div>
+    <div class="printout"><ContentsSheet issue={desk.issue}/></div>
     if workspace.editing is some(editing) {
       <ItemDialog
         key={editing.item.id}

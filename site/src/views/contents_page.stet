@@ -4,6 +4,8 @@ import icons { Icon }
 import widgets/toasts
 import ../desk
 import ../rules/contents { contents_of, contents_text }
+import ../rules/issue { Issue }
+import ../rules/problems { count_problems }
 
 // A test can't see the browser's own print dialog, so it watches this port.
 pub port Printer {
@@ -22,21 +24,22 @@ pub view ContentsTab() {
       <button on.click={copy_contents()}><Icon name={icons.clipboard}/>"Copy as text"</button>
       <button on.click={Printer.print()}><Icon name={icons.printer}/>"Print"</button>
     </div>
-    <ContentsSheet/>
+    <ContentsSheet issue={desk.draft}/>
   </div>
 }
 
-pub view ContentsSheet() {
-  live entries = contents_of(desk.draft)
+pub view ContentsSheet(issue: Issue) {
+  live entries = contents_of(issue)
+  live problem_count = count_problems(issue)
 
   <article class="contents light">
     <header>
       <h2>"Contents"</h2>
-      <p>{desk.draft.name}</p>
+      <p>{issue.name}</p>
     </header>
-    if desk.problem_count > 0 {
+    if @problem_count > 0 {
       <p class="draft">
-        "Draft: with {desk.problem_count.with_noun("problem", "problems")} to fix, these numbers may change."
+        "Draft: with {@problem_count.with_noun("problem", "problems")} to fix, these numbers may change."
       </p>
     }
     if @entries.is_empty() {
