@@ -1,4 +1,6 @@
-import test_tabs { BrowserTab, css, open_tab }
+import json
+import test_tabs { BrowserTab, css, open_tab, wait }
+import ../rules/bundle { BundleSize }
 import ../rules/helpers { chapter, issue_of, newsprint }
 import ../steps { open_issue }
 
@@ -34,4 +36,17 @@ test "the halves of a split picture are a turn apart" {
     == ["Last Serve!, page 9, split picture", "Last Serve!, page 10"]
   tab.press("escape")
   expect open_pages(tab).is_empty()
+}
+
+// Opens the reader at a page of 12, and then has another tab change how many there are.
+fn read_while_resized(number: Int, pages: BundleSize) -> BrowserTab {
+  tab = open_issue(issue_of([chapter("A", 3)], [newsprint(12)]))
+  tab.click(css("#page-{number}"))
+  tab.store(:local, "issue", json.encode(issue_of([chapter("A", 3)], [newsprint(pages)])))
+  wait(1s)
+  tab
+}
+
+test "if another tab takes away the pages that are open, the reader shows the last one" {
+  expect open_pages(read_while_resized(12, 4)) == ["4"]
 }
