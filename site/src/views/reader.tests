@@ -50,3 +50,13 @@ fn read_while_resized(number: Int, pages: BundleSize) -> BrowserTab {
 test "if another tab takes away the pages that are open, the reader shows the last one" {
   expect open_pages(read_while_resized(12, 4)) == ["4"]
 }
+
+test "whatever size the magazine becomes, the reader can still turn to both ends" {
+  set_time_limit(120s)
+  pages = each(4, 8, 16)
+  tab = read_while_resized(each(6, 12), pages)
+  for _ in 0..8 { tab.press("left") }
+  expect open_pages(tab) == ["{pages}"]
+  for _ in 0..pages / 2 { tab.press("right") }
+  expect open_pages(tab) == ["1"]
+}
