@@ -1,21 +1,25 @@
 // The magazine as a reader holds it, one opening at a time. Turning left goes forward.
 import icons { Icon }
 import widgets/dialog
+import ../rules/facing { turns_to }
 import ../rules/flatplan { Tile, openings_of }
 import ../rules/issue { Issue }
 import ./sketch { Sketch }
 
 pub view Reader(issue: Issue, first_turns: Size, on.close) {
-  var turns: Int = first_turns
+  var wanted_turns: Int = first_turns
   var went_forward = true
   live openings = openings_of(issue)
+
+  // Another tab can take pages away.
+  live turns = min(@wanted_turns, turns_to(issue.printed_pages()))
   live next_picture =
     @openings.first_where(opening => opening.turns > @turns and opening.starts_picture())?.turns
 
   fn turn_to(wanted: Int) {
     if not (0 <= wanted < @openings.size) { return }
     @went_forward = wanted > @turns
-    @turns = wanted
+    @wanted_turns = wanted
   }
 
   <dialog.Dialog
