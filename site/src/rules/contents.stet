@@ -61,11 +61,16 @@ pub fn Entry.page_text(self) -> Text {
 
 // The issue's name, and then a line for each entry, with tabs between its columns.
 pub fn contents_text(issue: Issue) -> Text {
-  var text = "{issue.name}\n"
+  var text = "{as_cell(issue.name)}\n"
   for entry in contents_of(issue) {
     note = if entry.opens_in_color { "\tColor" } else { "" }
-    text += "{entry.page_text()}\t{entry.item.title}\t{entry.item.author}{note}\n"
+    text += "{entry.page_text()}\t{as_cell(entry.item.title)}\t{as_cell(entry.item.author)}{note}\n"
   }
 
   text
+}
+
+// A tab can be pasted into a field, and a file can have line breaks. The page shows both as spaces.
+fn as_cell(text: Str) -> Text {
+  text.replace("\t", " ").replace("\n", " ").replace("\r", " ")
 }
