@@ -23,7 +23,8 @@ pub fn advise(issue: Issue) -> Advice {
       and immovable(proposal.issue.items) == immovable(issue.items)
   }
 
-  // Something is fixed, and nothing that was right goes wrong.
+  // Something is fixed, and there's no new problem. An item's wrong paper is one problem, however
+  // many of its pages it takes in, so that can get worse.
   claim if result.proposal is some(proposal) {
     problems_in(proposal.issue).size < problems_in(issue).size
       and every problem in problems_in(proposal.issue) { problems_in(issue).has(problem) }
