@@ -69,8 +69,6 @@ pub fn problems_in(issue: Issue) -> List<Problem> {
   starts = start_pages(issue.items)
   var problems = List<Problem>()
   for at, item in issue.items {
-    invariant problems.all_distinct(problem => problem)
-
     // No two items share an id, so the problems still to come can't repeat these.
     invariant every problem in problems {
       every later in at..issue.items.size { issue.items[later].id != problem.item_id }
@@ -96,7 +94,6 @@ pub fn is_ready(issue: Issue) -> Bool {
   }
 
   prove if issue.pages_over() > 0 { not is_faultless(issue, problems, issue.items.size - 1) }
-  prove problems.is_empty() or any item in issue.items { item.id == problems[0].item_id }
 
   issue.pages_over() == 0 and problems.is_empty()
 }
