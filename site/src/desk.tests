@@ -199,3 +199,14 @@ fn expect_refused(make_edit: fn(BrowserTab)) {
   expect steps.lineup(tab) == ["Theirs 1–7"] and tab.is_disabled("Undo") and tab.is_disabled("Redo")
   expect tab.value("Issue name") == "Test Weekly"
 }
+
+test "if the saved issue is damaged or cleared, even unnoticed, the page can still save" {
+  set_time_limit(120s)
+  saved: Text? = if each(true, false) { "\{" } else { none }
+  tab = open_small_issue()
+  tab.store(:local, "issue", saved, is_heard: each(true, false))
+  rename(tab, "First")
+  rename(tab, "Second")
+  expect json.decode<Issue>(tab.stored(:local, "issue") else "").name == "Second"
+  expect tab.stored(:local, "issue.unread") == saved
+}
