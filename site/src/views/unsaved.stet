@@ -2,7 +2,5 @@
 import router
 
 pub view AskBeforeLeaving() {
-  task ask {
-    await router.ask_before_leaving("Leave without saving?")
-  }
+  task ask { await router.ask_before_leaving("Leave without saving?") }
 }
