@@ -1,5 +1,7 @@
 import test_tabs { css, open_tab, wait }
-import ../steps { move, totals, verdict }
+import ../rules/helpers { chapter, issue_of, newsprint }
+import ../rules/item { Item }
+import ../steps { move, open_issue, totals, verdict }
 
 with test_tabs
 
@@ -36,4 +38,24 @@ test "pressing a problem scrolls to its item, and lights it for a moment" {
   expect 0.0 < tab.bounding_box(css("#page-239")).y < 400.0
   wait(4s)
   expect tab.count(css(".lit")) == 0
+}
+
+test "an issue with pages held open isn't passed until they're filled" {
+  held = Item { kind: :empty, title: "Late", pages: 19 }
+  tab = open_issue(issue_of([chapter("A", 5), held], [newsprint(24)]))
+  expect tab.count(css(".stamp, .problem, .advice")) == 0
+  expect verdict(tab) == "19 pages still empty"
+  tab.click("Edit Late")
+  tab.type("Kind", "Chapter")
+  tab.click("Save")
+  expect verdict(tab) == "No problems" and tab.texts(css(".stamp")) == ["Passed"]
+}
+
+test "a spare page stops the stamp too, and isn't counted as a problem" {
+  tab = open_issue(issue_of([chapter("A", 7)], [newsprint(8)]))
+  expect verdict(tab) == "1 page still empty" and tab.count(css(".stamp")) == 0
+  tab.click("Edit A")
+  tab.click("1–2")
+  tab.click("Save")
+  expect verdict(tab) == "1 problem"
 }

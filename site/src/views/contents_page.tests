@@ -121,3 +121,32 @@ test "a list that's longer than the window is printed whole" {
   (last, app) = (tab.bounding_box(css(".printout li:last-child")), tab.bounding_box(css(".app")))
   expect 1000.0 < last.y + last.height <= app.y + app.height
 }
+
+fn copied_lines(tab: BrowserTab) -> List<Text> {
+  tab.click("Copy as text")
+  (tab.copied() else "").lines().map(line => Text(line))
+}
+
+test "with pages held open, the contents are a draft, whether shown, printed or copied" {
+  held = Item { kind: :empty, title: "Late", pages: 19 }
+  tab = open_issue(issue_of([chapter("A", 5), held], [newsprint(24)]))
+  tab.click(role(:tab, "Contents"))
+  draft = "Draft: with 19 pages still empty, these numbers may change."
+  expect tab.texts(css(".contents-tab .draft")) == [draft]
+  expect printout(tab) == "at /\nContents Test Weekly {draft} 1A"
+  expect copied_lines(tab) == ["Test Weekly", draft, "1\tA\t"]
+
+  tab.click("Edit Late")
+  tab.type("Kind", "Chapter")
+  tab.click("Save")
+  expect tab.count(css(".contents-tab .draft")) == 0
+  expect printout(tab) == "at /\nContents Test Weekly 1A 6Late"
+  expect copied_lines(tab) == ["Test Weekly", "1\tA\t", "6\tLate\t"]
+}
+
+test "with a problem, the copied contents say that they're a draft" {
+  tab = open_issue(issue_of([chapter("A", 7, pictures: [1])], [newsprint(8)]))
+  tab.click(role(:tab, "Contents"))
+  expect copied_lines(tab)
+    == ["Test Weekly", "Draft: with 1 problem to fix, these numbers may change.", "1\tA\t"]
+}
