@@ -150,3 +150,28 @@ test "with a problem, the copied contents say that they're a draft" {
   expect copied_lines(tab)
     == ["Test Weekly", "Draft: with 1 problem to fix, these numbers may change.", "1\tA\t"]
 }
+
+type Ending = full | spare | held_open | held_and_spare | too_long
+
+test "an issue is either stamped, or a draft wherever its contents go" {
+  set_time_limit(120s)
+  (ending, is_split) = (each(Ending.all), each(false, true))
+  held = Item { kind: :empty, title: "Late", pages: 2 }
+  rest: List<Item> = match ending {
+    :full => [ad("Soda", 7)]
+    :spare => [ad("Soda", 6)]
+    :held_open => [held, ad("Soda", 5)]
+    :held_and_spare => [held, ad("Soda", 2)]
+    :too_long => [held, ad("Soda", 6)]
+  }
+
+  tab = open_contents([chapter("A", 5, pictures: [if is_split { 1 } else { 2 }])] + rest)
+  is_final = ending == :full and not is_split
+  expect tab.is_visible(css(".stamp")) == is_final
+
+  shown = tab.texts(css(".contents-tab .draft"))
+  expect shown.map(line => line.starts_with("Draft: ")) == if is_final { [] } else { [true] }
+  expect copied_lines(tab) == ["Test Weekly"] + shown + ["1\tA\t"]
+  tab.set_printing(true)
+  expect tab.texts(css(".draft")) == shown
+}
