@@ -10,6 +10,10 @@ test "the plan shows every printed page once, and marks the spare ones empty" {
   expect tab.is_visible(role(:button, "Page 5: Thunder Ronin, page 1"))
   expect tab.is_visible(role(:button, "Page 57: Last Serve!, page 8, split picture"))
   expect tab.is_visible(role(:button, "Page 241: Paper Crane War, page 3, wrong paper"))
+  expect tab.is_visible(role(:button, "Page 408: Contents & Next Week, page 4"))
+  tab.click("Edit Contents & Next Week")
+  tab.type("Page count", "2")
+  tab.click("Save")
   expect tab.is_visible(role(:button, "Page 406: Contents & Next Week, page 2"))
   expect tab.is_visible(role(:button, "Page 407: Empty"))
 }

@@ -4,6 +4,7 @@ import ./issue { Issue }
 import ./item { Item }
 import ./layout { lay_out, pages_before }
 import ./lineup { Placed, lineup_of }
+import ./standing { draft_line }
 
 // `page` is none for an item that starts past the last printed page. `opens_in_color` is true only
 // if the color will really print.
@@ -59,9 +60,10 @@ pub fn Entry.page_text(self) -> Text {
   if @page is some(number) { "{number}" } else { "—" }
 }
 
-// The issue's name, and then a line for each entry, with tabs between its columns.
+// The issue's name, any draft line, and then a line for each entry, with tabs between its columns.
 pub fn contents_text(issue: Issue) -> Text {
   var text = "{as_cell(issue.name)}\n"
+  if draft_line(issue) is some(line) { text += "{line}\n" }
   for entry in contents_of(issue) {
     note = if entry.opens_in_color { "\tColor" } else { "" }
     text += "{entry.page_text()}\t{as_cell(entry.item.title)}\t{as_cell(entry.item.author)}{note}\n"

@@ -81,8 +81,8 @@ pub fn problems_in(issue: Issue) -> List<Problem> {
   problems
 }
 
-// Whether the issue can go to the printer, which is just when a reader would find nothing wrong.
-pub fn is_ready(issue: Issue) -> Bool {
+// Whether a reader would find nothing wrong with any item. There may still be empty pages.
+pub fn is_problem_free(issue: Issue) -> Bool {
   claim result == every at in 0..issue.items.size { reads_well(lay_out(issue), issue.items, at) }
 
   problems = problems_in(issue)
@@ -102,7 +102,7 @@ pub fn is_ready(issue: Issue) -> Bool {
 pub fn count_problems(issue: Issue) -> Int {
   spec is_too_long = issue.items.sum(item => item.pages) > issue.bundles.sum(bundle => bundle.pages)
   claim result == problems_in(issue).size + if is_too_long { 1 } else { 0 }
-  claim (result == 0) == is_ready(issue)
+  claim (result == 0) == is_problem_free(issue)
 
   problems_in(issue).size + min(issue.pages_over(), 1)
 }

@@ -2,10 +2,10 @@ import ./helpers { Sketch, ad, chapter, color_paper, issue_of, newsprint }
 
 test "a picture passes on pages 2 and 3, and is split on 3 and 4" {
   var issue = issue_of([chapter("A", 5, pictures: [2]), ad("x")], [newsprint(8)])
-  expect is_ready(issue)
+  expect is_problem_free(issue)
   issue.move_item(2, 0)
   expect problems_in(issue) == [Problem { item_id: 1, fault: :split(2) }]
-  expect not is_ready(issue)
+  expect not is_problem_free(issue)
 }
 
 test "a picture can cross from one bundle to the next, but not past the last page" {
@@ -16,14 +16,14 @@ test "a picture can cross from one bundle to the next, but not past the last pag
 
 test "every page of a color opening needs color paper" {
   bundles = [color_paper(4), newsprint(8)]
-  expect is_ready(issue_of([ad("x"), chapter("A", 9, color: 3)], bundles))
+  expect is_problem_free(issue_of([ad("x"), chapter("A", 9, color: 3)], bundles))
   expect problems_in(issue_of([ad("x", 2), chapter("A", 9, color: 3)], bundles))
     == [Problem { item_id: 2, fault: :wrong_paper }]
 }
 
 test "an issue that's a page too long isn't ready" {
-  expect is_ready(issue_of([chapter("A", 4)], [newsprint(4)]))
-  expect not is_ready(issue_of([chapter("A", 5)], [newsprint(4)]))
+  expect is_problem_free(issue_of([chapter("A", 4)], [newsprint(4)]))
+  expect not is_problem_free(issue_of([chapter("A", 5)], [newsprint(4)]))
 }
 
 test "being too long counts as one problem, beside the others" {

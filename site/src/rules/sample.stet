@@ -44,7 +44,7 @@ const items = [
   chapter("Goodbye, Kaiju", "Shin Ogata", 19, pictures: [18]),
   ad("Sketch Tablets"),
   Item { kind: :feature, title: "Readers' Letters", pages: 2 },
-  Item { kind: :feature, title: "Contents & Next Week", pages: 2 },
+  Item { kind: :feature, title: "Contents & Next Week", pages: 4 },
 ]
 
 const bundles = [

@@ -1,13 +1,14 @@
-import ./problems { is_ready, problems_in }
+import ./problems { problems_in }
 import ./proposal { advise }
+import ./standing { is_passed }
 
 test "the sample has four problems, which two moves fix" {
   issue = sample_issue()
   expect issue.items.count(item => item.kind == :chapter) == 20
-  expect (issue.ordered_pages(), issue.printed_pages()) == (406, 408)
+  expect (issue.ordered_pages(), issue.printed_pages()) == (408, 408)
   expect problems_in(issue).size == 4
 
   advice = advise(issue)
   proposal = advice.proposal else panic("there's no proposal")
-  expect advice.is_exhaustive and is_ready(proposal.issue) and proposal.moved.size == 2
+  expect advice.is_exhaustive and is_passed(proposal.issue) and proposal.moved.size == 2
 }

@@ -20,6 +20,7 @@ test "the sample's proposal fixes everything, moves no chapter, and is one step 
   expect tab.is_visible("Move 2 ads to fix everything")
   tab.click("Move the ads")
   expect verdict(tab) == "No problems" and tab.count(css(".plan .faulty, .advice")) == 0
+  expect tab.texts(css(".stamp")) == ["Passed"]
   expect tab.texts(css(".order-row[data-kind=chapter] .title")) == chapters
   tab.click("Undo")
   expect verdict(tab) == "4 problems"

@@ -23,15 +23,16 @@ test "the page total follows the bundles as they're resized, added and removed" 
 
 test "moving a bundle or changing its paper changes where color can go" {
   tab = open_bundles()
-  expect verdict(tab) == "No problems"
+  expect verdict(tab) == "2 pages still empty"
   move(tab, "4 pages of Color paper", 1)
   expect verdict(tab) == "1 problem"
   tab.type("Paper of bundle 1", "Color paper")
-  expect verdict(tab) == "No problems"
+  expect verdict(tab) == "2 pages still empty"
 }
 
 test "a lineup that's too long is offered the smallest bundle that holds the rest" {
   tab = open_issue(issue_of([chapter("A", 9)], [newsprint(4)]))
   tab.click("Add a bundle of 8")
-  expect verdict(tab) == "No problems" and totals(tab) == "12 pages printed: 9 filled, 3 empty"
+  expect verdict(tab) == "3 pages still empty"
+    and totals(tab) == "12 pages printed: 9 filled, 3 empty"
 }

@@ -5,14 +5,12 @@ import ./advice { Advice }
 import ../desk
 import ../rules/bundle { papers_of, size_for }
 import ./bundles { add_bundle }
-import ../rules/problems { is_ready }
+import ../rules/standing { is_passed, standing_of }
 import ../rules/wording { explain, name_fault, name_pages }
 import ./legend { Legend }
 import ../workspace
 
 pub view Checks() {
-  live is_passed = is_ready(desk.draft) and not desk.draft.items.is_empty()
-
   <section class="sidebar" aria-labelledby="verdict">
     <header>
       <Verdict/>
@@ -20,7 +18,7 @@ pub view Checks() {
     <div class="scrolls checks" tabindex="-1">
       if desk.draft.pages_over() > 0 { <TooLong/> }
       if desk.issue.pages_over() == 0 and not advisor.problems.is_empty() { <Advice/> }
-      if @is_passed { <Passed/> }
+      if is_passed(desk.draft) { <Passed/> }
       <ProblemList/>
       <EmptyPages/>
       <Legend/>
@@ -31,15 +29,10 @@ pub view Checks() {
 view Verdict() {
   live printed = desk.draft.printed_pages()
   live empty = desk.empty_pages.size
+  live standing = standing_of(desk.draft)
 
   <hgroup role="status">
-    <h2 id="verdict" class.faulty={not is_ready(desk.draft)}>
-      if is_ready(desk.draft) {
-        "No problems"
-      } else {
-        {desk.problem_count.with_noun("problem", "problems")}
-      }
-    </h2>
+    <h2 id="verdict" class.faulty={@standing is :faulty(_)}>{@standing.heading()}</h2>
     <p id="totals">
       "{@printed.with_noun("page", "pages")} printed: {@printed - @empty} filled, {@empty} empty"
     </p>

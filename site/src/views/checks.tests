@@ -8,7 +8,7 @@ with test_tabs
 test "each problem is listed with its pages" {
   tab = open_tab("/")
   expect verdict(tab) == "4 problems"
-  expect totals(tab) == "408 pages printed: 406 filled, 2 empty"
+  expect totals(tab) == "408 pages printed: 408 filled, 0 empty"
   expect tab.texts(css(".problem strong"))
     == ["Last Serve!", "Ronin: The Movie", "Paper Crane War", "Paper Crane War"]
   expect tab.texts(css(".problem .detail")) == [
@@ -25,7 +25,7 @@ test "the problems can be fixed by hand" {
   expect verdict(tab) == "2 problems"
   move(tab, "Pocket Dictionary", 2)
   expect verdict(tab) == "No problems" and tab.count(css(".problem")) == 0
-  expect tab.texts(css("#empty-pages button")) == ["pages 407–408"]
+  expect tab.count(css("#empty-pages")) == 0
   tab.click("See the contents")
   expect tab.texts(css(".contents-tab .page-number"))[..7]
     == ["1", "5", "31", "51", "71", "90", "107"]
@@ -45,6 +45,7 @@ test "an issue with pages held open isn't passed until they're filled" {
   tab = open_issue(issue_of([chapter("A", 5), held], [newsprint(24)]))
   expect tab.count(css(".stamp, .problem, .advice")) == 0
   expect verdict(tab) == "19 pages still empty"
+  expect tab.texts(css("#empty-pages button")) == ["pages 6–24"]
   tab.click("Edit Late")
   tab.type("Kind", "Chapter")
   tab.click("Save")
@@ -54,6 +55,7 @@ test "an issue with pages held open isn't passed until they're filled" {
 test "a spare page stops the stamp too, and isn't counted as a problem" {
   tab = open_issue(issue_of([chapter("A", 7)], [newsprint(8)]))
   expect verdict(tab) == "1 page still empty" and tab.count(css(".stamp")) == 0
+  expect tab.texts(css("#empty-pages button")) == ["page 8"]
   tab.click("Edit A")
   tab.click("1–2")
   tab.click("Save")

@@ -5,7 +5,7 @@ import widgets/toasts
 import ../desk
 import ../rules/contents { contents_of, contents_text }
 import ../rules/issue { Issue }
-import ../rules/problems { count_problems }
+import ../rules/standing { draft_line }
 
 // A test can't see the browser's own print dialog, so it watches this port.
 pub port Printer {
@@ -30,18 +30,13 @@ pub view ContentsTab() {
 
 pub view ContentsSheet(issue: Issue) {
   live entries = contents_of(issue)
-  live problem_count = count_problems(issue)
 
   <article class="contents light">
     <header>
       <h2>"Contents"</h2>
       <p>{issue.name}</p>
     </header>
-    if @problem_count > 0 {
-      <p class="draft">
-        "Draft: with {@problem_count.with_noun("problem", "problems")} to fix, these numbers may change."
-      </p>
-    }
+    if draft_line(issue) is some(line) { <p class="draft">{line}</p> }
     if @entries.is_empty() {
       <p class="empty">"Chapters and features will be listed here."</p>
     }

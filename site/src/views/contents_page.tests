@@ -25,10 +25,11 @@ test "the contents follow the proposal, and promise color only once it will prin
   ])
   expect listed(tab) == "2 A Oda 5 B 10 Letters" and tab.count(css(".contents-tab .draft")) == 1
   tab.click("Move the ads")
+  draft = "Draft: with 2 pages still empty, these numbers may change."
   expect listed(tab) == "1 A Oda 4 B Color 10 Letters"
-    and tab.count(css(".contents-tab .draft")) == 0
+    and tab.texts(css(".contents-tab .draft")) == [draft]
   tab.click("Copy as text")
-  expect tab.copied() == "Test Weekly\n1\tA\tOda\n4\tB\t\tColor\n10\tLetters\t\n"
+  expect tab.copied() == "Test Weekly\n{draft}\n1\tA\tOda\n4\tB\t\tColor\n10\tLetters\t\n"
 }
 
 test "a chapter that isn't printed gets no page number" {
@@ -57,7 +58,7 @@ fn printout(tab: BrowserTab) -> Text {
 
 test "a printout is the contents list alone, whatever is open on the screen" {
   set_time_limit(120s)
-  tab = open_contents([ad("Soda"), Item { ..chapter("A", 3, color: 1), author: "Oda" }])
+  tab = open_contents([ad("Soda"), Item { ..chapter("A", 11, color: 1), author: "Oda" }])
   just_contents = "at /\nContents Test Weekly 2AColorOda"
   expect printout(tab) == just_contents and not tab.is_visible(css(".printout"))
 
@@ -85,7 +86,8 @@ test "a row that's being carried doesn't change the printout" {
   tab = open_contents([chapter("A", 3), chapter("B", 2)])
   carry(tab, "A", 1)
   expect listed(tab) == "1 B 3 A"
-  expect printout(tab) == "at /\nContents Test Weekly 1A 4B"
+  expect printout(tab)
+    == "at /\nContents Test Weekly Draft: with 7 pages still empty, these numbers may change. 1A 4B"
 }
 
 type Unfinished = carrying | dragging | previewing | editing | renaming
