@@ -92,3 +92,16 @@ test "a hint that takes the color paper from another chapter says so" {
     "Ads alone leave B on newsprint. If it went at the front, that could be fixed, but A would get a new problem, leaving 1 in all.",
   ]
 }
+
+test "a picture isn't mended by pushing more of an opening onto newsprint" {
+  items = [chapter("A", 8, color: 5, pictures: [7]), ad("X", 3)]
+  tab = open_issue(issue_of(items, [color_paper(4), newsprint(8)]))
+  expect verdict(tab) == "2 problems"
+  expect tab.texts(css("#advice-title")) == ["No helpful ad moves found"]
+}
+
+test "a proposal may leave as many color pages on newsprint as there were" {
+  tab = open_issue(issue_of([chapter("A", 7, color: 2, pictures: [5]), ad("X")], [newsprint(8)]))
+  expect tab.texts(css("#advice-title")) == ["Move 1 ad to fix 1 of 2"]
+  expect tab.texts(css(".move > *")) == ["X", "From page 8 to 1, at the front"]
+}
