@@ -1,4 +1,5 @@
 // Proposes advertisement moves, and holds the search's answer to what editors are promised.
+import ./bundle { Paper, papers_of }
 import ./issue { Issue }
 import ./item { Item }
 import ./layout { pages_before }
@@ -23,12 +24,14 @@ pub fn advise(issue: Issue) -> Advice {
       and immovable(proposal.issue.items) == immovable(issue.items)
   }
 
-  // Something is fixed, and there's no new problem. An item's wrong paper is one problem, however
-  // many of its pages it takes in, so that can get worse.
+  // Something is fixed, and there's no new problem.
   claim if result.proposal is some(proposal) {
     problems_in(proposal.issue).size < problems_in(issue).size
       and every problem in problems_in(proposal.issue) { problems_in(issue).has(problem) }
   }
+
+  // No item has more of its color pages off color paper than it had.
+  claim if result.proposal is some(proposal) { spares_the_color(issue, proposal.issue) }
 
   // Whatever isn't listed keeps its order. Each one that's listed is an unpinned advertisement, is
   // listed once, and has no problem where it lands.
@@ -104,6 +107,21 @@ fn Proposal.places_to_put_back(self, id: Int, present: Issue) -> List<Size> {
 
 fn Proposal.keeps_the_rules(self, present: Issue) -> Bool {
   is_improvement(present, @issue) and lists_its_moves(present, @issue, @moved)
+}
+
+spec fn spares_the_color(before: Issue, after: Issue) -> Bool {
+  every was, item in before.items {
+    every now, other in after.items {
+      if other.id == item.id { color_lost(after, now) <= color_lost(before, was) }
+    }
+  }
+}
+
+// How many color pages of the item at this position aren't on color paper.
+spec fn color_lost(issue: Issue, at: Size) -> Int {
+  before = pages_before(issue.items, at)
+  range_list(before, before + issue.items[at].color_pages)
+    .count(index => papers_of(issue.bundles).get(index) != Paper.color)
 }
 
 spec fn immovable(items: [Item]) -> [Item] {

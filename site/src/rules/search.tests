@@ -1,4 +1,5 @@
 import random
+import ./flatplan { tiles_of }
 import ./helpers { ad, chapter, color_paper, crowded_weekly, issue_of, newsprint }
 import ./problems { problems_in }
 import ./sample { sample_issue }
@@ -151,7 +152,17 @@ fn score_of(issue: Issue, arrangement: Arrangement) -> (Int, Int)? {
     return none
   }
 
+  (had, has) = (color_on_newsprint(issue), color_on_newsprint(changed))
+  if has.any(id => has.count(other => other == id) > had.count(other => other == id)) {
+    return none
+  }
+
   (after.size, arrangement.moved.size)
+}
+
+// An item's id for each page that the plan marks as on the wrong paper.
+fn color_on_newsprint(issue: Issue) -> List<Int> {
+  tiles_of(issue).filter(tile => tile.is_on_wrong_paper()).filter_map(tile => tile.item_id)
 }
 
 fn best_score(issue: Issue) -> (Int, Int)? {
