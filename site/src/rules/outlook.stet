@@ -3,7 +3,7 @@
 import ./survey { Cost, Survey, detour_cost }
 
 // `costs[at][ad_pages]` is for a route that reaches an item with that many pages of movable
-// advertisements behind it. It's none if every way on from there adds a problem.
+// advertisements behind it. It's none if every way on from there makes something worse.
 pub type Outlook { costs: List<List<Cost?>> }
 
 pub fn Outlook.new(survey: Survey) -> Outlook {

@@ -42,6 +42,20 @@ fn is_color_paper(papers: [Paper], start: Int, count: Int) -> Bool {
   true
 }
 
+// How many of an item's color pages wouldn't be on color paper, if it started on this page.
+pub fn count_wrong_paper(item: Item, start: Int, papers: [Paper]) -> Int {
+  claim result
+    == range_list(start - 1, start - 1 + item.color_pages)
+      .count(index => papers.get(index) != Paper.color)
+
+  var count = 0
+  for index in start - 1..start - 1 + item.color_pages {
+    if papers.get(index) != Paper.color { count += 1 }
+  }
+
+  count
+}
+
 // Every problem in an issue, in the order of its items.
 pub fn problems_in(issue: Issue) -> List<Problem> {
   claim every at, item in issue.items {

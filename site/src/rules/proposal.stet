@@ -2,8 +2,8 @@
 import ./bundle { Paper, papers_of }
 import ./issue { Issue }
 import ./item { Item }
-import ./layout { pages_before }
-import ./problems { problems_in }
+import ./layout { pages_before, start_pages }
+import ./problems { count_wrong_paper, problems_in }
 import ./search { search }
 
 // `issue` is how things would be after moving the advertisements that have the ids in `moved`.
@@ -106,7 +106,9 @@ fn Proposal.places_to_put_back(self, id: Int, present: Issue) -> List<Size> {
 }
 
 fn Proposal.keeps_the_rules(self, present: Issue) -> Bool {
-  is_improvement(present, @issue) and lists_its_moves(present, @issue, @moved)
+  is_improvement(present, @issue)
+    and lists_its_moves(present, @issue, @moved)
+    and not worsens_paper(present, @issue)
 }
 
 spec fn spares_the_color(before: Issue, after: Issue) -> Bool {
@@ -140,6 +142,26 @@ fn is_improvement(before: Issue, after: Issue) -> Bool {
       == before.items.filter(item => not item.is_movable())
     and has.size < had.size
     and has.all(problem => had.has(problem))
+}
+
+// Wrong paper is one problem however many pages it takes in, so it can get worse and not be new.
+fn worsens_paper(before: Issue, after: Issue) -> Bool {
+  claim result == not spares_the_color(before, after)
+
+  (had, has) = (wrong_paper_counts(before), wrong_paper_counts(after))
+  for was, item in before.items {
+    if after.position_of(item.id) is some(now) and has[now] > had[was] { return true }
+  }
+
+  false
+}
+
+fn wrong_paper_counts(issue: Issue) -> List<Int> {
+  claim result.size == issue.items.size
+  claim every at, count in result { count == color_lost(issue, at) }
+
+  (papers, starts) = (papers_of(issue.bundles), start_pages(issue.items))
+  List.filled_by(issue.items.size, at => count_wrong_paper(issue.items[at], starts[at], papers))
 }
 
 fn lists_its_moves(before: Issue, after: Issue, moved: [Int]) -> Bool {

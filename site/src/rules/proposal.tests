@@ -51,6 +51,21 @@ test "an advertisement isn't moved to where it would still have a problem" {
   expect advise(before) == Advice {}
 }
 
+test "the check refuses a move that puts more of an opening on newsprint" {
+  items = [chapter("A", 8, color: 5, pictures: [7]), ad("x", 3)]
+  before = issue_of(items, [color_paper(4), newsprint(8)])
+  var after = copy before
+  after.move_item(2, 0)
+  expect is_improvement(before, after) and lists_its_moves(before, after, [2])
+  expect not Proposal { issue: after, moved: [2] }.keeps_the_rules(before)
+}
+
+// Putting y before B would renumber less, but take B's one page of color paper from it.
+test "if the best fix would worsen the paper, the next best is proposed" {
+  items = [ad("x"), chapter("A", 2), chapter("B", 5, color: 3, pictures: [2]), ad("y")]
+  expect proposed_order(issue_of(items, [color_paper(4), newsprint(8)])) == "A B x y"
+}
+
 test "a weekly with 24 advertisements gets a proposal" {
   expect advise(crowded_weekly(12, 8)).proposal is not none
 }
@@ -74,7 +89,7 @@ fn could_stay(id: Int, issue: Issue, proposal: Proposal) -> Bool {
   for to in 0..issue.items.size {
     var changed = copy proposal.issue
     changed.move_item(id, to)
-    is_allowed = lists_its_moves(issue, changed, others) and is_improvement(issue, changed)
+    is_allowed = Proposal { issue: changed, moved: others }.keeps_the_rules(issue)
     if is_allowed and problems_in(changed).size <= problems_in(proposal.issue).size { return true }
   }
 

@@ -38,8 +38,8 @@ data Route {
 type Frontier { groups: List<Map<List<Int>, Route>> }
 
 // Finds the arrangement that leaves the fewest problems, and among those moves the fewest
-// advertisements. It has to fix at least one problem and add none, and an advertisement is only
-// moved to where it has no problem itself.
+// advertisements. It has to fix at least one problem, add none, and put no more of any item's color
+// on newsprint. An advertisement is only moved to where it has no problem itself.
 pub fn search(issue: Issue, effort: Int = usual_effort) -> Outcome {
   survey = Survey(issue)
   outlook = Outlook(survey)

@@ -3,7 +3,7 @@ import ./bundle { Paper, papers_of }
 import ./issue { Issue }
 import ./item { Item }
 import ./lineup { Placed, lineup_of }
-import ./problems { faults_at }
+import ./problems { count_wrong_paper, faults_at }
 
 // About how many steps a search may try. Past that it follows only its cheapest routes.
 pub const usual_effort = 400_000
@@ -52,11 +52,17 @@ pub fn Survey.new(issue: Issue) -> Survey {
 
 pub fn Survey.may_move(self, at: Size) -> Bool { @shape_of.get(at) is some(some(_)) }
 
-// What it costs for an item to start on this page, or none if that would give it a new problem.
+// What it costs for an item to start on this page, or none if that would give it a new problem, or
+// put more of its color on newsprint.
 pub fn Survey.cost_to_keep(self, at: Size, start: Int) -> Cost? {
   placed = @lineup[at]
   faults = faults_at(placed.item, start, @papers)
   if faults.any(fault => not placed.faults.has(fault)) { return none }
+  if faults.has(:wrong_paper)
+      and count_wrong_paper(placed.item, start, @papers)
+        > count_wrong_paper(placed.item, placed.first_page, @papers) {
+    return none
+  }
 
   Cost { problems: faults.size, renumbered: if start == placed.first_page { 0 } else { 1 } }
 }
