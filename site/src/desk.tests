@@ -1,16 +1,11 @@
 import json
 import test_tabs { BrowserTab, css, open_tab, role, wait }
 import ./rules/helpers { ad, chapter, issue_of, newsprint }
-import ./steps { move, on_page, open_issue, verdict }
+import ./steps { move, on_page, open_issue, rename, verdict }
 
 with test_tabs
 
 fn open_small_issue() -> BrowserTab { open_issue(issue_of([chapter("A", 3)], [newsprint(4)])) }
-
-fn rename(tab: BrowserTab, name: Str) {
-  tab.type("Issue name", name)
-  tab.press("enter")
-}
 
 fn says_unsaved(tab: BrowserTab) -> Bool {
   tab.count(role(:alert), showing: "couldn't be saved") > 0

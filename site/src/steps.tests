@@ -11,6 +11,11 @@ pub fn open_issue(issue: Issue) -> BrowserTab {
   tab
 }
 
+pub fn rename(tab: BrowserTab, name: Str) {
+  tab.type("Issue name", name)
+  tab.press("enter")
+}
+
 // Lifts a row by its handle, and carries it some places down, or up if that's negative.
 pub fn carry(tab: BrowserTab, name: Str, places: Int) {
   tab.press_in("Move {name}", "enter")
