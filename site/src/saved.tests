@@ -1,5 +1,6 @@
-import test_tabs { BrowserTab, css, open_blank_tab, open_tab, role }
-import ./steps { rename, verdict }
+import test_tabs { BrowserTab, css, open_blank_tab, open_tab, role, wait }
+import ./rules/helpers { chapter, issue_of, newsprint }
+import ./steps { open_issue, rename, verdict }
 
 with test_tabs
 
@@ -44,4 +45,71 @@ test "a browser that never had an unreadable issue offers none" {
   tab = open_tab("/")
   rename(tab, "No. 13")
   expect from_warning(tab) is none and from_menu(tab) is none
+}
+
+fn open_small_issue() -> BrowserTab { open_issue(issue_of([chapter("A", 3)], [newsprint(4)])) }
+
+fn damage(tab: BrowserTab, text: Str, is_heard: Bool = true) {
+  tab.store(:local, "issue", text, is_heard: is_heard)
+  wait(1s)
+}
+
+table Damage | text: Str {
+  blank      | ""
+  cut_short  | "\{\"name\":\"週刊"
+  odd_spaces | "\u{feff} [\r\n\t]\n"
+}
+
+type Event = damage(Damage) | unheard_damage(Damage) | change | reload
+type Events = List<Event> where it.size <= 5
+
+test "whatever happens, the page gives exactly the latest text that it couldn't read" (
+  events: Events,
+) {
+  set_time_limit(4m)
+  tab = open_small_issue()
+  var latest: Text? = none, is_damaged = false
+  for at, event in events {
+    match event {
+      :damage(how) => {
+        damage(tab, how.text)
+        (latest, is_damaged) = (how.text, true)
+      }
+      // The tab may be out of date, and refuse the first change.
+      :unheard_damage(how) => {
+        damage(tab, how.text, is_heard: false)
+        rename(tab, "Perhaps {at}")
+        rename(tab, "No. {at}")
+        (latest, is_damaged) = (how.text, false)
+      }
+      :change => {
+        rename(tab, "No. {at}")
+        is_damaged = false
+      }
+      :reload => tab.reload()
+    }
+
+    expect from_menu(tab) == latest
+    expect from_warning(tab) == if is_damaged { latest } else { none }
+  }
+}
+
+test "the latest is given even if it's the eleventh, or is the same as an earlier one" {
+  set_time_limit(120s)
+  tab = open_small_issue()
+  for number in List.filled_by(11, at => at + 1) + [1] {
+    damage(tab, "[{number}")
+    rename(tab, "No. {number}")
+    expect from_menu(tab) == "[{number}"
+  }
+}
+
+test "with the storage full, an edit doesn't cost the unreadable issue" {
+  tab = open_small_issue()
+  damage(tab, damaged)
+  tab.set_storage_full(true)
+  rename(tab, "No room")
+  expect from_menu(tab) == damaged
+  tab.reload()
+  expect from_warning(tab) == damaged
 }
