@@ -8,12 +8,13 @@ import ./rules/problems { count_problems }
 import ./rules/issue { Issue }
 import ./rules/lineup { lineup_of }
 import ./rules/sample { sample_issue }
+import ./saved
 
 var history = undo.History<Issue>.new(max_steps: 200)
 
 // Without clearing the history, Undo would erase what another tab has done.
 live store =
-  storage.slot("issue", sample_issue(), shows_notice: false, on.outside_change: @history.clear())
+  storage.slot(saved.key, sample_issue(), shows_notice: false, on.outside_change: @history.clear())
 
 pub live issue = @store.value
 pub live is_unreadable = @store.is_unreadable
@@ -65,6 +66,7 @@ type OutOfDate {}
 // editor was looking at.
 fn save(changed: Issue) -> ignorable Bool {
   seen = @issue
+  saved.prepare_to_save()
   @store.change(it => if it == seen { it = changed } else { fail OutOfDate {} }) catch _ {
     toasts.show(
       "Another tab has changed this issue, so that wasn't done. Look again.",

@@ -1,3 +1,4 @@
+import random
 import test_tabs { BrowserTab, css, open_blank_tab, open_tab, role, wait }
 import ./rules/helpers { chapter, issue_of, newsprint }
 import ./steps { open_issue, rename, verdict }
@@ -54,33 +55,27 @@ fn damage(tab: BrowserTab, text: Str, is_heard: Bool = true) {
   wait(1s)
 }
 
-table Damage | text: Str {
-  blank      | ""
-  cut_short  | "\{\"name\":\"週刊"
-  odd_spaces | "\u{feff} [\r\n\t]\n"
-}
+const unreadable_texts: List<Text> = ["", "\{\"name\":\"週刊", "\u{feff} [\r\n\t]\n"]
 
-type Event = damage(Damage) | unheard_damage(Damage) | change | reload
-type Events = List<Event> where it.size <= 5
+type Event = damage | unheard_damage | change | reload
 
-test "whatever happens, the page gives exactly the latest text that it couldn't read" (
-  events: Events,
-) {
-  set_time_limit(4m)
+test "whatever happens, the page gives exactly the latest text that it couldn't read" {
+  set_time_limit(120s)
   tab = open_small_issue()
-  var latest: Text? = none, is_damaged = false
-  for at, event in events {
-    match event {
-      :damage(how) => {
-        damage(tab, how.text)
-        (latest, is_damaged) = (how.text, true)
+  var rng = random.new(u64(each(0..4))), latest: Text? = none, is_damaged = false
+  for at in 0..20 {
+    text = unreadable_texts[rng.below(unreadable_texts.size)]
+    match Event.all[rng.below(Event.all.size)] {
+      :damage => {
+        damage(tab, text)
+        (latest, is_damaged) = (text, true)
       }
       // The tab may be out of date, and refuse the first change.
-      :unheard_damage(how) => {
-        damage(tab, how.text, is_heard: false)
+      :unheard_damage => {
+        damage(tab, text, is_heard: false)
         rename(tab, "Perhaps {at}")
         rename(tab, "No. {at}")
-        (latest, is_damaged) = (how.text, false)
+        (latest, is_damaged) = (text, false)
       }
       :change => {
         rename(tab, "No. {at}")

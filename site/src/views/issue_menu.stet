@@ -9,6 +9,7 @@ import widgets/toasts
 import ../desk
 import ../rules/issue { Issue }
 import ../rules/sample { sample_issue }
+import ../saved
 
 pub view IssueMenu() {
   <uploads.FileButton
@@ -27,6 +28,9 @@ pub view IssueMenu() {
       <Icon name={icons.chevron_down}/>
     }
     <menus.MenuItem on.click={download()}>"Download as a file"</menus.MenuItem>
+    if saved.unreadable is some(text) {
+      <menus.MenuItem on.click={download_unreadable(text)}>"Download the unreadable issue"</menus.MenuItem>
+    }
     <menus.MenuItem on.click={switch_to(desk.issue.emptied("New issue"))}>
       "Start a new issue"
     </menus.MenuItem>
@@ -38,6 +42,9 @@ fn download() {
   name = if desk.issue.name.is_empty() { "issue" } else { desk.issue.name }
   Files.download(File([json.encode(desk.issue)], "{name}.json"))
 }
+
+// It's named so that Open takes it once it's been repaired.
+pub fn download_unreadable(text: Str) { Files.download(File([text], "unreadable issue.json")) }
 
 action open_file(file: File) {
   queue if running

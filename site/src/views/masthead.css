@@ -36,6 +36,7 @@
 .name:hover { border-color: var(--border) }
 
 .alert { border-radius: 0 }
+.unreadable { display: flex; flex-wrap: wrap; align-items: center; gap: 6px 12px }
 
 @media (width < 600px) {
   .masthead { gap: 2px; padding-inline: 12px 6px }

@@ -2,7 +2,8 @@
 import icons { Icon }
 import unicode
 import ../desk
-import ./issue_menu { IssueMenu }
+import ../saved
+import ./issue_menu { IssueMenu, download_unreadable }
 import ./unsaved { AskBeforeLeaving }
 
 pub view Masthead() {
@@ -51,8 +52,11 @@ pub view Masthead() {
         "Your changes couldn't be saved in this browser. To keep them, download the issue from the Issue menu."
       </p>
     } else if desk.is_unreadable {
-      <p class="alert danger" role="alert">
+      <p class="alert danger unreadable" role="alert">
         "The issue saved in this browser couldn't be read, so this is the sample."
+        if saved.unreadable is some(text) {
+          <button class="small" on.click={download_unreadable(text)}>"Download the unreadable issue"</button>
+        }
       </p>
     }
     if desk.is_unsaved or @new_name is not none { <AskBeforeLeaving/> }
