@@ -1,0 +1,134 @@
+#!/usr/bin/env python3
+"""Kills a real Chromium just after an edit, and checks that the edit is there when it's restarted.
+
+A page test can't do this, since it can only close a tab.
+"""
+import fcntl
+import functools
+import http.server
+import json
+import os
+import select
+import shutil
+import signal
+import subprocess
+import sys
+import tempfile
+import threading
+import time
+
+# Chromium holds ordinary storage back from the disk for at least five seconds.
+SECONDS_BEFORE_KILL = 3
+PATIENCE = 60
+CHROMIUM = os.environ.get("CHROME_PATH") or shutil.which("chromium")
+NAME_FIELD = "document.querySelector('[aria-label=\"Issue name\"]')"
+
+
+class Browser:
+    """One run of Chromium with one tab, which is killed on leaving the `with`."""
+
+    def __init__(self, profile):
+        its_input, self.requests = os.pipe()
+        self.replies, its_output = os.pipe()
+
+        def connect():
+            moved = [fcntl.fcntl(end, fcntl.F_DUPFD, 10) for end in (its_input, its_output)]
+            os.dup2(moved[0], 3)
+            os.dup2(moved[1], 4)
+
+        flags = ["--headless", "--remote-debugging-pipe", "--disable-background-networking"]
+        if os.environ.get("STET_NO_BROWSER_SANDBOX") or os.geteuid() == 0:
+            flags.append("--no-sandbox")
+        self.process = subprocess.Popen(
+            [CHROMIUM, *flags, f"--user-data-dir={profile}"],
+            preexec_fn=connect, close_fds=False, start_new_session=True,
+            stdout=subprocess.DEVNULL, stderr=subprocess.DEVNULL,
+        )
+        os.close(its_input)
+        os.close(its_output)
+        self.unread, self.last_id, self.session = b"", 0, {}
+
+    def __enter__(self):
+        tab = self.call("Target.createTarget", url="about:blank")
+        self.session = self.call("Target.attachToTarget", flatten=True, **tab)
+        return self
+
+    def __exit__(self, *_):
+        if self.process.returncode is None:
+            os.killpg(self.process.pid, signal.SIGKILL)
+            self.process.wait()
+        os.close(self.requests)
+        os.close(self.replies)
+
+    def call(self, method, **params):
+        self.last_id += 1
+        request = {"id": self.last_id, "method": method, "params": params, **self.session}
+        os.write(self.requests, json.dumps(request).encode() + b"\0")
+        while True:
+            while b"\0" not in self.unread:
+                is_ready = select.select([self.replies], [], [], PATIENCE)[0]
+                more = os.read(self.replies, 1 << 16) if is_ready else b""
+                assert more, f"Chromium didn't answer {method}"
+                self.unread += more
+            message, self.unread = self.unread.split(b"\0", 1)
+            reply = json.loads(message)
+            if reply.get("id") == self.last_id:
+                return reply.get("result", {})
+
+    def run(self, script):
+        reply = self.call("Runtime.evaluate", expression=script, awaitPromise=True)
+        return reply.get("result", {}).get("value")
+
+    def wait_for(self, script, wanted):
+        deadline = time.monotonic() + PATIENCE
+        while (found := self.run(script)) != wanted:
+            assert time.monotonic() < deadline, f"expected {wanted!r}, and found {found!r}"
+            time.sleep(0.05)
+
+    def open_page(self, expected_name):
+        self.call("Page.navigate", url=os.environ["URL"])
+        self.wait_for(f"{NAME_FIELD}?.value", expected_name)
+
+    def rename(self, name):
+        self.run(f"{NAME_FIELD}.focus(); {NAME_FIELD}.select()")
+        self.call("Input.insertText", text=name)
+        self.call("Input.dispatchKeyEvent", type="keyDown", key="Enter", text="\r")
+        self.wait_for("document.querySelector('[aria-label=Undo]').disabled", False)
+
+
+def edits_outlast_kills(profile, names):
+    """The page opens with the first name, and is killed after it's given each of the others."""
+    for before, after in zip(names, names[1:]):
+        with Browser(profile) as browser:
+            browser.open_page(before)
+            browser.rename(after)
+            time.sleep(SECONDS_BEFORE_KILL)
+    with Browser(profile) as browser:
+        browser.open_page(names[-1])
+
+
+def a_first_visit(profile):
+    edits_outlast_kills(profile, ["Weekly Comet No. 7", "No. 8", "No. 9"])
+
+
+class QuietHandler(http.server.SimpleHTTPRequestHandler):
+    def log_message(self, *_):
+        pass
+
+
+def serve(site):
+    handler = functools.partial(QuietHandler, directory=site)
+    server = http.server.ThreadingHTTPServer(("127.0.0.1", int(os.environ["PORT"])), handler)
+    threading.Thread(target=server.serve_forever, daemon=True).start()
+
+
+if __name__ == "__main__":
+    if not CHROMIUM:
+        with open(os.environ["SKIP_FILE"], "w") as reason:
+            reason.write("there's no Chromium")
+        sys.exit()
+
+    serve(os.environ["SITE"])
+    for check in [a_first_visit]:
+        with tempfile.TemporaryDirectory(ignore_cleanup_errors=True) as profile:
+            check(profile)
