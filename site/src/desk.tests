@@ -205,3 +205,19 @@ test "if the saved issue is damaged or cleared, even unnoticed, the page can sti
   expect json.decode<Issue>(tab.stored(:local, "issue") else "").name == "Second"
   expect tab.stored(:local, "issue.unread") == saved
 }
+
+test "whatever the edit, it's saved in the storage that outlasts a crash, and nowhere else" {
+  set_time_limit(120s)
+  tab = open_issue(issue_of([chapter("A", 2, pictures: [1]), ad("Soda")], [newsprint(4)]))
+  rename(tab, "First")
+  rename(tab, "Second")
+  tab.click("Undo")
+  before = tab.stored(:unsent, "issue")
+
+  make(tab, each(Edit.all))
+  tab.click("Issue menu")
+  tab.click("Download as a file")
+  expect tab.stored(:unsent, "issue") == tab.downloads()[0].body.utf8()
+  expect tab.stored(:unsent, "issue") != before
+  expect tab.stored_keys(:local).is_empty() and tab.stored_keys(:session).is_empty()
+}
