@@ -60,6 +60,11 @@ class Browser:
         os.close(self.requests)
         os.close(self.replies)
 
+    def quit(self):
+        self.session = {}
+        self.call("Browser.close")
+        self.process.wait(PATIENCE)
+
     def call(self, method, **params):
         self.last_id += 1
         request = {"id": self.last_id, "method": method, "params": params, **self.session}
@@ -111,6 +116,15 @@ def a_first_visit(profile):
     edits_outlast_kills(profile, ["Weekly Comet No. 7", "No. 8", "No. 9"])
 
 
+def an_upgrade(profile):
+    older = json.dumps({"name": "No. 12", "items": [], "bundles": []})
+    with Browser(profile) as browser:
+        browser.open_page("Weekly Comet No. 7")
+        browser.run(f"localStorage.setItem('issue', {json.dumps(older)})")
+        browser.quit()
+    edits_outlast_kills(profile, ["No. 12", "No. 13", "No. 14"])
+
+
 class QuietHandler(http.server.SimpleHTTPRequestHandler):
     def log_message(self, *_):
         pass
@@ -129,6 +143,6 @@ if __name__ == "__main__":
         sys.exit()
 
     serve(os.environ["SITE"])
-    for check in [a_first_visit]:
+    for check in [a_first_visit, an_upgrade]:
         with tempfile.TemporaryDirectory(ignore_cleanup_errors=True) as profile:
             check(profile)

@@ -80,7 +80,7 @@ test "whatever the work, the browser asks before a reload just when it would be 
   set_time_limit(120s)
   (work, ending) = (each(Work.all), each(Ending.all))
   tab = open_issue(issue_of([chapter("A", 3)], [newsprint(4)]))
-  before = tab.stored(:local, "issue")
+  before = tab.stored(:unsent, "issue")
   match work {
     :name => tab.type("Issue name", "No. 8")
     :new_item => {
@@ -104,7 +104,7 @@ test "whatever the work, the browser asks before a reload just when it would be 
   }
 
   tab.reload()
-  is_lost = tab.stored(:local, "issue") == before
+  is_lost = tab.stored(:unsent, "issue") == before
   expect is_lost == (ending != :saved)
   expect tab.browser_messages().has("Leave site?") == is_lost
 }

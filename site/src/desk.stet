@@ -13,11 +13,16 @@ import ./saved
 var history = undo.History<Issue>.new(max_steps: 200)
 
 // Without clearing the history, Undo would erase what another tab has done.
-live store =
-  storage.slot(saved.key, sample_issue(), shows_notice: false, on.outside_change: @history.clear())
+live store = storage.slot(
+  saved.key,
+  saved.older_issue else sample_issue(),
+  area: saved.area,
+  shows_notice: false,
+  on.outside_change: @history.clear(),
+)
 
 pub live issue = @store.value
-pub live is_unreadable = @store.is_unreadable
+pub live is_unreadable = @store.is_unreadable or saved.is_older_unreadable
 pub live can_undo = @history.can_undo()
 pub live can_redo = @history.can_redo()
 
@@ -68,6 +73,8 @@ fn save(changed: Issue) -> ignorable Bool {
   seen = @issue
   saved.prepare_to_save()
   @store.change(it => if it == seen { it = changed } else { fail OutOfDate {} }) catch _ {
+    // The slot doesn't report a save by an earlier version of the page.
+    @history.clear()
     toasts.show(
       "Another tab has changed this issue, so that wasn't done. Look again.",
       kind: :error,

@@ -46,7 +46,7 @@ test "Undo can't erase what another tab has done" {
 test "a saved issue that's damaged is reported" {
   tab = open_tab("/")
   expect tab.count(css("header .alert")) == 0
-  tab.store(:local, "issue", "\{")
+  tab.store(:unsent, "issue", "\{")
   tab.reload()
   expect tab.count(css("header .alert")) == 1 and verdict(tab) == "4 problems"
 }
@@ -126,7 +126,7 @@ test "the warning can't be dismissed, and goes once there's room and a change sa
 // Saves another tab's issue without telling this one, as happens to a tab that's frozen.
 fn miss_a_save(tab: BrowserTab) {
   theirs = issue_of([chapter("Theirs", 7)], [newsprint(8)])
-  tab.store(:local, "issue", json.encode(theirs), is_heard: false)
+  tab.store(:unsent, "issue", json.encode(theirs), is_heard: false)
 }
 
 test "a tab that missed another's save doesn't erase it" {
@@ -184,10 +184,10 @@ fn expect_refused(make_edit: fn(BrowserTab)) {
   rename(tab, "Second")
   tab.click("Undo")
   miss_a_save(tab)
-  theirs = tab.stored(:local, "issue")
+  theirs = tab.stored(:unsent, "issue")
 
   make_edit(tab)
-  expect tab.stored(:local, "issue") == theirs
+  expect tab.stored(:unsent, "issue") == theirs
   expect tab.has_text(css("body"), "Another tab has changed")
   expect not tab.has_text(css("body"), "Removed A")
   if tab.is_visible("Cancel") { tab.click("Cancel") }
@@ -199,11 +199,11 @@ test "if the saved issue is damaged or cleared, even unnoticed, the page can sti
   set_time_limit(120s)
   saved: Text? = if each(true, false) { "\{" } else { none }
   tab = open_small_issue()
-  tab.store(:local, "issue", saved, is_heard: each(true, false))
+  tab.store(:unsent, "issue", saved, is_heard: each(true, false))
   rename(tab, "First")
   rename(tab, "Second")
-  expect json.decode<Issue>(tab.stored(:local, "issue") else "").name == "Second"
-  expect tab.stored(:local, "issue.unread") == saved
+  expect json.decode<Issue>(tab.stored(:unsent, "issue") else "").name == "Second"
+  expect tab.stored(:unsent, "issue.unread") == saved
 }
 
 test "whatever the edit, it's saved in the storage that outlasts a crash, and nowhere else" {

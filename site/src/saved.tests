@@ -1,12 +1,20 @@
 import random
 import test_tabs { BrowserTab, css, open_blank_tab, open_tab, role, wait }
 import ./rules/helpers { chapter, issue_of, newsprint }
-import ./steps { open_issue, rename, verdict }
+import ./steps { lineup, open_issue, rename, totals, verdict }
 
 with test_tabs
 
 const download = "Download the unreadable issue"
 const damaged = `{"name":"No. 12","items":[`
+
+// Opens the page in a browser where an earlier version saved this.
+fn open_after_upgrade(text: Str) -> BrowserTab {
+  tab = open_blank_tab()
+  tab.store(:local, "issue", text)
+  tab.visit("/")
+  tab
+}
 
 fn last_download(tab: BrowserTab) -> Text? { (try tab.downloads().last()).body.utf8() }
 
@@ -32,9 +40,7 @@ fn from_menu(tab: BrowserTab) -> Text? {
 }
 
 test "an unreadable issue can be downloaded from its warning, and later from the menu" {
-  tab = open_blank_tab()
-  tab.store(:local, "issue", damaged)
-  tab.visit("/")
+  tab = open_after_upgrade(damaged)
   expect tab.value("Issue name") == "Weekly Comet No. 7" and verdict(tab) == "4 problems"
   expect from_warning(tab) == damaged
   rename(tab, "No. 13")
@@ -51,7 +57,7 @@ test "a browser that never had an unreadable issue offers none" {
 fn open_small_issue() -> BrowserTab { open_issue(issue_of([chapter("A", 3)], [newsprint(4)])) }
 
 fn damage(tab: BrowserTab, text: Str, is_heard: Bool = true) {
-  tab.store(:local, "issue", text, is_heard: is_heard)
+  tab.store(:unsent, "issue", text, is_heard: is_heard)
   wait(1s)
 }
 
@@ -107,4 +113,108 @@ test "with the storage full, an edit doesn't cost the unreadable issue" {
   expect from_menu(tab) == damaged
   tab.reload()
   expect from_warning(tab) == damaged
+}
+
+// This is as the earlier version wrote it.
+const older = `{"name":"No. 12","items":[`
+  + `{"id":1,"kind":"chapter","title":"A","author":"","pages":7,"color_pages":2,"pictures":[5],"is_pinned":false},`
+  + `{"id":2,"kind":"ad","title":"X","author":"","pages":1,"color_pages":0,"pictures":[],"is_pinned":false}`
+  + `],"bundles":[{"id":1,"pages":8,"paper":"white"}]}`
+
+fn load_sample(tab: BrowserTab) {
+  tab.click("Issue menu")
+  tab.click("Load the sample")
+  tab.click("Replace")
+}
+
+test "an earlier version's issue opens unchanged, and doesn't come back over later work" {
+  tab = open_after_upgrade(older)
+  expect tab.value("Issue name") == "No. 12" and tab.count(css("header .alert")) == 0
+  expect lineup(tab) == ["A 1–7", "X 8"] and totals(tab) == "8 pages printed: 8 filled, 0 empty"
+  tab.click("Issue menu")
+  tab.click("Download as a file")
+  expect last_download(tab) == older and from_menu(tab) is none
+
+  rename(tab, "No. 13")
+  tab.reload()
+  expect tab.value("Issue name") == "No. 13" and lineup(tab) == ["A 1–7", "X 8"]
+  load_sample(tab)
+  tab.reload()
+  expect tab.value("Issue name") == "Weekly Comet No. 7" and lineup(tab).size == 41
+  expect tab.stored(:local, "issue") == older
+}
+
+test "loading the sample is saved even if it's the first change, and so is undoing that" {
+  tab = open_after_upgrade(older)
+  load_sample(tab)
+  expect open_tab("/").value("Issue name") == "Weekly Comet No. 7"
+  tab.click("Undo")
+  expect open_tab("/").value("Issue name") == "No. 12"
+}
+
+// After a crash, the later work comes back a moment after the page opens.
+test "opening the page saves nothing, so later work can still come back" {
+  tab = open_after_upgrade(each(older, damaged))
+  wait(1m)
+  expect tab.stored_keys(:unsent).is_empty()
+  tab.store(:unsent, "issue", older.replace("No. 12", "No. 13"))
+  wait(1s)
+  expect tab.value("Issue name") == "No. 13" and tab.count(css("header .alert")) == 0
+}
+
+test "if later work is damaged, the page warns, and doesn't pass off the older issue as it" {
+  tab = open_after_upgrade(older)
+  rename(tab, "No. 13")
+  damage(tab, damaged)
+
+  // A page that's open keeps the last issue that it could read.
+  is_reloaded = each(true, false)
+  if is_reloaded { tab.reload() }
+  expect tab.value("Issue name") == if is_reloaded { "Weekly Comet No. 7" } else { "No. 13" }
+  expect from_warning(tab) == damaged
+  rename(tab, "No. 14")
+  expect open_tab("/").value("Issue name") == "No. 14"
+}
+
+test "the unreadable issues that an earlier version put aside are offered, until there's a later" {
+  tab = open_after_upgrade(older)
+  tab.store(:local, "issue.unread", "first")
+  tab.store(:local, "issue.unread.2", "second")
+  tab.reload()
+  expect from_warning(tab) is none and from_menu(tab) == "second"
+  damage(tab, "third")
+  rename(tab, "No. 13")
+  expect from_menu(tab) == "third"
+}
+
+test "with the storage full, an earlier version's issue opens, and isn't harmed by an edit" {
+  tab = open_blank_tab()
+  tab.store(:local, "issue", older)
+  tab.set_storage_full(true)
+  tab.visit("/")
+  expect tab.value("Issue name") == "No. 12" and tab.count(css("header .alert")) == 0
+  rename(tab, "No room")
+  expect tab.value("Issue name") == "No room" and tab.has_text(role(:alert), "couldn't be saved")
+  tab.reload()
+  expect tab.value("Issue name") == "No. 12"
+}
+
+test "before the first save, a tab doesn't erase a save that it missed, by either version" {
+  tab = open_after_upgrade(older)
+  tab.store(each(:local, :unsent), "issue", older.replace("No. 12", "Theirs"), is_heard: false)
+  rename(tab, "Mine")
+  expect tab.has_text(css("body"), "Another tab has changed") and tab.is_disabled("Undo")
+  expect tab.value("Issue name") == "Theirs" and open_tab("/").value("Issue name") == "Theirs"
+}
+
+test "an earlier version that's still open is followed only until this one has saved" {
+  (first, second) = (open_after_upgrade(older), open_tab("/"))
+  first.store(:local, "issue", older.replace("No. 12", "Old tab"))
+  wait(1s)
+  expect first.value("Issue name") == "Old tab"
+  rename(first, "No. 13")
+  first.store(:local, "issue", older)
+  wait(1s)
+  expect first.is_enabled("Undo")
+  expect [first, second, open_tab("/")].all(tab => tab.value("Issue name") == "No. 13")
 }

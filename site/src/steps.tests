@@ -3,11 +3,15 @@ import json
 import test_tabs { BrowserTab, css, open_blank_tab }
 import ./rules/issue { Issue }
 
-// Opens the page with this issue saved in place of the sample.
+// Opens the page with this issue saved in place of the sample. A test can only write to `:unsent`
+// once the page is open, so the issue starts out as an earlier version's, to save drawing the
+// sample.
 pub fn open_issue(issue: Issue) -> BrowserTab {
   tab = open_blank_tab()
   tab.store(:local, "issue", json.encode(issue))
   tab.visit("/")
+  tab.store(:unsent, "issue", json.encode(issue))
+  tab.store(:local, "issue", none)
   tab
 }
 

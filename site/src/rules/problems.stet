@@ -44,9 +44,8 @@ fn is_color_paper(papers: [Paper], start: Int, count: Int) -> Bool {
 
 // How many of an item's color pages wouldn't be on color paper, if it started on this page.
 pub fn count_wrong_paper(item: Item, start: Int, papers: [Paper]) -> Int {
-  claim result
-    == range_list(start - 1, start - 1 + item.color_pages)
-      .count(index => papers.get(index) != Paper.color)
+  claim result == range_list(start - 1, start - 1 + item.color_pages)
+    .count(index => papers.get(index) != Paper.color)
 
   var count = 0
   for index in start - 1..start - 1 + item.color_pages {

@@ -29,7 +29,9 @@ pub view IssueMenu() {
     }
     <menus.MenuItem on.click={download()}>"Download as a file"</menus.MenuItem>
     if saved.unreadable is some(text) {
-      <menus.MenuItem on.click={download_unreadable(text)}>"Download the unreadable issue"</menus.MenuItem>
+      <menus.MenuItem on.click={download_unreadable(text)}>
+        "Download the unreadable issue"
+      </menus.MenuItem>
     }
     <menus.MenuItem on.click={switch_to(desk.issue.emptied("New issue"))}>
       "Start a new issue"

@@ -109,7 +109,7 @@ test "an advertisement that's unpinned in its form can be proposed again" {
 }
 
 fn save_in_another_tab(tab: BrowserTab, issue: Issue) {
-  tab.store(:local, "issue", json.encode(issue))
+  tab.store(:unsent, "issue", json.encode(issue))
   wait(1s)
 }
 
@@ -163,7 +163,7 @@ test "whatever another tab does, a form acts on the item that it named, or says 
   save_in_another_tab(tab, theirs)
   tab.click(if wanted == "remove" { "Remove" } else { "Save" })
 
-  saved = json.decode<Issue>(tab.stored(:local, "issue") else "")
+  saved = json.decode<Issue>(tab.stored(:unsent, "issue") else "")
   if theirs.items.has(small_issue().items[0]) {
     in_its_place = match wanted {
       "follow" => "A N "

@@ -55,7 +55,9 @@ pub view Masthead() {
       <p class="alert danger unreadable" role="alert">
         "The issue saved in this browser couldn't be read, so this is the sample."
         if saved.unreadable is some(text) {
-          <button class="small" on.click={download_unreadable(text)}>"Download the unreadable issue"</button>
+          <button class="small" on.click={download_unreadable(text)}>
+            "Download the unreadable issue"
+          </button>
         }
       </p>
     }

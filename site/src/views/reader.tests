@@ -42,7 +42,7 @@ test "the halves of a split picture are a turn apart" {
 fn read_while_resized(number: Int, pages: BundleSize) -> BrowserTab {
   tab = open_issue(issue_of([chapter("A", 3)], [newsprint(12)]))
   tab.click(css("#page-{number}"))
-  tab.store(:local, "issue", json.encode(issue_of([chapter("A", 3)], [newsprint(pages)])))
+  tab.store(:unsent, "issue", json.encode(issue_of([chapter("A", 3)], [newsprint(pages)])))
   wait(1s)
   tab
 }
