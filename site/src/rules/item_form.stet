@@ -66,6 +66,20 @@ pub fn ItemForm.item(self, id: Int) -> Item fails Mistake {
   }
 }
 
+// Empty pages have no author, color or pictures. This names any that the form would drop.
+pub fn ItemForm.warning(self) -> Text? {
+  if @kind != :empty { return none }
+
+  var dropped = List<Text>()
+  if not unicode.trim(@author).is_empty() { dropped.push("author") }
+  if not @color_pages.is_blank() and read_number(@color_pages) != 0 { dropped.push("color") }
+  if not @pictures.is_empty() { dropped.push("pictures") }
+
+  last = try dropped.pop()
+  names = if dropped.is_empty() { last } else { "{dropped.join(", ")} and {last}" }
+  "Its {names} will be dropped."
+}
+
 fn color_mistake(pages: Int) -> Mistake {
   Mistake { message: "Color pages has to be a whole number from 0 to {pages}." }
 }

@@ -33,3 +33,19 @@ test "empty pages have no color or pictures" {
   expect ItemForm { ..form_for(example), kind: :empty }.item(0)
     == Item { kind: :empty, title: "A", pages: 19 }
 }
+
+test "the warning names just what's dropped, and only for empty pages" {
+  (author, color_pages, pictures, warning): (Text, Text, List<PageCount>, Text?) = each(
+    ("B", "3", [2], "Its author, color and pictures will be dropped."),
+    ("B", "３", [], "Its author and color will be dropped."),
+    ("B", "0", [2], "Its author and pictures will be dropped."),
+    ("", "3", [2], "Its color and pictures will be dropped."),
+    ("B", "", [], "Its author will be dropped."),
+    ("", "3", [], "Its color will be dropped."),
+    ("", "0", [2], "Its pictures will be dropped."),
+    ("\u{3000}", "０", [], none),
+  )
+  form = ItemForm { ..form_for(example), author, color_pages, pictures }
+  expect ItemForm { ..form, kind: :empty }.warning() == warning
+  expect form.warning() is none
+}

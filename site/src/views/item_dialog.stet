@@ -47,6 +47,7 @@ pub view ItemDialog(item: Item, is_new: Bool, on.close) {
       if is_new {
         <PlaceChoice items={@choices} position={edit @position}/>
       }
+      if @form.warning() is some(warning) { <p class="alert warning" role="alert">{warning}</p> }
       if @mistake is some(message) { <p class="alert danger" role="alert">{message}</p> }
       <footer>
         if not is_new {

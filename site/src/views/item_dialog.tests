@@ -67,6 +67,21 @@ test "a late chapter's pages can be held open, or removed" {
   expect lineup(tab) == ["Soda 1"]
 }
 
+test "before a chapter becomes empty pages, the form says what will be dropped" {
+  tab = open_tab("/")
+  tab.click("Edit Thunder Ronin")
+  expect mistakes(tab).is_empty()
+  tab.type("Kind", "Empty pages")
+  expect mistakes(tab) == ["Its author, color and pictures will be dropped."]
+  tab.type("Kind", "Chapter")
+  expect mistakes(tab).is_empty() and tab.value("Author") == "Aoi Kurosawa"
+  tab.click("Cancel")
+
+  tab.click("Edit G-Pen Ink")
+  tab.type("Kind", "Empty pages")
+  expect mistakes(tab).is_empty()
+}
+
 test "a lineup that's too long adds no pages, and says what doesn't fit" {
   tab = open_small_issue()
   tab.click("Edit A")
