@@ -90,8 +90,8 @@ class Browser:
             assert time.monotonic() < deadline, f"expected {wanted!r}, and found {found!r}"
             time.sleep(0.05)
 
-    def open_page(self, expected_name):
-        self.call("Page.navigate", url=os.environ["URL"])
+    def open_page(self, url, expected_name):
+        self.call("Page.navigate", url=url)
         self.wait_for(f"{NAME_FIELD}?.value", expected_name)
 
     def rename(self, name):
@@ -101,28 +101,28 @@ class Browser:
         self.wait_for("document.querySelector('[aria-label=Undo]').disabled", False)
 
 
-def edits_outlast_kills(profile, names):
+def edits_outlast_kills(url, profile, names):
     """The page opens with the first name, and is killed after it's given each of the others."""
     for before, after in zip(names, names[1:]):
         with Browser(profile) as browser:
-            browser.open_page(before)
+            browser.open_page(url, before)
             browser.rename(after)
             time.sleep(SECONDS_BEFORE_KILL)
     with Browser(profile) as browser:
-        browser.open_page(names[-1])
+        browser.open_page(url, names[-1])
 
 
-def a_first_visit(profile):
-    edits_outlast_kills(profile, ["Weekly Comet No. 7", "No. 8", "No. 9"])
+def a_first_visit(url, profile):
+    edits_outlast_kills(url, profile, ["Weekly Comet No. 7", "No. 8", "No. 9"])
 
 
-def an_upgrade(profile):
+def an_upgrade(url, profile):
     older = json.dumps({"name": "No. 12", "items": [], "bundles": []})
     with Browser(profile) as browser:
-        browser.open_page("Weekly Comet No. 7")
+        browser.open_page(url, "Weekly Comet No. 7")
         browser.run(f"localStorage.setItem('issue', {json.dumps(older)})")
         browser.quit()
-    edits_outlast_kills(profile, ["No. 12", "No. 13", "No. 14"])
+    edits_outlast_kills(url, profile, ["No. 12", "No. 13", "No. 14"])
 
 
 class QuietHandler(http.server.SimpleHTTPRequestHandler):
@@ -132,8 +132,9 @@ class QuietHandler(http.server.SimpleHTTPRequestHandler):
 
 def serve(site):
     handler = functools.partial(QuietHandler, directory=site)
-    server = http.server.ThreadingHTTPServer(("127.0.0.1", int(os.environ["PORT"])), handler)
+    server = http.server.ThreadingHTTPServer(("127.0.0.1", 0), handler)
     threading.Thread(target=server.serve_forever, daemon=True).start()
+    return f"http://127.0.0.1:{server.server_port}/"
 
 
 if __name__ == "__main__":
@@ -142,7 +143,7 @@ if __name__ == "__main__":
             reason.write("there's no Chromium")
         sys.exit()
 
-    serve(os.environ["SITE"])
+    url = serve(os.environ["SITE"])
     for check in [a_first_visit, an_upgrade]:
         with tempfile.TemporaryDirectory(ignore_cleanup_errors=True) as profile:
-            check(profile)
+            check(url, profile)
