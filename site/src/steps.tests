@@ -20,6 +20,18 @@ pub fn rename(tab: BrowserTab, name: Str) {
   tab.press("enter")
 }
 
+// Pins or unpins a chapter in its form.
+pub fn toggle_pin(tab: BrowserTab, title: Str) {
+  tab.click("Edit {title}")
+  tab.click("Pinned, so that no swap or hint moves it")
+  tab.click("Save")
+}
+
+// The titles that the lineup marks as pinned.
+pub fn pinned_titles(tab: BrowserTab) -> List<Text> {
+  tab.texts(css(".order-row:has(.pinned) .title"))
+}
+
 // Lifts a row by its handle, and carries it some places down, or up if that's negative.
 pub fn carry(tab: BrowserTab, name: Str, places: Int) {
   tab.press_in("Move {name}", "enter")

@@ -18,6 +18,8 @@ pub fn ad(title: Str, pages: PageCount = 1, color: Int = 0, is_pinned: Bool = fa
   Item { kind: :ad, title, pages, color_pages: color, is_pinned }
 }
 
+pub fn pinned(item: Item) -> Item { Item { ..item, is_pinned: true } }
+
 pub fn color_paper(pages: BundleSize) -> Bundle { Bundle { pages, paper: :color } }
 
 pub fn newsprint(pages: BundleSize) -> Bundle { Bundle { pages, paper: :white } }

@@ -32,6 +32,9 @@ data Findings { hint: Hint? = none, searches: Int = 0 }
 // `unfixed` has the problems that advertisements alone would leave.
 pub fn hint_for(issue: Issue, unfixed: [Problem]) -> Hint? {
   claim if result is some(hint) { is_worth_following(hint, issue, unfixed) }
+  claim if result is some(hint) {
+    issue.items.has(hint.item) and not (hint.item.kind == :chapter and hint.item.is_pinned)
+  }
 
   look_for_hint(issue, unfixed).hint
 }
@@ -88,10 +91,14 @@ fn is_stranded(item: Item, problems: [Problem]) -> Bool {
   problems.has(Problem { item_id: item.id, fault: :wrong_paper })
 }
 
+fn may_suggest(item: Item) -> Bool {
+  if item.kind == :chapter { not item.is_pinned } else { item.kind != :ad }
+}
+
 fn shortest_moves(issue: Issue, unfixed: [Problem]) -> List<Candidate> {
   var candidates = List<Candidate>()
   for placed in lineup_of(issue) {
-    if is_stranded(placed.item, unfixed) and placed.item.kind != :ad {
+    if is_stranded(placed.item, unfixed) and may_suggest(placed.item) {
       candidates += places_near_color(issue, placed)
     }
   }

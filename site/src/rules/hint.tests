@@ -1,5 +1,5 @@
 import random
-import ./helpers { ad, chapter, color_paper, issue_of, largest_issue, newsprint }
+import ./helpers { ad, chapter, color_paper, issue_of, largest_issue, newsprint, pinned }
 import ./sample { sample_issue }
 
 test "a color chapter is pointed to where an advertisement can finish the job" {
@@ -24,6 +24,13 @@ test "a hint doesn't move a pinned advertisement" {
   issue =
     issue_of([chapter("A", 6), ad("x", color: 1, is_pinned: true)], [color_paper(4), newsprint(4)])
   expect hint_for(issue, problems_in(issue)) is none
+}
+
+test "a hint passes over a pinned chapter, and suggests another" {
+  (near, far) = (chapter("B", 4, color: 4), chapter("C", 4, color: 4))
+  (second, suggested) = each((near, "B"), (pinned(near), "C"))
+  issue = issue_of([chapter("A", 4), second, far], [color_paper(4), newsprint(8)])
+  expect hint_for(issue, problems_in(issue))?.item.title == suggested
 }
 
 test "the largest issue's hint takes one search" {

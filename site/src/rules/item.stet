@@ -41,6 +41,12 @@ pub fn Item.has_clashing_pictures(self) -> Bool {
   @pictures.any(first => first % 2 == 0) and @pictures.any(first => first % 2 == 1)
 }
 
+// Only a chapter or an advertisement can be pinned.
+pub table Kind.has_pin(self) -> Bool {
+  :chapter or :ad => true
+  _ => false
+}
+
 pub fn Item.is_movable(self) -> Bool {
   claim result == (@kind == :ad and not @is_pinned)
 

@@ -62,7 +62,7 @@ pub fn ItemForm.item(self, id: Int) -> Item fails Mistake {
     pages,
     color_pages,
     pictures: @pictures,
-    is_pinned: @kind == :ad and @is_pinned,
+    is_pinned: @kind.has_pin() and @is_pinned,
   }
 }
 

@@ -34,6 +34,12 @@ test "empty pages have no color or pictures" {
     == Item { kind: :empty, title: "A", pages: 19 }
 }
 
+test "a pin is kept for a chapter or an advertisement, and nothing else" {
+  (kind, is_kept): (Kind, Bool) =
+    each((:chapter, true), (:ad, true), (:feature, false), (:empty, false))
+  expect ItemForm { ..form_for(example), kind, is_pinned: true }.item(0).is_pinned == is_kept
+}
+
 test "the warning names just what's dropped, and only for empty pages" {
   (author, color_pages, pictures, warning): (Text, Text, List<PageCount>, Text?) = each(
     ("B", "3", [2], "Its author, color and pictures will be dropped."),

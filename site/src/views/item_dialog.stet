@@ -111,9 +111,10 @@ view Fields(edit form: ItemForm) {
     <small class="muted">"Its color pages are the ones that it opens with."</small>
     <PictureChoice form={edit @form}/>
   }
-  if @form.kind == :ad {
+  if @form.kind.has_pin() {
+    advice = if @form.kind == :ad { "proposal" } else { "swap or hint" }
     <label>
-      <input type="checkbox" checked={edit @form.is_pinned}/>"Pinned, so that no proposal moves it"
+      <input type="checkbox" checked={edit @form.is_pinned}/>"Pinned, so that no {advice} moves it"
     </label>
   }
 }

@@ -74,7 +74,9 @@ view Marks(placed: Placed) {
       :chapter => <span>{item.pages.with_noun("page", "pages")}</span>
       else => <span class="kind">{item.kind.name}</span>
     }
-    if item.kind == :ad and item.is_pinned { <span><Icon name={icons.pin}/>"pinned"</span> }
+    if item.kind.has_pin() and item.is_pinned {
+      <span class="pinned"><Icon name={icons.pin}/>"pinned"</span>
+    }
     if placed.faults.has(:wrong_paper) {
       <span class="fault"><Icon name={icons.palette}/>"wrong paper"</span>
     } else if item.color_pages > 0 {

@@ -1,5 +1,6 @@
 import test_tabs { css, open_tab }
-import ../steps { carry, lineup, move, on_page }
+import ../rules/helpers { chapter, issue_of, newsprint }
+import ../steps { carry, lineup, move, on_page, open_issue, pinned_titles, toggle_pin }
 
 with test_tabs
 
@@ -35,4 +36,14 @@ test "a row can be dragged with the mouse" {
     css(".order-row .title", text: "New Year Prize Draw"),
   )
   expect lineup(tab)[..3] == ["Ramune Fizz 1", "New Year Prize Draw 2", "Star Forge VII 3–4"]
+}
+
+test "a chapter that's pinned in its form is marked, and can still be dragged" {
+  tab = open_issue(issue_of([chapter("A", 3), chapter("B", 5)], [newsprint(8)]))
+  toggle_pin(tab, "B")
+  expect pinned_titles(tab) == ["B"] and tab.texts(css(".pinned")) == ["pinned"]
+  move(tab, "B", -1)
+  expect lineup(tab) == ["B 1–5", "A 6–8"] and pinned_titles(tab) == ["B"]
+  toggle_pin(tab, "B")
+  expect pinned_titles(tab).is_empty()
 }
