@@ -7,7 +7,7 @@ import ./layout { pages_before }
 import ./lineup { Placed, lineup_of }
 import ./outlook { Outlook }
 import ./problems { Problem, problems_in }
-import ./proposal { advise }
+import ./proposal { advise, loses_color, with_worse_paper }
 import ./survey { Survey }
 
 // A try can take a whole search, so only the shortest moves are tried.
@@ -17,8 +17,16 @@ const max_tries = 5
 const max_long_searches = 2
 
 // `to` is a position for `Issue.move_item`, and `problems_left` is how many there would be after
-// both this move and the next proposal. `spoils` has the items that would then have a new one.
-pub data Hint { item: Item, to: Size, follows: Text?, problems_left: Size, spoils: List<Item> }
+// both this move and the next proposal. `spoils` has the items that would then have a new one,
+// and `worsens` any others that would have more color on newsprint.
+pub data Hint {
+  item: Item,
+  to: Size,
+  follows: Text?,
+  problems_left: Size,
+  spoils: List<Item>,
+  worsens: List<Item>,
+}
 
 data Candidate { item: Item, to: Size, distance: Int }
 
@@ -41,13 +49,17 @@ pub fn hint_for(issue: Issue, unfixed: [Problem]) -> Hint? {
 
 // An editor who moves the item, and then accepts any proposal, finds its color on color paper.
 // There are as many problems left as the hint said, and fewer than without it. It warned of just
-// the items that have a new one.
+// the items that have a new one, or worse paper.
 spec fn is_worth_following(hint: Hint, issue: Issue, unfixed: [Problem]) -> Bool {
   moved = with_move(issue, hint.item.id, hint.to)
-  left = problems_in(advise(moved).proposal?.issue else moved)
+  finished = advise(moved).proposal?.issue else moved
+  left = problems_in(finished)
   not left.has(Problem { item_id: hint.item.id, fault: :wrong_paper })
     and left.size == hint.problems_left
     and left.size < unfixed.size
+    and (every was, item in issue.items {
+      hint.worsens.has(item) == (loses_color(issue, was, finished) and not hint.spoils.has(item))
+    })
     and every item in issue.items {
       hint.spoils.has(item) == any problem in left {
         problem.item_id == item.id and not problems_in(issue).has(problem)
@@ -76,11 +88,12 @@ fn look_for_hint(issue: Issue, unfixed: [Problem]) -> Findings {
     findings.searches += 1
     if not advice.is_exhaustive { long_searches += 1 }
 
-    left = problems_in(advice.proposal?.issue else trial.issue)
+    finished = advice.proposal?.issue else trial.issue
+    left = problems_in(finished)
     score: (Int, Int) = (left.size, trial.rank)
     if score < to_beat and not is_stranded(trial.candidate.item, left) {
       to_beat = score
-      findings.hint = trial.hint(issue, left)
+      findings.hint = trial.hint(issue, finished)
     }
   }
 
@@ -144,15 +157,18 @@ fn trials_of(issue: Issue, candidates: [Candidate]) -> List<Trial> {
   trials.sorted_by(trial => trial.at_best)
 }
 
-fn Trial.hint(self, present: Issue, left: [Problem]) -> Hint {
-  had = problems_in(present)
+fn Trial.hint(self, present: Issue, finished: Issue) -> Hint {
+  (had, left) = (problems_in(present), problems_in(finished))
+  spoils = present.items.filter(
+    item => left.any(problem => problem.item_id == item.id and not had.has(problem))
+  )
+
   Hint {
     item: @candidate.item,
     to: @candidate.to,
     follows: @issue.items.get(@candidate.to - 1)?.title,
     problems_left: left.size,
-    spoils: present.items.filter(
-      item => left.any(problem => problem.item_id == item.id and not had.has(problem))
-    ),
+    spoils,
+    worsens: with_worse_paper(present, finished).filter(item => not spoils.has(item)),
   }
 }

@@ -7,12 +7,17 @@ import ./item { Item }
 pub const max_items = 150
 pub const max_bundles = 40
 
+// How many chapters apart two may be, and still be swapped.
+pub const max_reach = 5
+pub type Reach = Int where 1 <= it <= max_reach
+
 pub type Full = of_items | of_bundles
 
 pub type Issue {
   pub name: Text,
   pub readonly items: List<Item>,
   pub readonly bundles: List<Bundle>,
+  pub reach: Reach = 3,
 }
   claim @items.size <= max_items and @bundles.size <= max_bundles
   // allow(slow-guard): The claim above keeps the list short.
@@ -28,9 +33,10 @@ pub Issue is Json { is_saved = true }
 
 pub fn Issue.new(name: Str) -> Issue { Issue { name, items: [], bundles: [] } }
 
-// Another week's issue, which has the same bundles and nothing in them.
+// Another week's issue, which has the same reach and bundles, and nothing in them.
 pub fn Issue.emptied(self, name: Str) -> Issue {
   claim result.items.is_empty() and result.bundles == @bundles and result.name == name
+  claim result.reach == @reach
 
   Issue { ..self, name, items: [] }
 }
@@ -47,7 +53,7 @@ pub fn Issue.position_of(self, id: Int) -> Size? { @items.find_where(item => ite
 // Puts a new item at this position, or last if there's no such place, and gives it an id.
 pub fn Issue.add_item(edit self, item: Item, at: Size) -> ignorable Int {
   claim fails == (old @items.size == 150)
-  claim @bundles == old @bundles and @name == old @name
+  claim @bundles == old @bundles and @name == old @name and @reach == old @reach
   claim if fails { @items == old @items }
   claim if succeeds {
     now = min(at, old @items.size)
@@ -65,7 +71,7 @@ pub fn Issue.add_item(edit self, item: Item, at: Size) -> ignorable Int {
 // Replaces the item that has the same id.
 pub fn Issue.update_item(edit self, item: Item) {
   claim @items == (old @items).map(other => if other.id == item.id { item } else { other })
-  claim @bundles == old @bundles and @name == old @name
+  claim @bundles == old @bundles and @name == old @name and @reach == old @reach
 
   at = @position_of(item.id) else return
   @items[at] = item
@@ -73,7 +79,7 @@ pub fn Issue.update_item(edit self, item: Item) {
 
 pub fn Issue.remove_item(edit self, id: Int) {
   claim @items == (old @items).filter(item => item.id != id)
-  claim @bundles == old @bundles and @name == old @name
+  claim @bundles == old @bundles and @name == old @name and @reach == old @reach
 
   at = @position_of(id) else return
   _ = @items.remove(at)
@@ -82,7 +88,7 @@ pub fn Issue.remove_item(edit self, id: Int) {
 // Moves an item so that `to` others come before it.
 pub fn Issue.move_item(edit self, id: Int, to: Size) {
   claim is_permutation(@items, old @items)
-  claim @bundles == old @bundles and @name == old @name
+  claim @bundles == old @bundles and @name == old @name and @reach == old @reach
   claim if (old @items).all(item => item.id != id) { @items == old @items }
   claim every was, item in old @items {
     if item.id == id { is_move(old @items, was, @items, to) }
@@ -106,7 +112,7 @@ spec fn without<T: Copy>(list: [T], at: Int) -> [T] { list[..at] + list[at + 1..
 // Puts the items in the order of these ids. Any that aren't named go last.
 pub fn Issue.reorder(edit self, ids: [Int]) {
   claim is_permutation(@items, old @items)
-  claim @bundles == old @bundles and @name == old @name
+  claim @bundles == old @bundles and @name == old @name and @reach == old @reach
 
   @items.sort_by(item => ids.find(item.id) else ids.size)
 }
@@ -114,7 +120,7 @@ pub fn Issue.reorder(edit self, ids: [Int]) {
 // Adds a bundle at the back of the magazine, and gives it an id.
 pub fn Issue.add_bundle(edit self, bundle: Bundle) {
   claim fails == (old @bundles.size == 40)
-  claim @items == old @items and @name == old @name
+  claim @items == old @items and @name == old @name and @reach == old @reach
   claim if fails { @bundles == old @bundles }
   claim if succeeds {
     @bundles.last() is some(added)
@@ -131,7 +137,7 @@ pub fn Issue.add_bundle(edit self, bundle: Bundle) {
 // Replaces the bundle that has the same id.
 pub fn Issue.update_bundle(edit self, bundle: Bundle) {
   claim @bundles == (old @bundles).map(other => if other.id == bundle.id { bundle } else { other })
-  claim @items == old @items and @name == old @name
+  claim @items == old @items and @name == old @name and @reach == old @reach
 
   at = @bundles.find_where(other => other.id == bundle.id) else return
   @bundles[at] = bundle
@@ -139,7 +145,7 @@ pub fn Issue.update_bundle(edit self, bundle: Bundle) {
 
 pub fn Issue.remove_bundle(edit self, id: Int) {
   claim @bundles == (old @bundles).filter(bundle => bundle.id != id)
-  claim @items == old @items and @name == old @name
+  claim @items == old @items and @name == old @name and @reach == old @reach
 
   at = @bundles.find_where(bundle => bundle.id == id) else return
   _ = @bundles.remove(at)
@@ -148,7 +154,7 @@ pub fn Issue.remove_bundle(edit self, id: Int) {
 // Moves a bundle so that `to` others come before it.
 pub fn Issue.move_bundle(edit self, id: Int, to: Size) {
   claim is_permutation(@bundles, old @bundles)
-  claim @items == old @items and @name == old @name
+  claim @items == old @items and @name == old @name and @reach == old @reach
   claim if (old @bundles).all(bundle => bundle.id != id) { @bundles == old @bundles }
   claim every was, bundle in old @bundles {
     if bundle.id == id { is_move(old @bundles, was, @bundles, to) }

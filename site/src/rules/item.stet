@@ -44,7 +44,7 @@ pub fn Item.has_clashing_pictures(self) -> Bool {
 // Only a chapter or an advertisement can be pinned.
 pub table Kind.has_pin(self) -> Bool {
   :chapter or :ad => true
-  _ => false
+  _               => false
 }
 
 pub fn Item.is_movable(self) -> Bool {

@@ -21,6 +21,7 @@ pub fn advise(issue: Issue) -> Advice {
     is_permutation(proposal.issue.items, issue.items)
       and proposal.issue.bundles == issue.bundles
       and proposal.issue.name == issue.name
+      and proposal.issue.reach == issue.reach
       and immovable(proposal.issue.items) == immovable(issue.items)
   }
 
@@ -67,6 +68,7 @@ pub fn advise(issue: Issue) -> Advice {
 fn Proposal.without_needless_moves(self, present: Issue) -> Proposal {
   claim is_permutation(result.issue.items, @issue.items)
   claim result.issue.bundles == @issue.bundles and result.issue.name == @issue.name
+  claim result.issue.reach == @issue.reach
 
   var shortest = self
   while shortest.with_one_move_less(present) is some(shorter) { shortest = shorter }
@@ -108,7 +110,7 @@ fn Proposal.places_to_put_back(self, id: Int, present: Issue) -> List<Size> {
 fn Proposal.keeps_the_rules(self, present: Issue) -> Bool {
   is_improvement(present, @issue)
     and lists_its_moves(present, @issue, @moved)
-    and not worsens_paper(present, @issue)
+    and with_worse_paper(present, @issue).is_empty()
 }
 
 spec fn spares_the_color(before: Issue, after: Issue) -> Bool {
@@ -145,15 +147,24 @@ fn is_improvement(before: Issue, after: Issue) -> Bool {
 }
 
 // Wrong paper is one problem however many pages it takes in, so it can get worse and not be new.
-fn worsens_paper(before: Issue, after: Issue) -> Bool {
-  claim result == not spares_the_color(before, after)
+pub fn with_worse_paper(before: Issue, after: Issue) -> List<Item> {
+  claim result.is_empty() == spares_the_color(before, after)
+  claim every was, item in before.items { result.has(item) == loses_color(before, was, after) }
 
   (had, has) = (wrong_paper_counts(before), wrong_paper_counts(after))
+  var worse = List<Item>()
   for was, item in before.items {
-    if after.position_of(item.id) is some(now) and has[now] > had[was] { return true }
+    if after.position_of(item.id) is some(now) and has[now] > had[was] { worse.push(item) }
   }
 
-  false
+  worse
+}
+
+// Whether the item that was at this position ends up with more of its color off color paper.
+pub spec fn loses_color(before: Issue, was: Size, after: Issue) -> Bool {
+  any now, other in after.items {
+    other.id == before.items[was].id and color_lost(after, now) > color_lost(before, was)
+  }
 }
 
 fn wrong_paper_counts(issue: Issue) -> List<Int> {

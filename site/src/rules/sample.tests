@@ -2,6 +2,8 @@ import ./problems { problems_in }
 import ./proposal { advise }
 import ./standing { is_passed }
 
+test "the sample's reach is 3" { expect sample_issue().reach == 3 }
+
 test "the sample has four problems, which two moves fix" {
   issue = sample_issue()
   expect issue.items.count(item => item.kind == :chapter) == 20

@@ -77,6 +77,7 @@ view ColorHint(hint: Hint) {
     <p class="note" id="hint">
       "Ads alone leave {hint.item.title} on newsprint. "
       "If it went {name_place(hint.follows)}, {name_outcome(hint)}."
+      for item in hint.worsens { " {item.title} would have more color on newsprint." }
     </p>
     <button on.click={desk.change(it => it.move_item(hint.item.id, hint.to))}>
       "Move {hint.item.title} there"

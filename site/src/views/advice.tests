@@ -1,6 +1,6 @@
 import test_tabs { BrowserTab, css, open_tab }
-import ../rules/helpers { ad, chapter, color_paper, issue_of, newsprint }
-import ../steps { lineup, move, on_page, open_issue, verdict }
+import ../rules/helpers { ad, chapter, color_paper, issue_of, newsprint, pinned }
+import ../steps { lineup, move, on_page, open_issue, toggle_pin, verdict }
 
 with test_tabs
 
@@ -90,6 +90,32 @@ test "a hint that takes the color paper from another chapter says so" {
   expect tab.texts(css(".problem strong")) == ["A"]
   expect hint == [
     "Ads alone leave B on newsprint. If it went at the front, that could be fixed, but A would get a new problem, leaving 1 in all.",
+  ]
+}
+
+test "a hint that puts more of another chapter's color on newsprint says so" {
+  items = [chapter("A", 5, color: 5), chapter("B", 3, color: 2)]
+  tab = open_issue(issue_of(items, [color_paper(4), newsprint(4)]))
+  expect tab.texts(css("#hint")) == [
+    "Ads alone leave B on newsprint. If it went at the front, all but 1 problem could be fixed. A would have more color on newsprint.",
+  ]
+  toggle_pin(tab, "B")
+  expect tab.count(css(".hint")) == 0
+}
+
+test "a hint warns of each chapter whose paper gets worse" {
+  items = [chapter("A", 12, color: 9), pinned(chapter("B", 7, color: 5)), chapter("C", 5, color: 5)]
+  tab = open_issue(issue_of(items, [color_paper(8), newsprint(4), color_paper(4), newsprint(8)]))
+  expect tab.texts(css("#hint")) == [
+    "Ads alone leave C on newsprint. If it went at the front, all but 2 problems could be fixed. A would have more color on newsprint. B would have more color on newsprint.",
+  ]
+}
+
+test "a hint warns of a chapter that it has only named as a place" {
+  items = [chapter("A", 1, color: 1), chapter("B", 7, color: 4)]
+  tab = open_issue(issue_of(items, [newsprint(4), color_paper(4)]))
+  expect tab.texts(css("#hint")) == [
+    "Ads alone leave A on newsprint. If it went after B, all but 1 problem could be fixed. B would have more color on newsprint.",
   ]
 }
 

@@ -31,6 +31,8 @@ test "a file that breaks a rule is refused, and changes nothing" {
     (`"pages":12`, `"pages":10`),
     (`"id":2`, `"id":1`),
     (`"color_pages":0`, `"color_pages":9`),
+    (`"reach":3`, `"reach":0`),
+    (`"reach":3`, `"reach":6`),
     (`"items"`, `"something_else"`),
   )
   tab = open_tab("/")
