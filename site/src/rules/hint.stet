@@ -150,7 +150,7 @@ fn trials_of(issue: Issue, candidates: [Candidate]) -> List<Trial> {
   var trials = List<Trial>()
   for rank, candidate in candidates {
     moved = with_move(issue, candidate.item.id, candidate.to)
-    least = Outlook(Survey(moved)).least_cost(0, 0) else panic("moving no ads adds no problem")
+    least = Outlook(Survey(moved)).least_cost(0) else panic("moving no ads adds no problem")
     trials.push(Trial { candidate, rank, issue: moved, at_best: least.problems })
   }
 

@@ -12,7 +12,7 @@
 // Nothing here is proved. proposal.stet checks each answer before anyone sees it.
 import ./issue { Issue }
 import ./item { Item }
-import ./outlook { Outlook }
+import ./outlook { Outlook, Tally }
 import ./problems { faults_at }
 import ./survey { Cost, Survey, detour_cost, usual_effort }
 
@@ -28,7 +28,7 @@ type Detour = lift(at: Size) | drop(shape: Size, before: Size)
 // many pages those take.
 data Route {
   placed: List<Int>,
-  ad_pages: Int = 0,
+  ad_pages: Tally = Tally {},
   next_page: Int = 1,
   cost: Cost = Cost {},
   detours: List<Detour> = [],
@@ -88,7 +88,7 @@ fn by_promise(
 }
 
 fn Route.at_best(self, outlook: Outlook, at: Size) -> Cost? {
-  @cost.plus(try outlook.least_cost(at, @ad_pages))
+  @cost.plus(try outlook.least_cost(at, behind: @ad_pages))
 }
 
 // By how many advertisements the route differs from one that has placed these.
@@ -118,7 +118,7 @@ fn Route.keeping(self, survey: Survey, at: Size) -> Route? {
   if survey.shape_of[at] is some(shape) {
     if @placed[shape] == survey.shapes[shape].count { return none }
     next.placed[shape] += 1
-    next.ad_pages += pages
+    next.ad_pages = @ad_pages.plus(survey.shapes[shape])
   }
 
   next
@@ -135,7 +135,7 @@ fn Route.dropping(self, survey: Survey, shape: Size, before: Size) -> Route? {
 
   var next = @taking(:drop(shape, before))
   next.placed[shape] += 1
-  next.ad_pages += ad.pages
+  next.ad_pages = @ad_pages.plus(survey.shapes[shape])
   next.next_page += ad.pages
   next
 }

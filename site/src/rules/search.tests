@@ -108,10 +108,19 @@ test "the outlook never expects more problems than the best arrangement leaves" 
   set_time_limit(120s)
   for seed in 0..100 {
     issue = random_issue(u64(seed))
-    expect Outlook(Survey(issue)).least_cost(0, 0) is some(least)
+    expect Outlook(Survey(issue)).least_cost(0) is some(rough)
+      and Outlook(Survey(issue), focus: :close).least_cost(0) is some(close)
       and best_score(issue) is some(best)
-      and least.problems <= best.0
+      and rough <= close
+      and (close.problems, close.detours) <= (best.0, best.1 * 2)
   }
+}
+
+test "a close outlook sees that the color paper is full" {
+  items = [chapter("A", 6, color: 3), ad("x", color: 1), ad("y", color: 1)]
+  survey = Survey(issue_of(items, [color_paper(4), newsprint(4)]))
+  expect Outlook(survey).least_cost(0)?.problems == 0
+  expect Outlook(survey, focus: :close).least_cost(0)?.problems == 1
 }
 
 // Four chapters and a few advertisements of assorted shapes, which always fit their bundles.
