@@ -1,9 +1,11 @@
 // Short ways to write the issues that tests use.
 import random
 import ./bundle { Bundle, BundleSize }
-import ./issue { Issue }
+import ./issue { Issue, Reach }
 import ./item { Item, PageCount }
+import ./proposal { advise }
 import ./sample { sample_issue }
+import ./swap { Swap, chapters_of, with_swaps }
 
 pub fn chapter(
   title: Str,
@@ -74,20 +76,37 @@ pub fn largest_issue(has_color: Bool = false) -> Issue {
   issue_of(items, is_color.map(is_so => if is_so { color_paper(64) } else { newsprint(64) }))
 }
 
+// The sample with its problems fixed and more advertisements, after a survey has moved its chapters.
+pub fn reshuffled_weekly(seed: u64, more_ads: Int = 0, reach: Reach = 3) -> Issue {
+  var rng = random.new(seed), issue = advise(sample_issue()).proposal?.issue else panic("it has one")
+  add_assorted_ads(edit issue, more_ads, edit rng)
+  while issue.pages_over() > 0 { issue.add_bundle(newsprint(4)) }
+  for _ in 0..2 + rng.below(8) {
+    (chapters, at) = (chapters_of(issue.items), rng.below(17))
+    issue = with_swaps(issue, [Swap { first: chapters[at], second: chapters[at + 1 + rng.below(3)] }])
+  }
+
+  issue.reach = reach
+  issue
+}
+
 // The sample, which has 16 advertisements, with more of assorted shapes and three moves at random.
 pub fn crowded_weekly(seed: u64, more_ads: Int) -> Issue {
   var rng = random.new(seed), issue = sample_issue()
-  for _ in 0..more_ads {
-    pages = 1 + rng.below(4)
-    var extra = ad("x", pages, color: if rng.below(5) == 0 { pages } else { 0 })
-    if pages > 1 and rng.below(4) == 0 { extra.pictures = [1] }
-    issue.add_item(extra, 4 + rng.below(38))
-  }
-
+  add_assorted_ads(edit issue, more_ads, edit rng)
   while issue.pages_over() > 0 { issue.add_bundle(newsprint(32)) }
   for _ in 0..3 {
     issue.move_item(1 + rng.below(issue.items.size), rng.below(issue.items.size))
   }
 
   issue
+}
+
+fn add_assorted_ads(edit issue: Issue, count: Int, edit rng: random.Rng) {
+  for _ in 0..count {
+    pages = 1 + rng.below(4)
+    var extra = ad("x", pages, color: if rng.below(5) == 0 { pages } else { 0 })
+    if pages > 1 and rng.below(4) == 0 { extra.pictures = [1] }
+    issue.add_item(extra, 4 + rng.below(38))
+  }
 }

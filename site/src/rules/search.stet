@@ -42,19 +42,28 @@ type Frontier { groups: List<Map<List<Int>, Route>> }
 // on newsprint. An advertisement is only moved to where it has no problem itself.
 pub fn search(issue: Issue, effort: Int = usual_effort) -> Outcome {
   survey = Survey(issue)
-  outlook = Outlook(survey)
-  problem_count = survey.lineup.sum(placed => placed.faults.size)
-  ad_count: Size = survey.shapes.sum(shape => shape.count)
-  width = max(1, effort / ((issue.items.size + 1) * (ad_count + 1) * (survey.shapes.size + 2)))
+  problems = survey.lineup.sum(placed => placed.faults.size)
+  search_below(survey, Outlook(survey), Cost { problems }, effort)
+}
+
+// About how many steps the narrowest search takes.
+pub fn least_effort(survey: Survey) -> Int {
+  (survey.lineup.size + 1) * (survey.ad_count() + 1) * (survey.shapes.size + 2)
+}
+
+// Finds the cheapest arrangement of a survey's lineup, if it costs less than `to_beat`.
+pub fn search_below(survey: Survey, outlook: Outlook, to_beat: Cost, effort: Int) -> Outcome {
+  ad_count = survey.ad_count()
+  width = max(1, effort / least_effort(survey))
   var frontier = Frontier(ad_count)
-  var is_exhaustive = ad_count == issue.items.count(item => item.is_movable())
+  var is_exhaustive = survey.has_every_ad()
   var placed_now = List.filled(survey.shapes.size, 0)
   frontier.offer(Route { placed: placed_now })
 
-  for at in 0..=issue.items.size {
+  for at in 0..=survey.lineup.size {
     var next = Frontier(ad_count)
     for group in 0..=ad_count {
-      routes = by_promise(frontier.groups[group].values(), outlook, at, problem_count)
+      routes = by_promise(frontier.groups[group].values(), outlook, at, to_beat)
       for rank, route in routes {
         if rank >= width and route.distance_from(placed_now) > 1 {
           is_exhaustive = false
@@ -75,14 +84,9 @@ pub fn search(issue: Issue, effort: Int = usual_effort) -> Outcome {
   Outcome { best: finished.arrangement(survey), is_exhaustive }
 }
 
-// Keeps the routes that might end with fewer problems than there are now, the most promising first.
-fn by_promise(
-  take routes: List<Route>,
-  outlook: Outlook,
-  at: Size,
-  problem_count: Int,
-) -> List<Route> {
-  routes.retain(route => route.at_best(outlook, at) is some(cost) and cost.problems < problem_count)
+// Keeps the routes that might end up costing less than `to_beat`, the most promising first.
+fn by_promise(take routes: List<Route>, outlook: Outlook, at: Size, to_beat: Cost) -> List<Route> {
+  routes.retain(route => route.at_best(outlook, at) is some(cost) and cost < to_beat)
   routes.sort_by(route => route.at_best(outlook, at) else panic("those with no way on have gone"))
   routes
 }

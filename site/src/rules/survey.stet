@@ -4,6 +4,7 @@ import ./issue { Issue }
 import ./item { Item }
 import ./lineup { Placed, lineup_of }
 import ./problems { count_wrong_paper, faults_at }
+import ./swap { Swap }
 
 // About how many steps a search may try. Past that it follows only its cheapest routes.
 pub const usual_effort = 400_000
@@ -48,6 +49,26 @@ pub fn Survey.new(issue: Issue) -> Survey {
 
   shape_of: List<Size?> = issue.items.map(item => shapes.find_where(shape => shape.fits(item)))
   Survey { lineup: lineup_of(issue), papers: papers_of(issue.bundles), shapes, shape_of }
+}
+
+// Each item keeps the first page and the faults that it has now, which are what it's judged against.
+pub fn Survey.with_swaps(self, swaps: [Swap]) -> Survey {
+  var swapped = self
+  for swap in swaps { swapped.lineup.swap(@position_of(swap.first), @position_of(swap.second)) }
+
+  swapped
+}
+
+fn Survey.position_of(self, item: Item) -> Size {
+  @lineup.find_where(placed => placed.item.id == item.id) else panic("swaps are from the lineup")
+}
+
+// How many advertisements the search may move.
+pub fn Survey.ad_count(self) -> Size { @shapes.sum(shape => shape.count) }
+
+// This is false if there were too many shapes to keep them all.
+pub fn Survey.has_every_ad(self) -> Bool {
+  @ad_count() == @lineup.count(placed => placed.item.is_movable())
 }
 
 pub fn Survey.may_move(self, at: Size) -> Bool { @shape_of.get(at) is some(some(_)) }
