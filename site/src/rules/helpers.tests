@@ -62,6 +62,18 @@ fn ItemSketch.item(self) -> Item {
   }
 }
 
+// B's color is on newsprint, and only swapping it with C would mend that.
+pub fn one_swap_issue() -> Issue {
+  items = [chapter("A", 4), chapter("B", 4, color: 1), chapter("C", 4)]
+  issue_of(items, [newsprint(8), color_paper(4)])
+}
+
+// The sample, with The Ramen Alchemist and Mr. Onigiri exchanged.
+pub fn exchanged_sample() -> Issue {
+  issue = sample_issue()
+  with_swaps(issue, [Swap { first: issue.items[8], second: issue.items[24] }])
+}
+
 // As many items and pages as an issue can have, with 75 advertisements of 11 sizes. With color,
 // every fifth chapter has two color pages, and bundles 5, 14, 23 and 32 are color paper.
 pub fn largest_issue(has_color: Bool = false) -> Issue {

@@ -4,7 +4,7 @@ import ./issue { Issue }
 import ./item { Item }
 import ./layout { pages_before, start_pages }
 import ./problems { count_wrong_paper, problems_in }
-import ./search { search }
+import ./search { Arrangement, search }
 
 // `issue` is how things would be after moving the advertisements that have the ids in `moved`.
 pub data Proposal { issue: Issue, moved: List<Int> }
@@ -12,8 +12,8 @@ pub data Proposal { issue: Issue, moved: List<Int> }
 // `is_exhaustive` is false if the search was cut short, and may have missed something better.
 pub data Advice { proposal: Proposal? = none, is_exhaustive: Bool = true }
 
-// `from` and `to` are page numbers, and `follows` is the title that the advertisement comes after.
-pub data Move { ad: Item, from: Int, to: Int, follows: Text? }
+// `from` and `to` are page numbers, and `follows` is the title that the item comes after.
+pub data Move { item: Item, from: Int, to: Int, follows: Text? }
 
 pub fn advise(issue: Issue) -> Advice {
   // Nothing is lost, added or altered, and only movable advertisements change places.
@@ -56,34 +56,49 @@ pub fn advise(issue: Issue) -> Advice {
 
   outcome = search(issue)
   best = outcome.best else return Advice { is_exhaustive: outcome.is_exhaustive }
-  var proposed = issue
-  proposed.reorder(best.order)
-  proposal = Proposal { issue: proposed, moved: best.moved }.without_needless_moves(issue)
-  if not proposal.keeps_the_rules(issue) { panic("the search broke its own rules") }
+  Advice { proposal: checked_proposal(best, issue, issue), is_exhaustive: outcome.is_exhaustive }
+}
 
-  Advice { proposal, is_exhaustive: outcome.is_exhaustive }
+// The advertisements move from their places in `start`, which is the present issue after any swaps.
+pub fn checked_proposal(arrangement: Arrangement, start: Issue, present: Issue) -> Proposal {
+  claim is_reordering(result.issue, start) and result.keeps_the_rules(start, present)
+
+  var proposed = start
+  proposed.reorder(arrangement.order)
+  proposal =
+    Proposal { issue: proposed, moved: arrangement.moved }.without_needless_moves(start, present)
+  if not proposal.keeps_the_rules(start, present) { panic("the search broke its own rules") }
+
+  proposal
+}
+
+// Nothing differs but the order of the items.
+pub spec fn is_reordering(after: Issue, before: Issue) -> Bool {
+  is_permutation(after.items, before.items)
+    and after.bundles == before.bundles
+    and after.name == before.name
+    and after.reach == before.reach
 }
 
 // A search that's cut short can move more than it needs to.
-fn Proposal.without_needless_moves(self, present: Issue) -> Proposal {
-  claim is_permutation(result.issue.items, @issue.items)
-  claim result.issue.bundles == @issue.bundles and result.issue.name == @issue.name
-  claim result.issue.reach == @issue.reach
+fn Proposal.without_needless_moves(self, start: Issue, present: Issue) -> Proposal {
+  claim is_reordering(result.issue, @issue)
 
   var shortest = self
-  while shortest.with_one_move_less(present) is some(shorter) { shortest = shorter }
+  while shortest.with_one_move_less(start, present) is some(shorter) { shortest = shorter }
 
   shortest
 }
 
 // Puts back one advertisement, if that leaves no more problems.
-fn Proposal.with_one_move_less(self, present: Issue) -> Proposal? {
+fn Proposal.with_one_move_less(self, start: Issue, present: Issue) -> Proposal? {
   problem_count = problems_in(@issue).size
   for id in @moved {
-    for to in @places_to_put_back(id, present) {
+    for to in @places_to_put_back(id, start) {
       var shorter = Proposal { issue: @issue, moved: @moved.filter(other => other != id) }
       shorter.issue.move_item(id, to)
-      if problems_in(shorter.issue).size <= problem_count and shorter.keeps_the_rules(present) {
+      if problems_in(shorter.issue).size <= problem_count
+          and shorter.keeps_the_rules(start, present) {
         return shorter
       }
     }
@@ -94,9 +109,9 @@ fn Proposal.with_one_move_less(self, present: Issue) -> Proposal? {
 
 // The positions at which a moved advertisement would follow the same unmoved items as it does now.
 // There are several if others have been moved to where it was.
-fn Proposal.places_to_put_back(self, id: Int, present: Issue) -> List<Size> {
-  was_at = present.position_of(id) else panic("a proposal adds no items")
-  wanted = present.items[..was_at].count(item => not @moved.has(item.id))
+fn Proposal.places_to_put_back(self, id: Int, start: Issue) -> List<Size> {
+  was_at = start.position_of(id) else panic("a proposal adds no items")
+  wanted = start.items[..was_at].count(item => not @moved.has(item.id))
   others = @issue.items.filter(item => item.id != id)
   var places = List<Size>(), passed = 0
   for to in 0..=others.size {
@@ -107,13 +122,14 @@ fn Proposal.places_to_put_back(self, id: Int, present: Issue) -> List<Size> {
   places
 }
 
-fn Proposal.keeps_the_rules(self, present: Issue) -> Bool {
+pub fn Proposal.keeps_the_rules(self, start: Issue, present: Issue) -> Bool {
   is_improvement(present, @issue)
-    and lists_its_moves(present, @issue, @moved)
+    and moves_only_ads(start, @issue)
+    and lists_its_moves(start, @issue, @moved)
     and with_worse_paper(present, @issue).is_empty()
 }
 
-spec fn spares_the_color(before: Issue, after: Issue) -> Bool {
+pub spec fn spares_the_color(before: Issue, after: Issue) -> Bool {
   every was, item in before.items {
     every now, other in after.items {
       if other.id == item.id { color_lost(after, now) <= color_lost(before, was) }
@@ -132,18 +148,20 @@ spec fn immovable(items: [Item]) -> [Item] {
   items.filter(item => item.kind != :ad or item.is_pinned)
 }
 
-spec fn unlisted(items: [Item], moved: [Int]) -> [Item] {
+pub spec fn unlisted(items: [Item], moved: [Int]) -> [Item] {
   items.filter(item => not moved.has(item.id))
 }
 
 fn is_improvement(before: Issue, after: Issue) -> Bool {
+  (had, has) = (problems_in(before), problems_in(after))
+  has.size < had.size and has.all(problem => had.has(problem))
+}
+
+fn moves_only_ads(before: Issue, after: Issue) -> Bool {
   claim if result { immovable(after.items) == immovable(before.items) }
 
-  (had, has) = (problems_in(before), problems_in(after))
   after.items.filter(item => not item.is_movable())
-      == before.items.filter(item => not item.is_movable())
-    and has.size < had.size
-    and has.all(problem => had.has(problem))
+    == before.items.filter(item => not item.is_movable())
 }
 
 // Wrong paper is one problem however many pages it takes in, so it can get worse and not be new.
@@ -189,10 +207,10 @@ fn lists_its_moves(before: Issue, after: Issue, moved: [Int]) -> Bool {
 
 // The moves that lead from the present issue to this one, in the order of their new pages.
 pub fn Proposal.moves_from(self, present: Issue) -> List<Move> {
-  claim result.map(move => move.ad) == @issue.items.filter(item => @moved.has(item.id))
+  claim result.map(move => move.item) == @issue.items.filter(item => @moved.has(item.id))
   claim every move in result {
     any at, item in present.items {
-      item.id == move.ad.id and move.from == pages_before(present.items, at) + 1
+      item.id == move.item.id and move.from == pages_before(present.items, at) + 1
     }
   }
 
@@ -201,11 +219,11 @@ pub fn Proposal.moves_from(self, present: Issue) -> List<Move> {
   }
 
   var moves = List<Move>()
-  for at, ad in @issue.items {
-    if not @moved.has(ad.id) { continue }
-    was_at = present.position_of(ad.id) else panic("a proposal adds no items")
+  for at, item in @issue.items {
+    if not @moved.has(item.id) { continue }
+    was_at = present.position_of(item.id) else panic("a proposal adds no items")
     moves.push(Move {
-      ad,
+      item,
       from: pages_before(present.items, was_at) + 1,
       to: pages_before(@issue.items, at) + 1,
       follows: @issue.items.get(at - 1)?.title,
@@ -216,7 +234,7 @@ pub fn Proposal.moves_from(self, present: Issue) -> List<Move> {
 }
 
 spec fn lands_at(move: Move, items: [Item], at: Size) -> Bool {
-  items[at] == move.ad
+  items[at] == move.item
     and move.to == pages_before(items, at) + 1
     and if at == 0 { move.follows is none } else { move.follows == items[at - 1].title }
 }

@@ -57,7 +57,7 @@ test "the check refuses a move that puts more of an opening on newsprint" {
   var after = copy before
   after.move_item(2, 0)
   expect is_improvement(before, after) and lists_its_moves(before, after, [2])
-  expect not Proposal { issue: after, moved: [2] }.keeps_the_rules(before)
+  expect not Proposal { issue: after, moved: [2] }.keeps_the_rules(before, before)
 }
 
 // Putting y before B would renumber less, but take B's one page of color paper from it.
@@ -89,7 +89,7 @@ fn could_stay(id: Int, issue: Issue, proposal: Proposal) -> Bool {
   for to in 0..issue.items.size {
     var changed = copy proposal.issue
     changed.move_item(id, to)
-    is_allowed = Proposal { issue: changed, moved: others }.keeps_the_rules(issue)
+    is_allowed = Proposal { issue: changed, moved: others }.keeps_the_rules(issue, issue)
     if is_allowed and problems_in(changed).size <= problems_in(proposal.issue).size { return true }
   }
 

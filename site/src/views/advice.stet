@@ -39,7 +39,7 @@ view Proposal() {
 
   <h3 id="advice-title">"Move {advisor.moves.size.with_noun("ad", "ads")} to fix {@outcome}"</h3>
   <ol>
-    for at, move in advisor.moves key move.ad.id { <ProposedMove number={at + 1} move={move}/> }
+    for at, move in advisor.moves key move.item.id { <ProposedMove number={at + 1} move={move}/> }
   </ol>
   if not @unfixed.is_empty() {
     <p class="note" id="unfixed">
@@ -58,14 +58,14 @@ view ProposedMove(number: Int, move: Move) {
   <li>
     <span class="move-number" aria-hidden="true">"{number}"</span>
     <button class="plain move" on.click={show_move(move)}>
-      <strong>{move.ad.title}</strong>
+      <strong>{move.item.title}</strong>
       <span class="note">"From page {move.from} to {move.to}, {name_place(move.follows)}"</span>
     </button>
     <button
       class="ghost icon small"
-      aria-label="Pin {move.ad.title}"
+      aria-label="Pin {move.item.title}"
       data-tip="Pin this ad, and find another way"
-      on.click={advisor.pin(move.ad)}
+      on.click={advisor.pin(move.item)}
     >
       <Icon name={icons.pin}/>
     </button>
@@ -106,5 +106,5 @@ fn toggle_preview() {
 }
 
 fn show_move(move: Move) {
-  workspace.show_page(if advisor.is_previewing { move.to } else { move.from }, move.ad.id)
+  workspace.show_page(if advisor.is_previewing { move.to } else { move.from }, move.item.id)
 }

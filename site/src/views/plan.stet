@@ -78,7 +78,7 @@ view PlanPage(tile: Tile) {
     on.click={workspace.read_from(tile.number)}
   >
     <Sketch tile={tile}/>
-    if tile.page == 1 and advisor.moves.find_where(move => move.ad.id == tile.item_id) is some(at) {
+    if tile.page == 1 and advisor.moves.find_where(move => move.item.id == tile.item_id) is some(at) {
       <span class="move-number">"{at + 1}"</span>
     }
     <span class="folio">"{tile.number}"</span>

@@ -1,0 +1,162 @@
+// Plans chapter swaps, and holds the search's answer to what editors are promised.
+import ./issue { Issue }
+import ./item { Item }
+import ./layout { pages_before }
+import ./problems { problems_in }
+import ./proposal {
+  Move, Proposal, advise, checked_proposal, is_reordering, spares_the_color, unlisted,
+}
+import ./swap { Swap, chapters_of, partner_of, with_swaps }
+import ./swap_search { search_swaps }
+
+// `issue` is how things would be after the swaps, and then moving the advertisements that have the
+// ids in `moved`.
+pub data SwapPlan { issue: Issue, swaps: List<Swap>, moved: List<Int> }
+
+// `is_exhaustive` is false if the search was cut short, and may have missed something better.
+pub data SwapAdvice { plan: SwapPlan? = none, is_exhaustive: Bool = true }
+
+pub fn advise_swaps(issue: Issue) -> SwapAdvice {
+  // Nothing is lost, added or altered, and all of it fits.
+  claim if result.plan is some(plan) {
+    is_reordering(plan.issue, issue)
+      and plan.issue.items.sum(item => item.pages) <= issue.bundles.sum(bundle => bundle.pages)
+  }
+
+  // It leaves fewer problems than the proposal does, no new one, and no worse paper.
+  claim if result.plan is some(plan) {
+    problems_in(plan.issue).size < problems_in(advise(issue).proposal?.issue else issue).size
+      and (every problem in problems_in(plan.issue) { problems_in(issue).has(problem) })
+      and spares_the_color(issue, plan.issue)
+  }
+
+  // There are one or two swaps, each of two unpinned chapters within reach, and none is in both.
+  claim if result.plan is some(plan) {
+    1 <= plan.swaps.size <= 2
+      and (every swap in plan.swaps { is_allowed(swap, issue) })
+      and if plan.swaps is [one, other] { not one.overlaps(other) }
+  }
+
+  // Apart from the moved advertisements, the lineup is the present one with those swaps made. Each
+  // of them is unpinned, is listed once, and has no problem where it lands.
+  claim if result.plan is some(plan) {
+    moved = plan.moved
+    unlisted(plan.issue.items, moved)
+        == unlisted(issue.items.map(item => partner_of(item, plan.swaps)), moved)
+      and (every id in moved { moved.count(other => other == id) == 1 })
+      and (every id in moved {
+        any item in issue.items { item.id == id and item.kind == :ad and not item.is_pinned }
+      })
+      and every problem in problems_in(plan.issue) { not moved.has(problem.item_id) }
+  }
+
+  // However the swaps are described, no chapter ends up out of reach of where the survey put it, a
+  // pinned one keeps its rank, and whatever isn't listed keeps its order.
+  claim if result.plan is some(plan) {
+    respects_the_survey(issue, plan.issue)
+      and unlisted(plan.issue.items, plan.listed()) == unlisted(issue.items, plan.listed())
+  }
+
+  if issue.pages_over() > 0 { return SwapAdvice {} }
+
+  unfixed = problems_in(advise(issue).proposal?.issue else issue).size
+  if unfixed == 0 { return SwapAdvice {} }
+
+  findings = search_swaps(issue, unfixed)
+  best = findings.best else return SwapAdvice { is_exhaustive: findings.is_exhaustive }
+  proposal = checked_proposal(best.arrangement, with_swaps(issue, best.swaps), issue)
+  plan = SwapPlan { issue: proposal.issue, swaps: best.swaps, moved: proposal.moved }
+  if not plan.keeps_the_rules(issue, unfixed) { panic("the search broke its own rules") }
+
+  SwapAdvice { plan, is_exhaustive: findings.is_exhaustive }
+}
+
+spec fn is_allowed(swap: Swap, issue: Issue) -> Bool {
+  chapters = issue.items.filter(item => item.kind == :chapter)
+  not swap.first.is_pinned and not swap.second.is_pinned and any first, one in chapters {
+    any second, other in chapters {
+      one == swap.first and other == swap.second and 1 <= second - first <= issue.reach
+    }
+  }
+}
+
+spec fn respects_the_survey(before: Issue, after: Issue) -> Bool {
+  every was, item in chapters_of(before.items) {
+    every now, other in chapters_of(after.items) {
+      if other.id == item.id {
+        (now - was).abs() <= before.reach and if item.is_pinned { now == was }
+      }
+    }
+  }
+}
+
+// The rules that a plan has beyond those of a proposal.
+fn SwapPlan.keeps_the_rules(self, present: Issue, unfixed: Int) -> Bool {
+  problems_in(@issue).size < unfixed
+    and may_swap(@swaps, present)
+    and are_in_order(@issue.items, present.items.map(item => partner_of(item, @swaps)), @moved)
+    and are_in_order(@issue.items, present.items, @listed())
+    and keeps_chapters_near(present, @issue)
+}
+
+fn may_swap(swaps: [Swap], issue: Issue) -> Bool {
+  match swaps {
+    [only] => is_within_reach(only, issue)
+    [one, other] =>
+      is_within_reach(one, issue) and is_within_reach(other, issue) and not one.overlaps(other)
+    else => false
+  }
+}
+
+fn is_within_reach(swap: Swap, issue: Issue) -> Bool {
+  claim if result { is_allowed(swap, issue) }
+
+  chapters = chapters_of(issue.items)
+  first = chapters.find(swap.first) else return false
+  second = chapters.find(swap.second) else return false
+  1 <= second - first <= issue.reach and not swap.first.is_pinned and not swap.second.is_pinned
+}
+
+fn are_in_order(after: [Item], before: [Item], listed: [Int]) -> Bool {
+  claim result == (unlisted(after, listed) == unlisted(before, listed))
+
+  after.filter(item => not listed.has(item.id)) == before.filter(item => not listed.has(item.id))
+}
+
+fn keeps_chapters_near(before: Issue, after: Issue) -> Bool {
+  claim result == respects_the_survey(before, after)
+
+  chapters = chapters_of(after.items)
+  for was, item in chapters_of(before.items) {
+    furthest = if item.is_pinned { 0 } else { before.reach }
+    for now, other in chapters {
+      if other.id == item.id and (now - was).abs() > furthest { return false }
+    }
+  }
+
+  true
+}
+
+// The ids of the swapped chapters, pair by pair, and then of the moved advertisements.
+pub fn SwapPlan.listed(self) -> List<Int> {
+  @swaps.flat_map(swap => [swap.first.id, swap.second.id]) + @moved
+}
+
+// The swapped chapters, pair by pair, and then the advertisements in the order of their new pages.
+pub fn SwapPlan.moves_from(self, present: Issue) -> List<Move> {
+  claim is_permutation(
+    result.map(move => move.item),
+    @issue.items.filter(item => @listed().has(item.id)),
+  )
+  claim every move in result {
+    starts_on(move.from, move.item, present.items) and starts_on(move.to, move.item, @issue.items)
+  }
+
+  swapped = @listed()[..@swaps.size * 2]
+  Proposal { issue: @issue, moved: @listed() }.moves_from(present)
+    .sorted_by(move => swapped.find(move.item.id) else swapped.size)
+}
+
+spec fn starts_on(page: Int, item: Item, items: [Item]) -> Bool {
+  any at, other in items { other.id == item.id and page == pages_before(items, at) + 1 }
+}
