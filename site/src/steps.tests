@@ -20,6 +20,11 @@ pub fn rename(tab: BrowserTab, name: Str) {
   tab.press("enter")
 }
 
+pub fn choose_file(tab: BrowserTab, bytes: [u8]) {
+  tab.add_file("issue.json", "application/json", bytes)
+  tab.type("Open a file", "issue.json")
+}
+
 // Pins or unpins a chapter in its form.
 pub fn toggle_pin(tab: BrowserTab, title: Str) {
   tab.click("Edit {title}")

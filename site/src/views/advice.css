@@ -38,3 +38,10 @@ footer .primary { flex: 1 }
 
 .hint { display: grid; gap: 8px; padding-top: 10px; border-top: 1px dashed var(--blue-pencil) }
 .hint button { height: auto; white-space: normal }
+
+.asking { display: flex; flex-wrap: wrap; align-items: center; gap: 8px }
+.asking button { flex: 1 }
+.asking label { display: flex; align-items: center; gap: 6px }
+.asking select { width: auto }
+
+.searching { display: flex; align-items: center; gap: 8px }

@@ -1,9 +1,14 @@
-// The proposed advertisement moves, to preview, apply or turn down.
+// The proposed advertisement moves and chapter swaps, to preview, apply or turn down.
 import icons { Icon }
 import ../advisor
 import ../desk
 import ../rules/hint { Hint }
+import ../rules/issue { max_reach }
+import ../rules/problems { Problem, problems_in }
 import ../rules/proposal { Move }
+import ../rules/swap { partner_of }
+import ../rules/swap_plan { SwapPlan }
+import ../swapper
 import ../workspace
 
 pub view Advice() {
@@ -26,26 +31,13 @@ view NoProposal() {
 }
 
 view Proposal() {
-  live fixed = advisor.problems.size - advisor.problems_left.size
-  live outcome = if advisor.problems_left.is_empty() {
-    "everything"
-  } else {
-    "{@fixed} of {advisor.problems.size}"
-  }
-
-  live unfixed = desk.issue.items.filter(
-    item => advisor.problems_left.any(problem => problem.item_id == item.id)
-  )
+  live outcome = name_fixed(advisor.problems_left)
 
   <h3 id="advice-title">"Move {advisor.moves.size.with_noun("ad", "ads")} to fix {@outcome}"</h3>
   <ol>
     for at, move in advisor.moves key move.item.id { <ProposedMove number={at + 1} move={move}/> }
   </ol>
-  if not @unfixed.is_empty() {
-    <p class="note" id="unfixed">
-      "Still wrong afterward: {@unfixed.map(item => item.title).join(", ")}."
-    </p>
-  }
+  <Unfixed id="unfixed" problems={advisor.problems_left}/>
   <footer>
     <button aria-pressed={advisor.is_previewing} on.click={toggle_preview()}>
       <Icon name={icons.eye}/>"Preview"
@@ -83,6 +75,93 @@ view ColorHint(hint: Hint) {
       "Move {hint.item.title} there"
     </button>
   </div>
+}
+
+pub view Swaps() {
+  <section class="advice swaps" class.stale={desk.is_dragging} aria-label="Chapter swaps">
+    <div class="asking">
+      <button aria-disabled={swapper.status is :searching} on.click={ask()}>
+        "Find chapter swaps"
+      </button>
+      <label data-tip="How many chapters apart two may be, and still be swapped">
+        "Reach"
+        <select value={desk.issue.reach} on.change={swapper.set_reach(value)}>
+          for reach in 1..=max_reach { <option value="{reach}">"{reach}"</option> }
+        </select>
+      </label>
+    </div>
+    <div role="status" id="swap-status"><Progress/></div>
+    if swapper.plan is some(plan) { <PlannedSwaps plan={plan}/> }
+    if swapper.status is :answered(advice) and not advice.is_exhaustive {
+      <p class="note">"The search was cut short, so a better plan may exist."</p>
+    }
+  </section>
+}
+
+view Progress() {
+  match swapper.status {
+    :unasked => <p class="note">"Swapping chapters that are near each other may fix more."</p>
+    :searching => <p class="note searching">
+      <span class="spinner" aria-hidden="true"></span>"Searching for swaps…"
+    </p>
+    :failed => <p class="note">
+      "The search couldn't be run. Check your connection, and try again."
+    </p>
+    :answered(advice) => <h3>
+      {advice.plan.map(plan => heading_for(plan)) else "No helpful swaps found"}
+    </h3>
+  }
+}
+
+view PlannedSwaps(plan: SwapPlan) {
+  <ol>
+    for at, move in swapper.moves key move.item.id {
+      <li>
+        <span class="move-number" aria-hidden="true">"{at + 1}"</span>
+        <div class="move">
+          <strong>{move.item.title}</strong>
+          <span class="note">"From page {move.from} to {move.to}, {name_change(move, plan)}"</span>
+        </div>
+      </li>
+    }
+  </ol>
+  <Unfixed id="swaps-unfixed" problems={problems_in(plan.issue)}/>
+  <footer>
+    <button class="primary" on.click={swapper.apply()}>"Swap and move"</button>
+  </footer>
+}
+
+view Unfixed(id: Literal, problems: [Problem]) {
+  live items = desk.issue.items.filter(item => problems.any(problem => problem.item_id == item.id))
+
+  if @items.is_empty() { return }
+  <p class="note" id={id}>"Still wrong afterward: {@items.map(item => item.title).join(", ")}."</p>
+}
+
+fn name_fixed(left: [Problem]) -> Text {
+  all = advisor.problems.size
+  if left.is_empty() { "everything" } else { "{all - left.size} of {all}" }
+}
+
+fn ask() {
+  if swapper.status is not :searching { swapper.find() }
+}
+
+fn heading_for(plan: SwapPlan) -> Text {
+  ads = if plan.moved.is_empty() {
+    ""
+  } else {
+    " and move {plan.moved.size.with_noun("ad", "ads")}"
+  }
+
+  fixed = name_fixed(problems_in(plan.issue))
+  "Swap {plan.swaps.size.with_noun("pair", "pairs")}{ads} to fix {fixed}"
+}
+
+fn name_change(move: Move, plan: SwapPlan) -> Text {
+  if move.item.kind != :chapter { return name_place(move.follows) }
+
+  "swapped with {partner_of(move.item, plan.swaps).title}"
 }
 
 fn name_outcome(hint: Hint) -> Text {

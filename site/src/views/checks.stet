@@ -1,7 +1,7 @@
 // What's wrong with the issue, and what would put it right.
 import icons { Icon }
 import ../advisor
-import ./advice { Advice }
+import ./advice { Advice, Swaps }
 import ../desk
 import ../rules/bundle { papers_of, size_for }
 import ./bundles { add_bundle }
@@ -17,7 +17,10 @@ pub view Checks() {
     </header>
     <div class="scrolls checks" tabindex="-1">
       if desk.draft.pages_over() > 0 { <TooLong/> }
-      if desk.issue.pages_over() == 0 and not advisor.problems.is_empty() { <Advice/> }
+      if desk.issue.pages_over() == 0 and not advisor.problems.is_empty() {
+        <Advice/>
+        if not advisor.problems_left.is_empty() { <Swaps/> }
+      }
       if is_passed(desk.draft) { <Passed/> }
       <ProblemList/>
       <EmptyPages/>

@@ -1,17 +1,12 @@
 import json
 import test_tabs { BrowserTab, open_tab }
 import ../rules/helpers { ad, chapter, issue_of, newsprint }
-import ../steps { lineup, open_issue, totals }
+import ../steps { choose_file, lineup, open_issue, totals }
 
 with test_tabs
 
 fn small_issue() -> Issue {
   issue_of([chapter("A", 5, pictures: [4]), ad("Soda")], [newsprint(12)])
-}
-
-fn choose_file(tab: BrowserTab, bytes: [u8]) {
-  tab.add_file("issue.json", "application/json", bytes)
-  tab.type("Open a file", "issue.json")
 }
 
 test "a downloaded issue opens in another browser" {

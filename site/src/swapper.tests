@@ -1,0 +1,188 @@
+import json
+import test_tabs { BrowserTab, css, open_tab, wait }
+import ./rules/helpers {
+  ad, chapter, color_paper, exchanged_sample, issue_of, newsprint, one_swap_issue,
+}
+import ./steps { choose_file, lineup, open_issue, pinned_titles, rename, toggle_pin, verdict }
+
+with test_tabs
+
+const ask = "Find chapter swaps"
+const unasked = "Swapping chapters that are near each other may fix more."
+
+fn said(tab: BrowserTab) -> Text { tab.texts(css("#swap-status")).join("") }
+
+fn search(tab: BrowserTab) -> Text {
+  tab.click(ask)
+  wait(1s)
+  said(tab)
+}
+
+fn rows(tab: BrowserTab) -> List<Text> { tab.texts(css(".swaps .move > *")) }
+
+// The proposal mends B's picture, but only a swap brings C to color paper.
+fn mixed_issue() -> Issue {
+  items = [chapter("A", 2), chapter("B", 2, pictures: [1]), ad("X"), chapter("C", 3, color: 2)]
+  issue_of(items, [color_paper(4), newsprint(4)])
+}
+
+test "a plan is found and listed, and applying it is one step to undo" {
+  tab = open_issue(one_swap_issue())
+  expect said(tab) == unasked
+  tab.click(ask)
+  expect said(tab) == "Searching for swaps…" and rows(tab).is_empty()
+  wait(1s)
+  expect said(tab) == "Swap 1 pair to fix everything"
+  expect rows(tab)
+    == ["B", "From page 5 to 9, swapped with C", "C", "From page 9 to 5, swapped with B"]
+  expect not tab.has_text(css(".swaps"), "Still wrong")
+    and not tab.has_text(css(".swaps"), "a better plan may exist")
+  tab.click("Swap and move")
+  expect lineup(tab) == ["A 1–4", "C 5–8", "B 9–12"] and tab.texts(css(".stamp")) == ["Passed"]
+  tab.click("Undo")
+  expect lineup(tab) == ["A 1–4", "B 5–8", "C 9–12"] and tab.is_disabled("Undo")
+  expect said(tab) == unasked
+}
+
+test "a plan lists its advertisements too, and they land where it says" {
+  items = [chapter("A", 4, color: 1), ad("X"), chapter("B", 6, pictures: [1]), chapter("C", 5)]
+  tab = open_issue(issue_of(items, [newsprint(4), color_paper(4), newsprint(8)]))
+  expect search(tab) == "Swap 1 pair and move 1 ad to fix everything"
+  expect rows(tab) == [
+    "A", "From page 1 to 8, swapped with B",
+    "B", "From page 6 to 2, swapped with A",
+    "X", "From page 5 to 1, at the front",
+  ]
+  tab.click("Swap and move")
+  expect lineup(tab) == ["X 1", "B 2–7", "A 8–11", "C 12–16"]
+}
+
+test "the ads-only proposal stays available beside a plan" {
+  tab = open_issue(mixed_issue())
+  expect search(tab) == "Swap 1 pair and move 1 ad to fix everything"
+  expect tab.is_visible("Move 1 ad to fix 1 of 2")
+  tab.click("Move the ads")
+  expect verdict(tab) == "1 problem" and said(tab) == unasked
+}
+
+test "two swaps are listed pair by pair, and a shorter reach rules them out" {
+  items = [chapter("A", 4, color: 2), chapter("B", 4), chapter("C", 3), chapter("D", 5)]
+  tab = open_issue(issue_of(items, [newsprint(8), color_paper(4), newsprint(4)]))
+  expect search(tab) == "Swap 2 pairs to fix everything"
+  expect tab.texts(css(".swaps strong")) == ["A", "C", "B", "D"]
+  tab.type("Reach", "1")
+  expect search(tab) == "No helpful swaps found" and not tab.is_visible("Swap and move")
+}
+
+test "a plan that fixes only some problems names what's left" {
+  items = one_swap_issue().items + [chapter("D", 2, pictures: [1]), chapter("E", 2, color: 1)]
+  tab = open_issue(issue_of(items, [newsprint(8), color_paper(4), newsprint(4)]))
+  expect search(tab) == "Swap 1 pair to fix 1 of 3"
+  expect tab.texts(css("#swaps-unfixed")) == ["Still wrong afterward: D, E."]
+}
+
+test "the sample isn't offered swaps until two chapters have been exchanged" {
+  set_time_limit(120s)
+  expect not open_tab("/", browser: "other").is_visible(ask)
+  tab = open_issue(exchanged_sample())
+  expect verdict(tab) == "6 problems" and tab.has_text(css("#advice-title"), "to fix 3 of 6")
+  expect search(tab).ends_with("to fix everything")
+  expect tab.texts(css(".swaps li:nth-child(-n+2) strong")) == ["Mr. Onigiri", "Detective Tanuki"]
+  expect said(tab).starts_with("Swap 1 pair and move")
+  tab.click("Swap and move")
+  expect tab.texts(css(".stamp")) == ["Passed"]
+}
+
+type Change = title | name | reach | pin | other_tab
+
+test "any change ends a search and removes its plan, and undoing it brings neither back" {
+  set_time_limit(120s)
+  (change, has_answered) = (each(Change.all), each(true, false))
+  tab = open_issue(one_swap_issue())
+  tab.click(ask)
+  if has_answered { wait(1s) }
+  match change {
+    :title => {
+      tab.click("Edit A")
+      tab.type("Title", "Z")
+      tab.click("Save")
+    }
+    :name => rename(tab, "No. 8")
+    :reach => tab.type("Reach", "5")
+    :pin => toggle_pin(tab, "A")
+    :other_tab => tab.store(:unsent, "issue", json.encode(mixed_issue()))
+  }
+
+  wait(1s)
+  expect said(tab) == unasked and not tab.is_visible("Swap and move")
+  if change == :other_tab {
+    tab.store(:unsent, "issue", json.encode(one_swap_issue()))
+  } else {
+    tab.click("Undo")
+  }
+
+  wait(1s)
+  expect said(tab) == unasked and search(tab) == "Swap 1 pair to fix everything"
+}
+
+test "a tab that missed another's save doesn't apply its plan or its reach over that" {
+  tab = open_issue(one_swap_issue())
+  _ = search(tab)
+  theirs = json.encode(mixed_issue())
+  tab.store(:unsent, "issue", theirs, is_heard: false)
+  if each(true, false) { tab.click("Swap and move") } else { tab.type("Reach", "5") }
+  expect tab.stored(:unsent, "issue") == theirs
+    and tab.has_text(css("body"), "Another tab has changed")
+  expect said(tab) == unasked and tab.value("Reach") == "3"
+}
+
+test "the reach is from 1 to 5, can be undone, and carries over to a new issue" {
+  tab = open_issue(one_swap_issue())
+  expect tab.texts(css(".swaps option")) == ["1", "2", "3", "4", "5"]
+  tab.type("Reach", "2")
+  tab.click("Undo")
+  expect tab.value("Reach") == "3"
+  tab.click("Redo")
+  for target in ["Issue menu", "Start a new issue", "Replace"] { tab.click(target) }
+  saved = json.decode<Issue>(tab.stored(:unsent, "issue") else "")
+  expect saved.items.is_empty() and saved.reach == 2
+}
+
+// This is as the version before swaps wrote it.
+const older = `{"name":"No. 12","items":[`
+  + `{"id":1,"kind":"chapter","title":"A","author":"","pages":4,"color_pages":0,"pictures":[],"is_pinned":false},`
+  + `{"id":2,"kind":"chapter","title":"B","author":"","pages":4,"color_pages":1,"pictures":[],"is_pinned":false},`
+  + `{"id":3,"kind":"chapter","title":"C","author":"","pages":4,"color_pages":0,"pictures":[],"is_pinned":false}`
+  + `],"bundles":[{"id":1,"pages":8,"paper":"white"},{"id":2,"pages":4,"paper":"color"}]}`
+
+test "an issue from before swaps opens with a reach of 3, and keeps a new reach and a pin" {
+  set_time_limit(120s)
+  tab = open_tab("/")
+  if each(true, false) {
+    tab.store(:unsent, "issue", older)
+    tab.reload()
+  } else {
+    choose_file(tab, older)
+  }
+
+  expect download(tab).utf8() == older.replace("}]}", `}],"reach":3}`)
+  expect tab.value("Reach") == "3" and pinned_titles(tab).is_empty()
+  tab.type("Reach", "5")
+  toggle_pin(tab, "A")
+  tab.reload()
+  other = open_tab("/", browser: "other")
+  choose_file(other, download(tab))
+  expect [tab, other].all(one => one.value("Reach") == "5" and pinned_titles(one) == ["A"])
+
+  expect tab.is_visible(ask)
+  tab.click("Edit C")
+  tab.type("Page count", "5")
+  tab.click("Save")
+  expect not tab.is_visible(ask)
+}
+
+fn download(tab: BrowserTab) -> List<u8> {
+  tab.click("Issue menu")
+  tab.click("Download as a file")
+  (tab.downloads().last() else panic("nothing was downloaded")).body
+}
