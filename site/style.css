@@ -69,6 +69,9 @@
   font-weight: 700;
 }
 
+/* The swaps have numbers of their own, which mustn't be taken for the proposal's. */
+.move-number.of-swaps { border-radius: 3px; background: var(--foreground) }
+
 /* Panes that scroll would be cut off on paper, so a printout is the contents list alone. */
 .printout { display: none }
 

@@ -43,8 +43,3 @@ pub action find() {
 }
 
 pub fn set_reach(reach: Reach) { desk.change(it => it.reach = reach) }
-
-pub fn apply() {
-  accepted = @plan?.issue else return
-  desk.change(it => it = accepted)
-}

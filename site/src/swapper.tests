@@ -3,7 +3,9 @@ import test_tabs { BrowserTab, css, open_tab, wait }
 import ./rules/helpers {
   ad, chapter, color_paper, exchanged_sample, issue_of, newsprint, one_swap_issue,
 }
-import ./steps { choose_file, lineup, open_issue, pinned_titles, rename, toggle_pin, verdict }
+import ./steps {
+  choose_file, lineup, on_page, open_issue, pinned_titles, rename, toggle_pin, verdict,
+}
 
 with test_tabs
 
@@ -93,6 +95,54 @@ test "the sample isn't offered swaps until two chapters have been exchanged" {
   expect tab.texts(css(".stamp")) == ["Passed"]
 }
 
+test "a preview shows one offer at a time, and Keep it applies that one" {
+  tab = open_issue(mixed_issue())
+  _ = search(tab)
+  tab.click("Preview")
+  expect on_page(tab, 3) == "X, page 1" and tab.texts(css("#page-3 .move-number")) == ["1"]
+  tab.click("Preview the swaps")
+  expect on_page(tab, 3) == "C, page 1" and verdict(tab) == "2 problems" and tab.is_disabled("Undo")
+  expect [6, 3, 8].flat_map(page => tab.texts(css("#page-{page} .of-swaps"))) == ["1", "2", "3"]
+  expect tab.count(css(".advice [aria-pressed=true]")) == 1
+  tab.click(css(".swaps .move", showing: "From page 6 to 3"))
+  expect tab.texts(css(".page.lit .folio")) == ["3", "4", "5"]
+  tab.click("End preview")
+  expect on_page(tab, 3) == "B, page 1, split picture"
+  tab.click("Preview the swaps")
+  tab.click("Keep it")
+  expect lineup(tab) == ["A 1–2", "C 3–5", "B 6–7", "X 8"] and not tab.is_visible("Keep it")
+}
+
+test "a preview of swaps ends with its plan" {
+  tab = open_issue(one_swap_issue())
+  _ = search(tab)
+  tab.click("Preview the swaps")
+  expect tab.is_visible("Keep it")
+  if each(true, false) { tab.click(ask) } else { tab.type("Reach", "2") }
+  expect not tab.is_visible("Keep it") and on_page(tab, 5) == "B, page 1, wrong paper"
+}
+
+test "pinning a chapter from the list searches again, until no plan is left" {
+  tab = open_issue(one_swap_issue())
+  _ = search(tab)
+  tab.click("Pin C")
+  expect said(tab) == "Searching for swaps…" and pinned_titles(tab) == ["C"]
+  wait(1s)
+  expect said(tab) == "No helpful swaps found"
+  toggle_pin(tab, "C")
+  expect said(tab) == unasked and search(tab) == "Swap 1 pair to fix everything"
+}
+
+test "pinning a chapter or an advertisement from the list can bring another plan" {
+  tab = open_issue(mixed_issue())
+  _ = search(tab)
+  tab.click(css(".swaps [aria-label='Pin {each("B", "X")}']"))
+  wait(1s)
+  expect said(tab) == "Swap 1 pair to fix everything"
+  tab.click("Swap and move")
+  expect lineup(tab) == ["C 1–3", "B 4–5", "X 6", "A 7–8"]
+}
+
 type Change = title | name | reach | pin | other_tab
 
 test "any change ends a search and removes its plan, and undoing it brings neither back" {
@@ -125,12 +175,14 @@ test "any change ends a search and removes its plan, and undoing it brings neith
   expect said(tab) == unasked and search(tab) == "Swap 1 pair to fix everything"
 }
 
-test "a tab that missed another's save doesn't apply its plan or its reach over that" {
+test "a tab that missed another's save doesn't apply its plan, a pin or its reach over that" {
+  set_time_limit(120s)
   tab = open_issue(one_swap_issue())
   _ = search(tab)
   theirs = json.encode(mixed_issue())
   tab.store(:unsent, "issue", theirs, is_heard: false)
-  if each(true, false) { tab.click("Swap and move") } else { tab.type("Reach", "5") }
+  control = each("Swap and move", "Pin B", "Reach")
+  if control == "Reach" { tab.type(control, "5") } else { tab.click(control) }
   expect tab.stored(:unsent, "issue") == theirs
     and tab.has_text(css("body"), "Another tab has changed")
   expect said(tab) == unasked and tab.value("Reach") == "3"

@@ -1,9 +1,10 @@
 // The proposed advertisement moves and chapter swaps, to preview, apply or turn down.
 import icons { Icon }
-import ../advisor
+import ../advisor { Offer }
 import ../desk
 import ../rules/hint { Hint }
 import ../rules/issue { max_reach }
+import ../rules/layout { pages_before }
 import ../rules/problems { Problem, problems_in }
 import ../rules/proposal { Move }
 import ../rules/swap { partner_of }
@@ -35,29 +36,35 @@ view Proposal() {
 
   <h3 id="advice-title">"Move {advisor.moves.size.with_noun("ad", "ads")} to fix {@outcome}"</h3>
   <ol>
-    for at, move in advisor.moves key move.item.id { <ProposedMove number={at + 1} move={move}/> }
+    for at, move in advisor.moves key move.item.id {
+      <ListedMove offer={:ads} number={at + 1} move={move} place={name_place(move.follows)}/>
+    }
   </ol>
   <Unfixed id="unfixed" problems={advisor.problems_left}/>
   <footer>
-    <button aria-pressed={advisor.is_previewing} on.click={toggle_preview()}>
-      <Icon name={icons.eye}/>"Preview"
-    </button>
-    <button class="primary" on.click={advisor.apply()}>"Move the ads"</button>
+    <PreviewButton offer={:ads}/>
+    <button class="primary" on.click={advisor.apply(:ads)}>"Move the ads"</button>
   </footer>
 }
 
-view ProposedMove(number: Int, move: Move) {
+view PreviewButton(offer: Offer, ...button) {
+  <button ... aria-pressed={advisor.previewed == offer} on.click={toggle_preview(offer)}>
+    <Icon name={icons.eye}/>"Preview"
+  </button>
+}
+
+view ListedMove(offer: Offer, number: Int, move: Move, place: Str) {
   <li>
-    <span class="move-number" aria-hidden="true">"{number}"</span>
+    <span class="move-number" class.of-swaps={offer == :swaps} aria-hidden="true">"{number}"</span>
     <button class="plain move" on.click={show_move(move)}>
       <strong>{move.item.title}</strong>
-      <span class="note">"From page {move.from} to {move.to}, {name_place(move.follows)}"</span>
+      <span class="note">"From page {move.from} to {move.to}, {place}"</span>
     </button>
     <button
       class="ghost icon small"
       aria-label="Pin {move.item.title}"
-      data-tip="Pin this ad, and find another way"
-      on.click={advisor.pin(move.item)}
+      data-tip="Pin this {move.item.kind.name}, and find another way"
+      on.click={advisor.pin(move.item, offer)}
     >
       <Icon name={icons.pin}/>
     </button>
@@ -116,18 +123,13 @@ view Progress() {
 view PlannedSwaps(plan: SwapPlan) {
   <ol>
     for at, move in swapper.moves key move.item.id {
-      <li>
-        <span class="move-number" aria-hidden="true">"{at + 1}"</span>
-        <div class="move">
-          <strong>{move.item.title}</strong>
-          <span class="note">"From page {move.from} to {move.to}, {name_change(move, plan)}"</span>
-        </div>
-      </li>
+      <ListedMove offer={:swaps} number={at + 1} move={move} place={name_change(move, plan)}/>
     }
   </ol>
   <Unfixed id="swaps-unfixed" problems={problems_in(plan.issue)}/>
   <footer>
-    <button class="primary" on.click={swapper.apply()}>"Swap and move"</button>
+    <PreviewButton offer={:swaps} aria-label="Preview the swaps"/>
+    <button class="primary" on.click={advisor.apply(:swaps)}>"Swap and move"</button>
   </footer>
 }
 
@@ -144,7 +146,9 @@ fn name_fixed(left: [Problem]) -> Text {
 }
 
 fn ask() {
-  if swapper.status is not :searching { swapper.find() }
+  if swapper.status is :searching { return }
+  if advisor.previewed == Offer.swaps { advisor.set_preview(none) }
+  swapper.find()
 }
 
 fn heading_for(plan: SwapPlan) -> Text {
@@ -179,11 +183,15 @@ fn name_place(follows: Text?) -> Text {
   if follows is some(title) { "after {title}" } else { "at the front" }
 }
 
-fn toggle_preview() {
-  advisor.set_preview(not advisor.is_previewing)
-  if advisor.is_previewing { workspace.open(:plan) }
+fn toggle_preview(offer: Offer) {
+  if advisor.previewed == offer { return advisor.set_preview(none) }
+
+  advisor.set_preview(offer)
+  workspace.open(:plan)
 }
 
+// Either offer may be in preview, so this looks for the item in whatever the plan is showing.
 fn show_move(move: Move) {
-  workspace.show_page(if advisor.is_previewing { move.to } else { move.from }, move.item.id)
+  at = advisor.shown.position_of(move.item.id) else return
+  workspace.show_page(pages_before(advisor.shown.items, at) + 1, move.item.id)
 }

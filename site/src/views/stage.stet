@@ -50,11 +50,11 @@ view PlanTab(width: Int) {
     <Edge issue={advisor.shown}/>
   </div>
   <div class="scrolls"><PagePlan issue={advisor.shown} width={width}/></div>
-  if advisor.is_previewing {
+  if advisor.previewed is some(offer) {
     <div class="preview-bar" role="status">
       <span>"This is a preview. Nothing has moved yet."</span>
-      <button class="small" on.click={advisor.set_preview(false)}>"End preview"</button>
-      <button class="small primary" on.click={advisor.apply()}>"Keep it"</button>
+      <button class="small" on.click={advisor.set_preview(none)}>"End preview"</button>
+      <button class="small primary" on.click={advisor.apply(offer)}>"Keep it"</button>
     </div>
   }
 }
