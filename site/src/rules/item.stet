@@ -41,6 +41,9 @@ pub fn Item.has_clashing_pictures(self) -> Bool {
   @pictures.any(first => first % 2 == 0) and @pictures.any(first => first % 2 == 1)
 }
 
+// With no color and no pictures, an item has no problem on any page.
+pub fn Item.fits_anywhere(self) -> Bool { @color_pages == 0 and @pictures.is_empty() }
+
 // Only a chapter or an advertisement can be pinned.
 pub table Kind.has_pin(self) -> Bool {
   :chapter or :ad => true

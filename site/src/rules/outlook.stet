@@ -1,5 +1,7 @@
 // The least that the rest of a running order can cost, which tells the search which routes are
 // worth following. It's worked out backward, as if advertisements of any shape were always at hand.
+import ./issue { max_items }
+import ./item { max_pages }
 import ./problems { faults_at }
 import ./survey { Cost, Shape, Survey, detour_cost }
 
@@ -7,48 +9,61 @@ import ./survey { Cost, Shape, Survey, detour_cost }
 // no problem, and counts the pages of those with color apart, so it sees when color paper runs out.
 pub type Focus = rough | close
 
-// Counting color apart multiplies the work, so it's left off if it would take more steps than this.
-const max_close_effort = 2_000_000
+// Counting color apart multiplies the cells, so it's left off if there would be more than this.
+const max_close_cells = 2_000
 
 // A cost is kept as one number that sorts as it does, since a search for swaps adds up millions.
 const per_detour = 1 << 8
 const per_problem = 1 << 23
 const impossible = 1 << 40
 
-// The pages of some movable advertisements.
-pub data Tally { plain: Int = 0, color: Int = 0 }
+// These ranges let the browser use plain arithmetic, which is several times as fast.
+type Packed = Int where 0 <= it <= impossible
+type Pages = Int where 0 <= it <= max_items * max_pages
 
-// `costs[at]` has a cell for each tally that a route can have behind it when it reaches an item.
-// That's `impossible` if every way on from there makes something worse. `sizes` has each shape's
-// tally, and `may_land` whether it can be dropped in after so many pages.
+// The pages of some movable advertisements.
+pub data Tally { plain: Pages = 0, color: Pages = 0 }
+
+// A column has a cell for each tally that a route can have behind it when it reaches an item. A
+// cell is dead if every way on from there makes something worse, or costs as much as the `ceiling`,
+// and a column is none if all its cells are. `sizes` has each shape's tally, and `may_land`
+// whether it can be dropped in after so many pages. `effort` is about how many steps this took.
 pub type Outlook {
-  costs: List<List<Int>> = [],
+  columns: List<List<Packed>?>,
   total: Tally,
   sizes: List<Tally>,
   may_land: List<List<Bool>>,
+  ceiling: Packed,
+  pub readonly effort: Int = 0,
 }
 
-pub fn Outlook.new(survey: Survey, focus: Focus = :rough) -> Outlook {
-  split = total_of(survey.shapes, counts_color: true)
-  counts_color = focus == :close and effort_for(survey, split) <= max_close_effort
+pub fn Outlook.new(survey: Survey, focus: Focus = :rough, below: Cost? = none) -> Outlook {
+  all = total_of(survey.shapes, true)
+  counts_color = focus == :close and all.cells() <= max_close_cells
   pages: Size = survey.lineup.sum(placed => placed.item.pages)
   var outlook = Outlook {
-    total: total_of(survey.shapes, counts_color: counts_color),
+    columns: List.filled(survey.lineup.size + 1, none),
+    total: total_of(survey.shapes, counts_color),
     sizes: survey.shapes.map(shape => tally_of(shape, counts_color)),
     may_land: survey.shapes.map(shape => List.filled_by(
       pages,
       before => focus == :rough or faults_at(shape.example, before + 1, survey.papers).is_empty(),
     )),
+    ceiling: packed(below),
   }
 
-  var fixed_pages: Int = pages - split.pages()
-  var costs = List.filled(outlook.cell(outlook.total) + 1, impossible)
-  costs[outlook.cell(outlook.total)] = 0
-  outlook.costs.push(outlook.with_drops(fixed_pages, costs))
-  for at in reverse 0..survey.lineup.size {
-    if not survey.may_move(at) { fixed_pages -= survey.lineup[at].item.pages }
-    passed = outlook.passing(survey, at, fixed_pages, outlook.costs[0])
-    outlook.costs.insert(0, outlook.with_drops(fixed_pages, passed))
+  var fixed_pages: Pages = pages - all.pages()
+  var costs = List.filled<Packed>(outlook.total.cells() - 1, impossible) + [0]
+  for at in reverse 0..=survey.lineup.size {
+    if at < survey.lineup.size {
+      if not survey.may_move(at) { fixed_pages -= survey.lineup[at].item.pages }
+      costs = outlook.passing(survey, at, fixed_pages, costs)
+    }
+
+    live_cells = outlook.allow_drops(fixed_pages, edit costs)
+    outlook.effort += costs.size + live_cells * survey.shapes.size
+    if live_cells == 0 { break }
+    outlook.columns[at] = costs
   }
 
   outlook
@@ -56,8 +71,8 @@ pub fn Outlook.new(survey: Survey, focus: Focus = :rough) -> Outlook {
 
 // For a route that reaches an item with these advertisements behind it.
 pub fn Outlook.least_cost(self, at: Size, behind: Tally = Tally {}) -> Cost? {
-  cost = @costs[at][if @total.color == 0 { behind.pages() } else { @cell(behind) }]
-  if cost == impossible { return none }
+  cost = (try @columns[at])[if @total.color == 0 { behind.pages() } else { @cell(behind) }]
+  if cost >= @ceiling { return none }
 
   Cost {
     problems: cost / per_problem,
@@ -66,17 +81,10 @@ pub fn Outlook.least_cost(self, at: Size, behind: Tally = Tally {}) -> Cost? {
   }
 }
 
-// About how many steps it took.
-pub fn Outlook.effort(self, survey: Survey) -> Int { effort_for(survey, @total) }
-
-fn effort_for(survey: Survey, total: Tally) -> Int {
-  (survey.lineup.size + 1) * (total.plain + 1) * (total.color + 1) * (survey.shapes.size + 2)
-}
-
 fn Outlook.cell(self, tally: Tally) -> Int { tally.color * (@total.plain + 1) + tally.plain }
 
 // The costs from an item on, if it's kept or lifted straight away.
-fn Outlook.passing(self, survey: Survey, at: Size, fixed_pages: Int, after: [Int]) -> List<Int> {
+fn Outlook.passing(self, survey: Survey, at: Size, fixed_pages: Pages, after: [Packed]) -> List<Packed> {
   kept = List.filled_by(
     @total.pages() + 1,
     ad_pages => packed(survey.cost_to_keep(at, fixed_pages + ad_pages + 1)),
@@ -84,46 +92,56 @@ fn Outlook.passing(self, survey: Survey, at: Size, fixed_pages: Int, after: [Int
 
   lift = if survey.may_move(at) { packed(detour_cost) } else { impossible }
   size = survey.shape_of[at].map(shape => @sizes[shape]) else Tally {}
-  step = @cell(size)
-  var costs = List<Int>()
+  var costs = List.filled<Packed>(after.size, impossible)
   for color in 0..=@total.color {
     for plain in 0..=@total.plain {
-      cell = costs.size
-      var least = min(impossible, lift + after[cell])
-      if color + size.color <= @total.color and plain + size.plain <= @total.plain {
-        least = min(least, kept[color + plain] + after[cell + step])
-      }
+      cell = @cell(Tally { plain, color })
+      onward = after[cell]
+      if onward >= @ceiling { continue }
 
-      costs.push(least)
+      costs[cell] = min(impossible, lift + onward)
+      if color >= size.color and plain >= size.plain {
+        from = cell - @cell(size)
+        costs[from] = min(costs[from], kept[color + plain - size.pages()] + onward)
+      }
     }
   }
 
   costs
 }
 
-// Lowers each cost to what it would be after dropping in some advertisements, if that's less.
-fn Outlook.with_drops(self, fixed_pages: Int, take costs: List<Int>) -> List<Int> {
+// Lowers each cost to what it would be after dropping in some advertisements, if that's less, and
+// counts the cells that aren't dead.
+fn Outlook.allow_drops(self, fixed_pages: Pages, edit costs: [Packed]) -> Int {
   drop = packed(detour_cost)
+  var live_cells = 0
   for color in reverse 0..=@total.color {
     for plain in reverse 0..=@total.plain {
-      cell = color * (@total.plain + 1) + plain
+      cell = @cell(Tally { plain, color })
+      onward = costs[cell]
+      if onward >= @ceiling { continue }
+
+      live_cells += 1
       for shape, size in @sizes {
-        if color + size.color <= @total.color
-            and plain + size.plain <= @total.plain
-            and @may_land[shape][fixed_pages + color + plain] {
-          costs[cell] = min(costs[cell], drop + costs[cell + @cell(size)])
+        if color < size.color or plain < size.plain { continue }
+        from = cell - @cell(size)
+        if drop + onward < costs[from] and @may_land[shape][fixed_pages + color + plain - size.pages()] {
+          costs[from] = drop + onward
         }
       }
     }
   }
 
-  costs
+  live_cells
 }
 
-fn packed(cost: Cost?) -> Int {
+fn packed(cost: Cost?) -> Packed {
   known = cost else return impossible
   known.problems * per_problem + known.detours * per_detour + known.renumbered
 }
+
+// How many tallies there are up to this one.
+fn Tally.cells(self) -> Size { (@plain + 1) * (@color + 1) }
 
 fn Tally.pages(self) -> Int { @plain + @color }
 
@@ -138,7 +156,7 @@ fn tally_of(shape: Shape, counts_color: Bool) -> Tally {
   if counts_color and ad.color_pages > 0 { Tally { color: ad.pages } } else { Tally { plain: ad.pages } }
 }
 
-fn total_of(shapes: [Shape], counts_color: Bool = true) -> Tally {
+fn total_of(shapes: [Shape], counts_color: Bool) -> Tally {
   Tally {
     plain: shapes.sum(shape => tally_of(shape, counts_color).plain * shape.count),
     color: shapes.sum(shape => tally_of(shape, counts_color).color * shape.count),

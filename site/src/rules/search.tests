@@ -116,6 +116,16 @@ test "the outlook never expects more problems than the best arrangement leaves" 
   }
 }
 
+test "an outlook with a ceiling gives the same cost if it's below that, and otherwise none" {
+  for seed in 0..100 {
+    survey = Survey(random_issue(u64(seed)))
+    least = Outlook(survey, focus: :close).least_cost(0) else panic("moving no ads is allowed")
+    above = Cost { ..least, renumbered: least.renumbered + 1 }
+    expect Outlook(survey, focus: :close, below: above).least_cost(0) == least
+    expect Outlook(survey, focus: :close, below: least).least_cost(0) is none
+  }
+}
+
 test "a close outlook sees that the color paper is full" {
   items = [chapter("A", 6, color: 3), ad("x", color: 1), ad("y", color: 1)]
   survey = Survey(issue_of(items, [color_paper(4), newsprint(4)]))

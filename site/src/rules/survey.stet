@@ -77,6 +77,9 @@ pub fn Survey.may_move(self, at: Size) -> Bool { @shape_of.get(at) is some(some(
 // put more of its color on newsprint.
 pub fn Survey.cost_to_keep(self, at: Size, start: Int) -> Cost? {
   placed = @lineup[at]
+  renumbered = if start == placed.first_page { 0 } else { 1 }
+  if placed.item.fits_anywhere() { return Cost { renumbered } }
+
   faults = faults_at(placed.item, start, @papers)
   if faults.any(fault => not placed.faults.has(fault)) { return none }
   if faults.has(:wrong_paper)
@@ -85,7 +88,7 @@ pub fn Survey.cost_to_keep(self, at: Size, start: Int) -> Cost? {
     return none
   }
 
-  Cost { problems: faults.size, renumbered: if start == placed.first_page { 0 } else { 1 } }
+  Cost { problems: faults.size, renumbered }
 }
 
 fn shapes_among(items: [Item]) -> List<Shape> {

@@ -19,7 +19,7 @@ import ./swap { Swap, chapters_of }
 const sure_choices = 20 * max_reach - max_reach * (max_reach + 1) / 2
 
 // About how many of an outlook's steps may go on the rest. One of a search's is worth many.
-const usual_allowance = 300_000_000
+const usual_allowance = 100_000_000
 const search_step_cost = 100
 
 const quick_effort = usual_effort / 20
@@ -85,12 +85,12 @@ fn Findings.consider(
   effort: Int,
 ) -> Doubt? {
   swapped = survey.with_swaps(choice.swaps)
-  outlook = Outlook(swapped, focus: :close)
-  @effort += outlook.effort(swapped)
+  to_beat = @cost_to_beat(choice)
+  outlook = Outlook(swapped, focus: :close, below: to_beat)
+  @effort += outlook.effort
   at_best = try outlook.least_cost(0)
-  if not @could_lose(choice, at_best) { return none }
 
-  outcome = search_below(swapped, outlook, @cost_to_beat(choice), effort)
+  outcome = search_below(swapped, outlook, to_beat, effort)
   @effort += max(effort, least_effort(swapped)) * search_step_cost
   if outcome.best is some(arrangement) {
     var finished = copy issue
@@ -149,6 +149,5 @@ fn choices_in(issue: Issue) -> List<Choice> {
 
 // Swapping these would change nothing that's checked.
 fn are_alike(first: Item, second: Item) -> Bool {
-  first.pages == second.pages
-    and [first, second].all(item => item.color_pages == 0 and item.pictures.is_empty())
+  first.pages == second.pages and first.fits_anywhere() and second.fits_anywhere()
 }
