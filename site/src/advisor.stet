@@ -22,6 +22,7 @@ pub live color_hint = hint_for(desk.issue, @problems_left)
 
 // A drag needs the plan for itself.
 pub live previewed: Offer? = if desk.is_dragging { none } else { @wanted_preview }
+
 pub live shown: Issue = match @previewed {
   some(:ads) => @proposed
   some(:swaps) => swapper.plan?.issue else desk.issue

@@ -88,14 +88,17 @@ pub fn largest_issue(has_color: Bool = false) -> Issue {
   issue_of(items, is_color.map(is_so => if is_so { color_paper(64) } else { newsprint(64) }))
 }
 
-// The sample with its problems fixed and more advertisements, after a survey has moved its chapters.
+// The sample with its problems fixed and more advertisements, after a survey has moved its
+// chapters.
 pub fn reshuffled_weekly(seed: u64, more_ads: Int = 0, reach: Reach = 3) -> Issue {
-  var rng = random.new(seed), issue = advise(sample_issue()).proposal?.issue else panic("it has one")
+  var rng = random.new(seed)
+  var issue = advise(sample_issue()).proposal?.issue else panic("it has one")
   add_assorted_ads(edit issue, more_ads, edit rng)
   while issue.pages_over() > 0 { issue.add_bundle(newsprint(4)) }
   for _ in 0..2 + rng.below(8) {
     (chapters, at) = (chapters_of(issue.items), rng.below(17))
-    issue = with_swaps(issue, [Swap { first: chapters[at], second: chapters[at + 1 + rng.below(3)] }])
+    issue =
+      with_swaps(issue, [Swap { first: chapters[at], second: chapters[at + 1 + rng.below(3)] }])
   }
 
   issue.reach = reach

@@ -40,11 +40,13 @@ data Findings { hint: Hint? = none, searches: Int = 0 }
 // `unfixed` has the problems that advertisements alone would leave.
 pub fn hint_for(issue: Issue, unfixed: [Problem]) -> Hint? {
   claim if result is some(hint) { is_worth_following(hint, issue, unfixed) }
-  claim if result is some(hint) {
-    issue.items.has(hint.item) and not (hint.item.kind == :chapter and hint.item.is_pinned)
-  }
+  claim if result is some(hint) { is_free_to_move(hint.item, issue) }
 
   look_for_hint(issue, unfixed).hint
+}
+
+spec fn is_free_to_move(item: Item, issue: Issue) -> Bool {
+  issue.items.has(item) and not (item.kind == :chapter and item.is_pinned)
 }
 
 // An editor who moves the item, and then accepts any proposal, finds its color on color paper.
@@ -57,14 +59,20 @@ spec fn is_worth_following(hint: Hint, issue: Issue, unfixed: [Problem]) -> Bool
   not left.has(Problem { item_id: hint.item.id, fault: :wrong_paper })
     and left.size == hint.problems_left
     and left.size < unfixed.size
-    and (every was, item in issue.items {
-      hint.worsens.has(item) == (loses_color(issue, was, finished) and not hint.spoils.has(item))
-    })
-    and every item in issue.items {
-      hint.spoils.has(item) == any problem in left {
-        problem.item_id == item.id and not problems_in(issue).has(problem)
-      }
+    and gives_fair_warning(hint, issue, finished)
+}
+
+spec fn gives_fair_warning(hint: Hint, issue: Issue, finished: Issue) -> Bool {
+  opaque
+
+  every was, item in issue.items {
+    is_spoiled = any problem in problems_in(finished) {
+      problem.item_id == item.id and not problems_in(issue).has(problem)
     }
+
+    hint.spoils.has(item) == is_spoiled
+      and hint.worsens.has(item) == (loses_color(issue, was, finished) and not is_spoiled)
+  }
 }
 
 fn with_move(take issue: Issue, id: Int, to: Size) -> Issue {
@@ -75,12 +83,14 @@ fn with_move(take issue: Issue, id: Int, to: Size) -> Issue {
 // Searches the most promising trials first, and stops once none of the rest could win.
 fn look_for_hint(issue: Issue, unfixed: [Problem]) -> Findings {
   claim if result.hint is some(hint) { is_worth_following(hint, issue, unfixed) }
+  claim if result.hint is some(hint) { is_free_to_move(hint.item, issue) }
 
   var findings = Findings {}, long_searches = 0
   var to_beat: (Int, Int) = (unfixed.size, 0)
   for trial in trials_of(issue, shortest_moves(issue, unfixed)) {
     invariant to_beat <= (unfixed.size, 0)
     invariant if findings.hint is some(hint) { is_worth_following(hint, issue, unfixed) }
+    invariant if findings.hint is some(hint) { is_free_to_move(hint.item, issue) }
 
     if (trial.at_best, trial.rank) >= to_beat or long_searches == max_long_searches { break }
 
@@ -109,6 +119,8 @@ fn may_suggest(item: Item) -> Bool {
 }
 
 fn shortest_moves(issue: Issue, unfixed: [Problem]) -> List<Candidate> {
+  claim every candidate in result { is_free_to_move(candidate.item, issue) }
+
   var candidates = List<Candidate>()
   for placed in lineup_of(issue) {
     if is_stranded(placed.item, unfixed) and may_suggest(placed.item) {
@@ -123,6 +135,8 @@ fn shortest_moves(issue: Issue, unfixed: [Problem]) -> List<Candidate> {
 
 // For each color bundle, the position where the item would start closest to it.
 fn places_near_color(issue: Issue, placed: Placed) -> List<Candidate> {
+  claim every candidate in result { candidate.item == placed.item }
+
   others = issue.items.filter(item => item.id != placed.item.id)
   positions = List.filled_by(others.size + 1, at => at)
   var candidates = List<Candidate>()
@@ -143,6 +157,7 @@ fn places_near_color(issue: Issue, placed: Placed) -> List<Candidate> {
 }
 
 fn trials_of(issue: Issue, candidates: [Candidate]) -> List<Trial> {
+  claim every trial in result { candidates.has(trial.candidate) }
   claim every trial in result {
     identical(trial.issue, with_move(issue, trial.candidate.item.id, trial.candidate.to))
   }
@@ -158,6 +173,8 @@ fn trials_of(issue: Issue, candidates: [Candidate]) -> List<Trial> {
 }
 
 fn Trial.hint(self, present: Issue, finished: Issue) -> Hint {
+  claim gives_fair_warning(result, present, finished)
+
   (had, left) = (problems_in(present), problems_in(finished))
   spoils = present.items.filter(
     item => left.any(problem => problem.item_id == item.id and not had.has(problem))

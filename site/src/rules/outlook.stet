@@ -45,10 +45,12 @@ pub fn Outlook.new(survey: Survey, focus: Focus = :rough, below: Cost? = none) -
     columns: List.filled(survey.lineup.size + 1, none),
     total: total_of(survey.shapes, counts_color),
     sizes: survey.shapes.map(shape => tally_of(shape, counts_color)),
-    may_land: survey.shapes.map(shape => List.filled_by(
-      pages,
-      before => focus == :rough or faults_at(shape.example, before + 1, survey.papers).is_empty(),
-    )),
+    may_land: survey.shapes.map(
+      shape => List.filled_by(
+        pages,
+        before => focus == :rough or faults_at(shape.example, before + 1, survey.papers).is_empty(),
+      )
+    ),
     ceiling: packed(below),
   }
 
@@ -84,7 +86,13 @@ pub fn Outlook.least_cost(self, at: Size, behind: Tally = Tally {}) -> Cost? {
 fn Outlook.cell(self, tally: Tally) -> Int { tally.color * (@total.plain + 1) + tally.plain }
 
 // The costs from an item on, if it's kept or lifted straight away.
-fn Outlook.passing(self, survey: Survey, at: Size, fixed_pages: Pages, after: [Packed]) -> List<Packed> {
+fn Outlook.passing(
+  self,
+  survey: Survey,
+  at: Size,
+  fixed_pages: Pages,
+  after: [Packed],
+) -> List<Packed> {
   kept = List.filled_by(
     @total.pages() + 1,
     ad_pages => packed(survey.cost_to_keep(at, fixed_pages + ad_pages + 1)),
@@ -125,7 +133,8 @@ fn Outlook.allow_drops(self, fixed_pages: Pages, edit costs: [Packed]) -> Int {
       for shape, size in @sizes {
         if color < size.color or plain < size.plain { continue }
         from = cell - @cell(size)
-        if drop + onward < costs[from] and @may_land[shape][fixed_pages + color + plain - size.pages()] {
+        if drop + onward < costs[from]
+            and @may_land[shape][fixed_pages + color + plain - size.pages()] {
           costs[from] = drop + onward
         }
       }
@@ -153,7 +162,11 @@ pub fn Tally.plus(self, shape: Shape) -> Tally {
 
 fn tally_of(shape: Shape, counts_color: Bool) -> Tally {
   ad = shape.example
-  if counts_color and ad.color_pages > 0 { Tally { color: ad.pages } } else { Tally { plain: ad.pages } }
+  if counts_color and ad.color_pages > 0 {
+    Tally { color: ad.pages }
+  } else {
+    Tally { plain: ad.pages }
+  }
 }
 
 fn total_of(shapes: [Shape], counts_color: Bool) -> Tally {

@@ -62,6 +62,12 @@ pub fn advise(issue: Issue) -> Advice {
 // The advertisements move from their places in `start`, which is the present issue after any swaps.
 pub fn checked_proposal(arrangement: Arrangement, start: Issue, present: Issue) -> Proposal {
   claim is_reordering(result.issue, start) and result.keeps_the_rules(start, present)
+  claim every id in result.moved { result.moved.count(other => other == id) == 1 }
+  claim every id in result.moved {
+    any item in start.items { item.id == id and item.kind == :ad and not item.is_pinned }
+  }
+
+  claim every problem in problems_in(result.issue) { not result.moved.has(problem.item_id) }
 
   var proposed = start
   proposed.reorder(arrangement.order)

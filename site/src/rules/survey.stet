@@ -51,10 +51,13 @@ pub fn Survey.new(issue: Issue) -> Survey {
   Survey { lineup: lineup_of(issue), papers: papers_of(issue.bundles), shapes, shape_of }
 }
 
-// Each item keeps the first page and the faults that it has now, which are what it's judged against.
+// Each item keeps the first page and the faults that it has now, which are what it's judged
+// against.
 pub fn Survey.with_swaps(self, swaps: [Swap]) -> Survey {
   var swapped = self
-  for swap in swaps { swapped.lineup.swap(@position_of(swap.first), @position_of(swap.second)) }
+  for swap in swaps {
+    swapped.lineup.swap(@position_of(swap.first), @position_of(swap.second))
+  }
 
   swapped
 }

@@ -9,6 +9,12 @@ pub fn chapters_of(items: [Item]) -> List<Item> { items.filter(item => item.kind
 
 // The item that takes this one's place, which is itself unless it's swapped.
 pub fn partner_of(item: Item, swaps: [Swap]) -> Item {
+  spec its = swaps.first_where(swap => swap.first.id == item.id or swap.second.id == item.id)
+  claim match its {
+    some(swap) => result == if swap.first.id == item.id { swap.second } else { swap.first }
+    none => result == item
+  }
+
   for swap in swaps {
     if swap.first.id == item.id { return swap.second }
     if swap.second.id == item.id { return swap.first }

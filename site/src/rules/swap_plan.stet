@@ -34,7 +34,9 @@ pub fn advise_swaps(issue: Issue) -> SwapAdvice {
   claim if result.plan is some(plan) {
     1 <= plan.swaps.size <= 2
       and (every swap in plan.swaps { is_allowed(swap, issue) })
-      and if plan.swaps is [one, other] { not one.overlaps(other) }
+      and if plan.swaps is [one, other] {
+        every id in [one.first.id, one.second.id] { id != other.first.id and id != other.second.id }
+      }
   }
 
   // Apart from the moved advertisements, the lineup is the present one with those swaps made. Each

@@ -78,8 +78,11 @@ view PlanPage(tile: Tile) {
     on.click={workspace.read_from(tile.number)}
   >
     <Sketch tile={tile}/>
-    if tile.page == 1 and advisor.marked.find_where(move => move.item.id == tile.item_id) is some(at) {
-      <span class="move-number" class.of-swaps={advisor.previewed == advisor.Offer.swaps}>"{at + 1}"</span>
+    if tile.page == 1
+        and advisor.marked.find_where(move => move.item.id == tile.item_id) is some(at) {
+      <span class="move-number" class.of-swaps={advisor.previewed == advisor.Offer.swaps}>
+        "{at + 1}"
+      </span>
     }
     <span class="folio">"{tile.number}"</span>
   </button>
