@@ -2,6 +2,7 @@ import json
 import test_tabs { BrowserTab, css, open_tab, wait }
 import ./rules/helpers {
   ad, chapter, color_paper, exchanged_sample, issue_of, newsprint, one_swap_issue,
+  reshuffled_weekly,
 }
 import ./steps {
   choose_file, lineup, on_page, open_issue, pinned_titles, rename, toggle_pin, verdict,
@@ -81,6 +82,13 @@ test "a plan that fixes only some problems names what's left" {
   tab = open_issue(issue_of(items, [newsprint(8), color_paper(4), newsprint(4)]))
   expect search(tab) == "Swap 1 pair to fix 1 of 3"
   expect tab.texts(css("#swaps-unfixed")) == ["Still wrong afterward: D, E."]
+}
+
+test "a search that's cut short says that a better plan may exist" {
+  set_time_limit(120s)
+  tab = open_issue(reshuffled_weekly(2, more_ads: 12, reach: 5))
+  expect search(tab).starts_with("Swap 1 pair")
+  expect tab.has_text(css(".swaps"), "a better plan may exist")
 }
 
 test "the sample isn't offered swaps until two chapters have been exchanged" {
