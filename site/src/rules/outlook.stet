@@ -17,7 +17,7 @@ const per_detour = 1 << 8
 const per_problem = 1 << 23
 const impossible = 1 << 40
 
-// These ranges let the browser use plain arithmetic, which is several times as fast.
+// These ranges let the browser use plain arithmetic, where an Int needs a test for a large value.
 type Packed = Int where 0 <= it <= impossible
 type Pages = Int where 0 <= it <= max_items * max_pages
 
