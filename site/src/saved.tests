@@ -133,7 +133,8 @@ test "an earlier version's issue opens unchanged, and doesn't come back over lat
   expect lineup(tab) == ["A 1–7", "X 8"] and totals(tab) == "8 pages printed: 8 filled, 0 empty"
   tab.click("Issue menu")
   tab.click("Download as a file")
-  expect last_download(tab) == older.replace("}]}", `}],"reach":3}`) and from_menu(tab) is none
+  expect last_download(tab) == older.replace("}]}", `}],"reach":3,"first_page_number":1}`)
+    and from_menu(tab) is none
 
   rename(tab, "No. 13")
   tab.reload()

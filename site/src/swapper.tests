@@ -225,7 +225,7 @@ test "an issue from before swaps opens with a reach of 3, and keeps a new reach 
     choose_file(tab, older)
   }
 
-  expect download(tab).utf8() == older.replace("}]}", `}],"reach":3}`)
+  expect download(tab).utf8() == older.replace("}]}", `}],"reach":3,"first_page_number":1}`)
   expect tab.value("Reach") == "3" and pinned_titles(tab).is_empty()
   tab.type("Reach", "5")
   toggle_pin(tab, "A")

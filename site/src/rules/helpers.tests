@@ -1,7 +1,7 @@
 // Short ways to write the issues that tests use.
 import random
 import ./bundle { Bundle, BundleSize }
-import ./issue { Issue, Reach }
+import ./issue { FirstPageNumber, Issue, Reach }
 import ./item { Item, PageCount }
 import ./proposal { advise }
 import ./sample { sample_issue }
@@ -32,6 +32,11 @@ pub fn issue_of(items: [Item], bundles: [Bundle]) -> Issue {
   for at, item in items { issue.add_item(item, at) }
   for bundle in bundles { issue.add_bundle(bundle) }
 
+  issue
+}
+
+pub fn numbered_from(first: FirstPageNumber, take issue: Issue) -> Issue {
+  issue.first_page_number = first
   issue
 }
 

@@ -11,6 +11,9 @@ pub const max_bundles = 40
 pub const max_reach = 5
 pub type Reach = Int where 1 <= it <= max_reach
 
+pub const max_first_page_number = 999
+pub type FirstPageNumber = Int where 1 <= it <= max_first_page_number
+
 pub type Full = of_items | of_bundles
 
 pub type Issue {
@@ -18,6 +21,7 @@ pub type Issue {
   pub readonly items: List<Item>,
   pub readonly bundles: List<Bundle>,
   pub reach: Reach = 3,
+  pub first_page_number: FirstPageNumber = 1,
 }
   claim @items.size <= max_items and @bundles.size <= max_bundles
   // allow(slow-guard): The claim above keeps the list short.
@@ -33,12 +37,19 @@ pub Issue is Json { is_saved = true }
 
 pub fn Issue.new(name: Str) -> Issue { Issue { name, items: [], bundles: [] } }
 
-// Another week's issue, which has the same reach and bundles, and nothing in them.
+// Another week's issue, which has the same reach, numbering and bundles, and nothing in them.
 pub fn Issue.emptied(self, name: Str) -> Issue {
   claim result.items.is_empty() and result.bundles == @bundles and result.name == name
-  claim result.reach == @reach
+  claim result.reach == @reach and result.first_page_number == @first_page_number
 
   Issue { ..self, name, items: [] }
+}
+
+// Whether two issues differ in nothing but their items and bundles.
+pub spec fn has_same_settings(one: Issue, other: Issue) -> Bool {
+  one.name == other.name
+    and one.reach == other.reach
+    and one.first_page_number == other.first_page_number
 }
 
 pub fn Issue.printed_pages(self) -> Size { @bundles.sum(bundle => bundle.pages) }
@@ -53,7 +64,7 @@ pub fn Issue.position_of(self, id: Int) -> Size? { @items.find_where(item => ite
 // Puts a new item at this position, or last if there's no such place, and gives it an id.
 pub fn Issue.add_item(edit self, item: Item, at: Size) -> ignorable Int {
   claim fails == (old @items.size == 150)
-  claim @bundles == old @bundles and @name == old @name and @reach == old @reach
+  claim @bundles == old @bundles and has_same_settings(self, old self)
   claim if fails { @items == old @items }
   claim if succeeds {
     now = min(at, old @items.size)
@@ -71,7 +82,7 @@ pub fn Issue.add_item(edit self, item: Item, at: Size) -> ignorable Int {
 // Replaces the item that has the same id.
 pub fn Issue.update_item(edit self, item: Item) {
   claim @items == (old @items).map(other => if other.id == item.id { item } else { other })
-  claim @bundles == old @bundles and @name == old @name and @reach == old @reach
+  claim @bundles == old @bundles and has_same_settings(self, old self)
 
   at = @position_of(item.id) else return
   @items[at] = item
@@ -79,7 +90,7 @@ pub fn Issue.update_item(edit self, item: Item) {
 
 pub fn Issue.remove_item(edit self, id: Int) {
   claim @items == (old @items).filter(item => item.id != id)
-  claim @bundles == old @bundles and @name == old @name and @reach == old @reach
+  claim @bundles == old @bundles and has_same_settings(self, old self)
 
   at = @position_of(id) else return
   _ = @items.remove(at)
@@ -88,7 +99,7 @@ pub fn Issue.remove_item(edit self, id: Int) {
 // Moves an item so that `to` others come before it.
 pub fn Issue.move_item(edit self, id: Int, to: Size) {
   claim is_permutation(@items, old @items)
-  claim @bundles == old @bundles and @name == old @name and @reach == old @reach
+  claim @bundles == old @bundles and has_same_settings(self, old self)
   claim if (old @items).all(item => item.id != id) { @items == old @items }
   claim every was, item in old @items {
     if item.id == id { is_move(old @items, was, @items, to) }
@@ -112,7 +123,7 @@ spec fn without<T: Copy>(list: [T], at: Int) -> [T] { list[..at] + list[at + 1..
 // Puts the items in the order of these ids. Any that aren't named go last.
 pub fn Issue.reorder(edit self, ids: [Int]) {
   claim is_permutation(@items, old @items)
-  claim @bundles == old @bundles and @name == old @name and @reach == old @reach
+  claim @bundles == old @bundles and has_same_settings(self, old self)
 
   @items.sort_by(item => ids.find(item.id) else ids.size)
 }
@@ -120,7 +131,7 @@ pub fn Issue.reorder(edit self, ids: [Int]) {
 // Adds a bundle at the back of the magazine, and gives it an id.
 pub fn Issue.add_bundle(edit self, bundle: Bundle) {
   claim fails == (old @bundles.size == 40)
-  claim @items == old @items and @name == old @name and @reach == old @reach
+  claim @items == old @items and has_same_settings(self, old self)
   claim if fails { @bundles == old @bundles }
   claim if succeeds {
     @bundles.last() is some(added)
@@ -137,7 +148,7 @@ pub fn Issue.add_bundle(edit self, bundle: Bundle) {
 // Replaces the bundle that has the same id.
 pub fn Issue.update_bundle(edit self, bundle: Bundle) {
   claim @bundles == (old @bundles).map(other => if other.id == bundle.id { bundle } else { other })
-  claim @items == old @items and @name == old @name and @reach == old @reach
+  claim @items == old @items and has_same_settings(self, old self)
 
   at = @bundles.find_where(other => other.id == bundle.id) else return
   @bundles[at] = bundle
@@ -145,7 +156,7 @@ pub fn Issue.update_bundle(edit self, bundle: Bundle) {
 
 pub fn Issue.remove_bundle(edit self, id: Int) {
   claim @bundles == (old @bundles).filter(bundle => bundle.id != id)
-  claim @items == old @items and @name == old @name and @reach == old @reach
+  claim @items == old @items and has_same_settings(self, old self)
 
   at = @bundles.find_where(bundle => bundle.id == id) else return
   _ = @bundles.remove(at)
@@ -154,7 +165,7 @@ pub fn Issue.remove_bundle(edit self, id: Int) {
 // Moves a bundle so that `to` others come before it.
 pub fn Issue.move_bundle(edit self, id: Int, to: Size) {
   claim is_permutation(@bundles, old @bundles)
-  claim @items == old @items and @name == old @name and @reach == old @reach
+  claim @items == old @items and has_same_settings(self, old self)
   claim if (old @bundles).all(bundle => bundle.id != id) { @bundles == old @bundles }
   claim every was, bundle in old @bundles {
     if bundle.id == id { is_move(old @bundles, was, @bundles, to) }

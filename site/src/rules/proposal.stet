@@ -1,6 +1,6 @@
 // Proposes advertisement moves, and holds the search's answer to what editors are promised.
 import ./bundle { Paper, papers_of }
-import ./issue { Issue }
+import ./issue { Issue, has_same_settings }
 import ./item { Item }
 import ./layout { pages_before, start_pages }
 import ./problems { count_wrong_paper, problems_in }
@@ -20,8 +20,7 @@ pub fn advise(issue: Issue) -> Advice {
   claim if result.proposal is some(proposal) {
     is_permutation(proposal.issue.items, issue.items)
       and proposal.issue.bundles == issue.bundles
-      and proposal.issue.name == issue.name
-      and proposal.issue.reach == issue.reach
+      and has_same_settings(proposal.issue, issue)
       and immovable(proposal.issue.items) == immovable(issue.items)
   }
 
@@ -82,8 +81,7 @@ pub fn checked_proposal(arrangement: Arrangement, start: Issue, present: Issue) 
 pub spec fn is_reordering(after: Issue, before: Issue) -> Bool {
   is_permutation(after.items, before.items)
     and after.bundles == before.bundles
-    and after.name == before.name
-    and after.reach == before.reach
+    and has_same_settings(after, before)
 }
 
 // A search that's cut short can move more than it needs to.

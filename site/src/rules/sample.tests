@@ -4,6 +4,8 @@ import ./standing { is_passed }
 
 test "the sample's reach is 3" { expect sample_issue().reach == 3 }
 
+test "the sample is numbered from 1" { expect sample_issue().first_page_number == 1 }
+
 test "the sample has four problems, which two moves fix" {
   issue = sample_issue()
   expect issue.items.count(item => item.kind == :chapter) == 20

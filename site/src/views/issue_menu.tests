@@ -1,6 +1,6 @@
 import json
 import test_tabs { BrowserTab, open_tab }
-import ../rules/helpers { ad, chapter, issue_of, newsprint }
+import ../rules/helpers { ad, chapter, issue_of, newsprint, numbered_from }
 import ../steps { choose_file, lineup, open_issue, totals }
 
 with test_tabs
@@ -28,6 +28,9 @@ test "a file that breaks a rule is refused, and changes nothing" {
     (`"color_pages":0`, `"color_pages":9`),
     (`"reach":3`, `"reach":0`),
     (`"reach":3`, `"reach":6`),
+    (`"first_page_number":1`, `"first_page_number":0`),
+    (`"first_page_number":1`, `"first_page_number":1000`),
+    (`"first_page_number":1`, `"first_page_number":2.5`),
     (`"items"`, `"something_else"`),
   )
   tab = open_tab("/")
@@ -49,4 +52,12 @@ test "a new issue asks first, keeps the bundles, and can be undone" {
     and totals(tab) == "12 pages printed: 0 filled, 12 empty"
   tab.click("Undo")
   expect lineup(tab).size == 2
+}
+
+test "the first page number comes from a file, and carries over to a new issue" {
+  tab = open_tab("/")
+  choose_file(tab, json.encode(numbered_from(999, small_issue())))
+  for target in ["Issue menu", "Start a new issue", "Replace"] { tab.click(target) }
+  saved = json.decode<Issue>(tab.stored(:unsent, "issue") else "")
+  expect saved.items.is_empty() and saved.first_page_number == 999
 }
