@@ -62,6 +62,9 @@ pub fn on_page(tab: BrowserTab, number: Int) -> Text? {
   label.strip_prefix("Page {number}: ")
 }
 
+// The numbers of the pages that the reader shows.
+pub fn open_pages(tab: BrowserTab) -> List<Text> { tab.texts(css("figcaption b")) }
+
 pub fn verdict(tab: BrowserTab) -> Text { tab.texts(css("#verdict")).join("") }
 
 pub fn totals(tab: BrowserTab) -> Text { tab.texts(css("#totals")).join("") }

@@ -6,9 +6,9 @@ import ./layout { lay_out, pages_before }
 import ./lineup { Placed, lineup_of }
 import ./standing { draft_line }
 
-// `page` is none for an item that starts past the last printed page. `opens_in_color` is true only
+// `folio` is none for an item that starts past the last printed page. `opens_in_color` is true only
 // if the color will really print.
-pub data Entry { item: Item, page: Size?, opens_in_color: Bool }
+pub data Entry { item: Item, folio: Int?, opens_in_color: Bool }
 
 pub fn contents_of(issue: Issue) -> List<Entry> {
   claim result.map(entry => entry.item)
@@ -18,10 +18,9 @@ pub fn contents_of(issue: Issue) -> List<Entry> {
     any at in 0..issue.items.size { leads_to(entry, issue, at) and tells_color(entry, issue, at) }
   }
 
-  total = issue.printed_pages()
   var entries = List<Entry>()
   for placed in lineup_of(issue) {
-    if placed.item.kind is :chapter | :feature { entries.push(entry_for(placed, total)) }
+    if placed.item.kind is :chapter | :feature { entries.push(entry_for(placed, issue)) }
   }
 
   entries
@@ -31,8 +30,10 @@ pub fn contents_of(issue: Issue) -> List<Entry> {
 // the paper has run out by then.
 spec fn leads_to(entry: Entry, issue: Issue, at: Size) -> Bool {
   pages = lay_out(issue)
-  entry.item == issue.items[at] and match entry.page {
-    some(number) => 1 <= number <= pages.size and pages[number - 1].holds == :part(at, 1)
+  entry.item == issue.items[at] and match entry.folio {
+    some(folio) => pages.get(folio - issue.first_page_number) is some(page)
+      and page.folio == folio
+      and page.holds == :part(at, 1)
     none => pages_before(issue.items, at) >= pages.size
   }
 }
@@ -48,16 +49,17 @@ spec fn tells_color(entry: Entry, issue: Issue, at: Size) -> Bool {
   entry.opens_in_color == (count > 0 and is_printed)
 }
 
-fn entry_for(placed: Placed, total: Size) -> Entry {
+fn entry_for(placed: Placed, issue: Issue) -> Entry {
+  is_printed = placed.first_page <= issue.printed_pages()
   Entry {
     item: placed.item,
-    page: if placed.first_page <= total { placed.first_page } else { none },
+    folio: if is_printed { issue.folio(placed.first_page) } else { none },
     opens_in_color: placed.item.color_pages > 0 and not placed.faults.has(:wrong_paper),
   }
 }
 
 pub fn Entry.page_text(self) -> Text {
-  if @page is some(number) { "{number}" } else { "—" }
+  if @folio is some(folio) { "{folio}" } else { "—" }
 }
 
 // The issue's name, any draft line, and then a line for each entry, with tabs between its columns.

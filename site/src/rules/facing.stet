@@ -1,7 +1,8 @@
 // Which pages face each other in a magazine that's bound on the right.
 //
 // The covers aren't counted. Page 1 is a left-hand page, opposite the inside of the front cover.
-// After it the reader sees 2 on the right with 3 on the left, then 4 with 5, and so on.
+// After it the reader sees 2 on the right with 3 on the left, then 4 with 5, and so on. These
+// numbers count from the front, whatever the folios are.
 
 pub type Side = right | left
 

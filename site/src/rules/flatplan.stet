@@ -12,6 +12,7 @@ pub type Art = empty | title | panels | ad | feature | first_half | second_half
 // One printed page. `page` counts within its item.
 pub data Tile {
   number: Int,
+  folio: Int,
   paper: Paper,
   item_id: Int? = none,
   title: Text = "",
@@ -51,7 +52,9 @@ pub fn tiles_of(issue: Issue) -> List<Tile> {
   // Each printed page has one tile, in order.
   claim result.size == issue.bundles.sum(bundle => bundle.pages)
   claim every index, tile in result {
-    tile.number == index + 1 and tile.paper == lay_out(issue)[index].paper
+    tile.number == index + 1
+      and tile.folio == lay_out(issue)[index].folio
+      and tile.paper == lay_out(issue)[index].paper
   }
 
   claim every index, tile in result { names(tile, lay_out(issue)[index], issue.items) }
@@ -59,7 +62,7 @@ pub fn tiles_of(issue: Issue) -> List<Tile> {
 
   lineup = lineup_of(issue)
   lay_out(issue).map(printed => match printed.holds {
-    :empty => Tile { number: printed.number, paper: printed.paper }
+    :empty => Tile { number: printed.number, folio: printed.folio, paper: printed.paper }
     :part(at, page) => tile_of(printed, lineup[at], page)
   })
 }
@@ -130,6 +133,7 @@ fn tile_of(printed: Page, placed: Placed, page: Int) -> Tile {
   item = placed.item
   Tile {
     number: printed.number,
+    folio: printed.folio,
     paper: printed.paper,
     item_id: item.id,
     title: item.title,
@@ -153,7 +157,7 @@ fn art_of(item: Item, page: Int) -> Art {
 }
 
 pub fn openings_of(issue: Issue) -> List<Opening> {
-  // Every page shows, an even one on the right and the next on its left.
+  // Every page shows, an even one from the front on the right and the next on its left.
   claim every tile in tiles_of(issue) {
     result.get(tile.number / 2) is some(opening)
       and (if tile.number % 2 == 0 { opening.right } else { opening.left }) == tile

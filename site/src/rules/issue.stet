@@ -52,6 +52,10 @@ pub spec fn has_same_settings(one: Issue, other: Issue) -> Bool {
     and one.first_page_number == other.first_page_number
 }
 
+// The rules number the pages from 1 at the front, which settles their paper and their side. A
+// page's folio is what's printed on it, and is all that an editor ever sees.
+pub fn Issue.folio(self, number: Int) -> Int { @first_page_number + number - 1 }
+
 pub fn Issue.printed_pages(self) -> Size { @bundles.sum(bundle => bundle.pages) }
 
 pub fn Issue.ordered_pages(self) -> Size { @items.sum(item => item.pages) }

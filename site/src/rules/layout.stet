@@ -7,7 +7,8 @@ import ./item { Item }
 // from 1 within the item.
 pub type Content = empty | part(item: Size, page: Int)
 
-pub data Page { number: Int, paper: Paper, holds: Content }
+// `number` counts from 1 at the front, and `folio` is what's printed on the page.
+pub data Page { number: Int, folio: Int, paper: Paper, holds: Content }
 
 // How many pages the items before the one at this position have.
 pub fn pages_before(items: [Item], at: Size) -> Int {
@@ -39,6 +40,10 @@ pub fn lay_out(issue: Issue) -> List<Page> {
     page.number == index + 1 and page.paper == papers_of(issue.bundles)[index]
   }
 
+  // The folios count up from the first page number, and no two pages share one.
+  claim every index, page in result { page.folio == issue.first_page_number + index }
+  claim result.all_distinct(page => page.folio)
+
   // An item's pages follow one another in order, as far as there's paper.
   claim every at, item in issue.items {
     every index in pages_before(issue.items, at)..pages_before(issue.items, at) + item.pages {
@@ -54,6 +59,7 @@ pub fn lay_out(issue: Issue) -> List<Page> {
   papers = papers_of(issue.bundles)
   List.filled_by(papers.size, index => Page {
     number: index + 1,
+    folio: issue.folio(index + 1),
     paper: papers[index],
     holds: parts.get(index) else :empty,
   })

@@ -12,8 +12,8 @@ fn describe(issue: Issue) -> Text {
 test "items follow one another across bundles, and the rest is empty" {
   issue = issue_of([chapter("A", 3), chapter("B", 2), ad("x")], [color_paper(4), newsprint(4)])
   expect describe(issue) == "A1 A2 A3 B1 B2 x1 - -"
-  expect lay_out(issue)[3] == Page { number: 4, paper: :color, holds: :part(1, 1) }
-  expect lay_out(issue)[4] == Page { number: 5, paper: :white, holds: :part(1, 2) }
+  expect lay_out(issue)[3] == Page { number: 4, folio: 4, paper: :color, holds: :part(1, 1) }
+  expect lay_out(issue)[4] == Page { number: 5, folio: 5, paper: :white, holds: :part(1, 2) }
 }
 
 test "moving a chapter renumbers the others" {

@@ -12,7 +12,7 @@ pub data Proposal { issue: Issue, moved: List<Int> }
 // `is_exhaustive` is false if the search was cut short, and may have missed something better.
 pub data Advice { proposal: Proposal? = none, is_exhaustive: Bool = true }
 
-// `from` and `to` are page numbers, and `follows` is the title that the item comes after.
+// `from` and `to` are folios, and `follows` is the title that the item comes after.
 pub data Move { item: Item, from: Int, to: Int, follows: Text? }
 
 pub fn advise(issue: Issue) -> Advice {
@@ -214,12 +214,13 @@ pub fn Proposal.moves_from(self, present: Issue) -> List<Move> {
   claim result.map(move => move.item) == @issue.items.filter(item => @moved.has(item.id))
   claim every move in result {
     any at, item in present.items {
-      item.id == move.item.id and move.from == pages_before(present.items, at) + 1
+      item.id == move.item.id
+        and move.from == present.first_page_number + pages_before(present.items, at)
     }
   }
 
   claim every move in result {
-    any at in 0..@issue.items.size { lands_at(move, @issue.items, at) }
+    any at in 0..@issue.items.size { lands_at(move, @issue, at) }
   }
 
   var moves = List<Move>()
@@ -228,8 +229,8 @@ pub fn Proposal.moves_from(self, present: Issue) -> List<Move> {
     was_at = present.position_of(item.id) else panic("a proposal adds no items")
     moves.push(Move {
       item,
-      from: pages_before(present.items, was_at) + 1,
-      to: pages_before(@issue.items, at) + 1,
+      from: present.folio(pages_before(present.items, was_at) + 1),
+      to: @issue.folio(pages_before(@issue.items, at) + 1),
       follows: @issue.items.get(at - 1)?.title,
     })
   }
@@ -237,8 +238,9 @@ pub fn Proposal.moves_from(self, present: Issue) -> List<Move> {
   moves
 }
 
-spec fn lands_at(move: Move, items: [Item], at: Size) -> Bool {
+spec fn lands_at(move: Move, issue: Issue, at: Size) -> Bool {
+  items = issue.items
   items[at] == move.item
-    and move.to == pages_before(items, at) + 1
+    and move.to == issue.first_page_number + pages_before(items, at)
     and if at == 0 { move.follows is none } else { move.follows == items[at - 1].title }
 }

@@ -151,7 +151,7 @@ pub fn SwapPlan.moves_from(self, present: Issue) -> List<Move> {
     @issue.items.filter(item => @listed().has(item.id)),
   )
   claim every move in result {
-    starts_on(move.from, move.item, present.items) and starts_on(move.to, move.item, @issue.items)
+    starts_on(move.from, move.item, present) and starts_on(move.to, move.item, @issue)
   }
 
   swapped = @listed()[..@swaps.size * 2]
@@ -159,6 +159,8 @@ pub fn SwapPlan.moves_from(self, present: Issue) -> List<Move> {
     .sorted_by(move => swapped.find(move.item.id) else swapped.size)
 }
 
-spec fn starts_on(page: Int, item: Item, items: [Item]) -> Bool {
-  any at, other in items { other.id == item.id and page == pages_before(items, at) + 1 }
+spec fn starts_on(folio: Int, item: Item, issue: Issue) -> Bool {
+  any at, other in issue.items {
+    other.id == item.id and folio == issue.first_page_number + pages_before(issue.items, at)
+  }
 }

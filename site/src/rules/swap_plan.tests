@@ -1,7 +1,8 @@
 import ./helpers {
-  Sketch, ad, chapter, color_paper, exchanged_sample, issue_of, newsprint, one_swap_issue, pinned,
-  reshuffled_weekly, titles,
+  Sketch, ad, chapter, color_paper, exchanged_sample, issue_of, newsprint, numbered_from,
+  one_swap_issue, pinned, reshuffled_weekly, titles,
 }
+import ./hint { hint_for }
 import ./issue { Reach }
 import ./standing { is_passed }
 
@@ -100,4 +101,20 @@ test "the check refuses swaps that the rules don't allow" {
   expect may_swap([Swap { first: b, second: d }], issue)
   wrong: List<List<(Item, Item)>> = [[], [(a, a)], [(a, d)], [(b, c)], [(d, x)], [(a, b), (b, d)]]
   expect not may_swap(each(wrong).map(((first, second)) => Swap { first, second }), issue)
+}
+
+test "the first page number changes no problem, proposal, hint or plan" {
+  set_time_limit(120s)
+  issue = exchanged_sample()
+  first = each(2, 999)
+  renumbered = numbered_from(first, issue)
+  proposal = advise(issue).proposal else panic("there's no proposal")
+  plan = advise_swaps(issue).plan else panic("there's no plan")
+  left = problems_in(proposal.issue)
+  expect problems_in(renumbered) == problems_in(issue)
+  expect advise(renumbered).proposal
+    == Proposal { ..proposal, issue: numbered_from(first, proposal.issue) }
+  expect hint_for(issue, left) is some(hint) and hint_for(renumbered, left) == hint
+  expect advise_swaps(renumbered).plan
+    == SwapPlan { ..plan, issue: numbered_from(first, plan.issue) }
 }

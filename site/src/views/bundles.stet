@@ -39,7 +39,7 @@ view BundleRow(shown: Bundle) {
     <i class="sheets" data-paper={shown.paper}></i>
     <div class="about">
       <strong>"Bundle {at + 1}"</strong>
-      <small>{page_range(before + 1, before + shown.pages)}</small>
+      <small>{page_range(desk.issue, before + 1, before + shown.pages)}</small>
     </div>
     <div class="choices">
       <select

@@ -56,7 +56,7 @@ view EmptyPages() {
   <p class="detail" id="empty-pages">
     "Nothing is printed on "
     <button class="link" on.click={workspace.show_page(first, none)}>
-      {name_pages(desk.empty_pages)}
+      {name_pages(desk.draft, desk.empty_pages)}
     </button>
     "."
   </p>
@@ -95,7 +95,7 @@ view ProblemList() {
             </span>
             <strong>{placed.item.title}</strong>
             <span class="detail">
-              <b>"{name_fault(fault)}. "</b>{explain(placed, fault, @papers)}
+              <b>"{name_fault(fault)}. "</b>{explain(desk.draft, placed, fault, @papers)}
             </span>
           </button>
         </li>

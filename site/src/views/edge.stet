@@ -9,8 +9,8 @@ pub view Edge(issue: Issue) {
   <div class="edge">
     for at, bundle in issue.bundles {
       first = printed_before(issue.bundles, at) + 1
-      label =
-        "Bundle {at + 1}: {bundle.paper.label}, pages {page_range(first, first + bundle.pages - 1)}"
+      pages = page_range(issue, first, first + bundle.pages - 1)
+      label = "Bundle {at + 1}: {bundle.paper.label}, pages {pages}"
       <button
         class="plain"
         data-paper={bundle.paper}

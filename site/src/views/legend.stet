@@ -2,7 +2,7 @@
 import ../rules/flatplan { Tile }
 import ./sketch { Sketch }
 
-const plain = Tile { number: 1, paper: :white }
+const plain = Tile { number: 1, folio: 1, paper: :white }
 
 pub view Legend() {
   <ul aria-label="Key to the plan">

@@ -54,7 +54,7 @@ view OrderRow(placed: Placed) {
       disabled={placed.first_page > desk.issue.printed_pages()}
       on.click={workspace.show_page(placed.first_page, item.id)}
     >
-      {page_range(placed.first_page, placed.last_page())}
+      {page_range(desk.draft, placed.first_page, placed.last_page())}
     </button>
     <button
       class="ghost icon small"

@@ -73,7 +73,7 @@ view PlanPage(tile: Tile) {
     class="plain page"
     class.lit={tile.item_id is some(id) and workspace.spotlight == id}
     tabindex="-1"
-    aria-label="Page {tile.number}: {tile.caption()}"
+    aria-label="Page {tile.folio}: {tile.caption()}"
     data-tip={tile.caption()}
     on.click={workspace.read_from(tile.number)}
   >
@@ -84,6 +84,6 @@ view PlanPage(tile: Tile) {
         "{at + 1}"
       </span>
     }
-    <span class="folio">"{tile.number}"</span>
+    <span class="folio">"{tile.folio}"</span>
   </button>
 }

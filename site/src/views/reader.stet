@@ -67,7 +67,7 @@ view Leaf(tile: Tile?) {
     if tile is some(shown) {
       <div class="leaf"><Sketch tile={shown}/></div>
       <figcaption class.faulty={shown.is_faulty()}>
-        <b>"{shown.number}"</b>
+        <b>"{shown.folio}"</b>
         <span>{shown.caption()}</span>
         <small>{shown.paper.label}</small>
       </figcaption>

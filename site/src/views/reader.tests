@@ -2,11 +2,9 @@ import json
 import test_tabs { BrowserTab, css, open_tab, wait }
 import ../rules/bundle { BundleSize }
 import ../rules/helpers { chapter, issue_of, newsprint }
-import ../steps { open_issue }
+import ../steps { open_issue, open_pages }
 
 with test_tabs
-
-fn open_pages(tab: BrowserTab) -> List<Text> { tab.texts(css("figcaption b")) }
 
 test "the left arrow goes forward, and neither arrow goes past a cover" {
   tab = open_issue(issue_of([chapter("A", 3)], [newsprint(4)]))
