@@ -73,7 +73,7 @@ test "the browser asks before a reload loses changes that couldn't be saved" {
   expect tab.browser_messages() == ["Leave site?"]
 }
 
-type Work = name | new_item | title | picture
+type Work = name | first_page | new_item | title | picture
 type Ending = unfinished | saved | storage_full
 
 test "whatever the work, the browser asks before a reload just when it would be lost" {
@@ -83,6 +83,10 @@ test "whatever the work, the browser asks before a reload just when it would be 
   before = tab.stored(:unsent, "issue")
   match work {
     :name => tab.type("Issue name", "No. 8")
+    :first_page => {
+      tab.click(role(:tab, "Bundles"))
+      tab.type("First page number", "3")
+    }
     :new_item => {
       tab.click("Add")
       tab.click("Advertisement")
@@ -99,9 +103,13 @@ test "whatever the work, the browser asks before a reload just when it would be 
   }
 
   tab.set_storage_full(ending == :storage_full)
-  if ending != :unfinished {
-    tab.press_in(if work == :name { "Issue name" } else { "Title" }, "enter")
+  field = match work {
+    :name => "Issue name"
+    :first_page => "First page number"
+    else => "Title"
   }
+
+  if ending != :unfinished { tab.press_in(field, "enter") }
 
   tab.reload()
   is_lost = tab.stored(:unsent, "issue") == before

@@ -1,7 +1,7 @@
 import json
 import test_tabs { BrowserTab, css, open_tab, role, wait }
 import ./rules/helpers { ad, chapter, issue_of, newsprint }
-import ./steps { move, on_page, open_issue, rename, verdict }
+import ./steps { enter_first_page, move, on_page, open_issue, rename, verdict }
 
 with test_tabs
 
@@ -148,7 +148,7 @@ test "a tab that couldn't save doesn't erase what another has saved since" {
   expect says_unsaved(tab) and tab.value("Issue name") == "Mine again"
 }
 
-type Edit = rename | add | update | remove | propose | pin | bundle | new_issue | undo | redo
+type Edit = rename | add | update | remove | propose | pin | bundle | number | new_issue | undo | redo
 
 fn make(tab: BrowserTab, one: Edit) {
   clicks: List<Text> = match one {
@@ -159,6 +159,7 @@ fn make(tab: BrowserTab, one: Edit) {
     :propose => ["Move the ads"]
     :pin => ["Pin Soda"]
     :bundle => [role(:tab, "Bundles"), "Remove bundle 1"]
+    :number => return enter_first_page(tab, "3")
     :new_issue => ["Issue menu", "Start a new issue", "Replace"]
     :undo => ["Undo"]
     :redo => ["Redo"]

@@ -1,9 +1,9 @@
 // A page has the same number wherever it's named.
 import json
-import test_tabs { BrowserTab, css, role, wait }
+import test_tabs { BrowserTab, css, open_tab, role, wait }
 import ./rules/helpers { ad, chapter, issue_of, newsprint, numbered_from, one_swap_issue }
 import ./rules/issue { Issue }
-import ./steps { carry, lineup, on_page, open_issue, open_pages, totals, verdict }
+import ./steps { carry, enter_first_page, lineup, on_page, open_issue, open_pages, totals, verdict }
 
 with test_tabs
 
@@ -17,6 +17,35 @@ fn explanations(tab: BrowserTab) -> List<Text> { tab.texts(css(".problem .detail
 fn contents(tab: BrowserTab) -> List<Text> {
   tab.click(role(:tab, "Contents"))
   tab.texts(css(".contents-tab li :is(.page-number, .title)"))
+}
+
+test "the sample is renumbered everywhere, in one step of undo" {
+  set_time_limit(120s)
+  tab = open_tab("/")
+  enter_first_page(tab, "3")
+  bundles = tab.texts(css(".bundle small"))
+  expect bundles.first() == "3–10" and bundles.last() == "371–410"
+  expect lineup(tab).has("Thunder Ronin 7–31")
+    and totals(tab) == "408 pages printed: 408 filled, 0 empty"
+  tab.click("Edit Thunder Ronin")
+  expect tab.texts(css(".pairs [aria-pressed=true]")) == ["2–3", "20–21"]
+  tab.click("Cancel")
+  tab.click(role(:tab, "Pages"))
+  expect tab.texts(css(".folio")) == List.filled_by(408, index => "{index + 3}")
+
+  shown = contents(tab)
+  expect shown[2..4] == ["7", "Thunder Ronin"]
+    and shown[shown.size - 2..] == ["407", "Contents & Next Week"]
+  tab.click("Copy as text")
+  copied = tab.copied() else panic("nothing was copied")
+  expect copied.contains("\n7\tThunder Ronin\t")
+    and copied.contains("\n407\tContents & Next Week\t")
+  tab.set_printing(true)
+  expect tab.texts(css(".printout li :is(.page-number, .title)")) == shown
+  tab.set_printing(false)
+
+  tab.click("Undo")
+  expect lineup(tab).has("Thunder Ronin 5–29") and tab.is_disabled("Undo")
 }
 
 test "a problem, its proposal and the reader use the printer's numbers" {
@@ -42,6 +71,9 @@ test "a swap plan and its preview use them" {
     == ["B", "From page 7 to 11, swapped with C", "C", "From page 11 to 7, swapped with B"]
   tab.click("Preview the swaps")
   expect on_page(tab, 11) == "B, page 1" and on_page(tab, 7) == "C, page 1"
+  enter_first_page(tab, "5")
+  tab.click(role(:tab, "Pages"))
+  expect tab.count(css(".swaps .move")) == 0 and on_page(tab, 9) == "B, page 1, wrong paper"
 }
 
 test "numbers past 999 have no commas, and counts of pages don't change" {

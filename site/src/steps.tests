@@ -1,6 +1,6 @@
 // Steps and questions that the page tests share.
 import json
-import test_tabs { BrowserTab, css, open_blank_tab }
+import test_tabs { BrowserTab, css, open_blank_tab, role }
 import ./rules/issue { Issue }
 
 // Opens the page with this issue saved in place of the sample. A test can only write to `:unsent`
@@ -23,6 +23,18 @@ pub fn rename(tab: BrowserTab, name: Str) {
 pub fn choose_file(tab: BrowserTab, bytes: [u8]) {
   tab.add_file("issue.json", "application/json", bytes)
   tab.type("Open a file", "issue.json")
+}
+
+pub fn download(tab: BrowserTab) -> List<u8> {
+  tab.click("Issue menu")
+  tab.click("Download as a file")
+  (tab.downloads().last() else panic("nothing was downloaded")).body
+}
+
+pub fn enter_first_page(tab: BrowserTab, typed: Str) {
+  tab.click(role(:tab, "Bundles"))
+  tab.type("First page number", typed)
+  tab.press("enter")
 }
 
 // Pins or unpins a chapter in its form.

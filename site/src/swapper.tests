@@ -5,7 +5,7 @@ import ./rules/helpers {
   reshuffled_weekly,
 }
 import ./steps {
-  choose_file, lineup, on_page, open_issue, pinned_titles, rename, toggle_pin, verdict,
+  choose_file, download, enter_first_page, lineup, on_page, open_issue, pinned_titles, rename, toggle_pin, verdict,
 }
 
 with test_tabs
@@ -151,7 +151,7 @@ test "pinning a chapter or an advertisement from the list can bring another plan
   expect lineup(tab) == ["C 1–3", "B 4–5", "X 6", "A 7–8"]
 }
 
-type Change = title | name | reach | pin | other_tab
+type Change = title | name | reach | first_page | pin | other_tab
 
 test "any change ends a search and removes its plan, and undoing it brings neither back" {
   set_time_limit(120s)
@@ -167,6 +167,7 @@ test "any change ends a search and removes its plan, and undoing it brings neith
     }
     :name => rename(tab, "No. 8")
     :reach => tab.type("Reach", "5")
+    :first_page => enter_first_page(tab, "5")
     :pin => toggle_pin(tab, "A")
     :other_tab => tab.store(:unsent, "issue", json.encode(mixed_issue()))
   }
@@ -239,10 +240,4 @@ test "an issue from before swaps opens with a reach of 3, and keeps a new reach 
   tab.type("Page count", "5")
   tab.click("Save")
   expect not tab.is_visible(ask)
-}
-
-fn download(tab: BrowserTab) -> List<u8> {
-  tab.click("Issue menu")
-  tab.click("Download as a file")
-  (tab.downloads().last() else panic("nothing was downloaded")).body
 }

@@ -1,6 +1,7 @@
 // What has been typed about an item, and whether that makes one.
 import unicode
 import ./item { Item, Kind, PageCount, max_pages, pictures_fit }
+import ./typed { read_number }
 
 pub data ItemForm {
   kind: Kind,
@@ -82,14 +83,4 @@ pub fn ItemForm.warning(self) -> Text? {
 
 fn color_mistake(pages: Int) -> Mistake {
   Mistake { message: "Color pages has to be a whole number from 0 to {pages}." }
-}
-
-// A Japanese keyboard often types full-width digits.
-fn read_number(typed: Str) -> Int? {
-  var plain: Text = unicode.trim(typed)
-  for digit, wide in ["０", "１", "２", "３", "４", "５", "６", "７", "８", "９"] {
-    plain = plain.replace(wide, "{digit}")
-  }
-
-  plain.to_int()
 }

@@ -6,12 +6,14 @@ import ../desk
 import ../rules/bundle { Bundle, BundleSize, Paper, printed_before, sizes }
 import ../rules/issue { max_bundles }
 import ../rules/wording { page_range }
+import ./first_page { FirstPageField }
 
 pub view Bundles() {
   <div class="bundles">
     <p class="muted">
       "The printer binds these together, from the front of the magazine to the back. Only color paper takes color. Drag a bundle to bind it somewhere else."
     </p>
+    <FirstPageField/>
     <Sortable
       items={desk.issue.bundles}
       id={one => one.id}

@@ -8,6 +8,7 @@ import ./bundles { Bundles }
 import ./checks { Checks }
 import ./contents_page { ContentsTab }
 import ./edge { Edge }
+import ./first_page { RefusalBar }
 import ./order { RunningOrder }
 import ./plan { PagePlan }
 
@@ -33,6 +34,7 @@ pub view Stage(width: Int) {
         :bundles => <div class="scrolls"><Bundles/></div>
         :contents => <div class="scrolls"><ContentsTab/></div>
       }
+      if first_page.is_refused and workspace.tab != :bundles { <RefusalBar/> }
     </tabs.Panel>
   </div>
 }
