@@ -148,7 +148,18 @@ test "a tab that couldn't save doesn't erase what another has saved since" {
   expect says_unsaved(tab) and tab.value("Issue name") == "Mine again"
 }
 
-type Edit = rename | add | update | remove | propose | pin | bundle | number | new_issue | undo | redo
+type Edit =
+  | rename
+  | add
+  | update
+  | remove
+  | propose
+  | pin
+  | bundle
+  | number
+  | new_issue
+  | undo
+  | redo
 
 fn make(tab: BrowserTab, one: Edit) {
   clicks: List<Text> = match one {

@@ -5,7 +5,8 @@ import ./rules/helpers {
   reshuffled_weekly,
 }
 import ./steps {
-  choose_file, download, enter_first_page, lineup, on_page, open_issue, pinned_titles, rename, toggle_pin, verdict,
+  choose_file, download, enter_first_page, lineup, on_page, open_issue, pinned_titles, rename,
+  toggle_pin, verdict,
 }
 
 with test_tabs
@@ -119,6 +120,23 @@ test "a preview shows one offer at a time, and Keep it applies that one" {
   tab.click("Preview the swaps")
   tab.click("Keep it")
   expect lineup(tab) == ["A 1–2", "C 3–5", "B 6–7", "X 8"] and not tab.is_visible("Keep it")
+}
+
+test "a swapped chapter's badge is clear of its title and its page number" {
+  tab = open_issue(one_swap_issue())
+  _ = search(tab)
+  tab.click("Preview the swaps")
+  tab.resize(each(390, 1300), 800)
+  for (title, number) in [("C", 5), ("B", 9)] {
+    label = tab.bounding_box(css(".item-run bdi", text: title))
+    badge = tab.bounding_box(css("#page-{number} .move-number"))
+    folio = tab.bounding_box(css("#page-{number} .folio"))
+
+    // The badge has an outline of two pixels. On a phone, B's title is in the next row.
+    for words in [label, folio] {
+      expect words.y + words.height <= badge.y - 2.0 or badge.y + badge.height + 2.0 <= words.y
+    }
+  }
 }
 
 test "a preview of swaps ends with its plan" {

@@ -57,6 +57,9 @@
   outline: 2px solid var(--desk);
 }
 
+/* A swapped chapter has its title above its first page, so the swaps' badges sit on the page. */
+.page .move-number.of-swaps { top: 6px }
+
 .folio {
   display: block;
   color: var(--muted-foreground);
