@@ -55,7 +55,7 @@ li {
 
 .page-number {
   flex: none;
-  width: 42px;
+  min-width: 42px;
   border: 1px solid var(--ink);
   font-variant-numeric: tabular-nums;
   font-weight: 800;
