@@ -94,6 +94,12 @@ pub fn problems_in(issue: Issue) -> List<Problem> {
   problems
 }
 
+// Numbering the pages another way can't hide a problem, or make one.
+pub proof fn numbering_changes_no_problem(issue: Issue, renumbered: Issue) {
+  require renumbered.items == issue.items and renumbered.bundles == issue.bundles
+  claim problems_in(renumbered) == problems_in(issue)
+}
+
 // Whether a reader would find nothing wrong with any item. There may still be empty pages.
 pub fn is_problem_free(issue: Issue) -> Bool {
   claim result == every at in 0..issue.items.size { reads_well(lay_out(issue), issue.items, at) }
