@@ -1,6 +1,7 @@
 // Short ways to write the issues that tests use.
 import random
 import ./bundle { Bundle, BundleSize }
+import ./flatplan { tiles_of }
 import ./issue { FirstPageNumber, Issue, Reach }
 import ./item { Item, PageCount }
 import ./proposal { advise }
@@ -41,6 +42,30 @@ pub fn numbered_from(first: FirstPageNumber, take issue: Issue) -> Issue {
 }
 
 pub fn titles(issue: Issue) -> Text { issue.items.map(item => item.title).join(" ") }
+
+// Adds a pinned page at the front, at the back or at both, and paper for them.
+pub fn with_pinned_ends(take issue: Issue, seed: Int) -> Issue {
+  if seed % 3 != 0 { issue.add_item(pinned(ad("first")), 0) }
+  if seed % 3 != 1 { issue.add_item(pinned(ad("last")), issue.items.size) }
+  issue.add_bundle(color_paper(4))
+  issue
+}
+
+// Whether the plan shows the pinned advertisements that opened and closed the magazine on the pages
+// that they had.
+pub fn has_the_same_ends(before: Issue, after: Issue) -> Bool {
+  var ids = List<Int>()
+  for items in [before.items, before.items.reversed()] {
+    for item in items {
+      if item.kind != :ad or not item.is_pinned { break }
+      ids.push(item.id)
+    }
+  }
+
+  ids.all(id => pages_of(after, id) == pages_of(before, id))
+}
+
+fn pages_of(issue: Issue, id: Int) -> List<Bool> { tiles_of(issue).map(tile => tile.item_id == id) }
 
 // A small issue for Stet to generate. Every value makes a valid one.
 pub data Sketch { items: List<ItemSketch>, is_color: List<Bool> }

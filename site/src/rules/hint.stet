@@ -6,6 +6,7 @@ import ./item { Item }
 import ./layout { pages_before }
 import ./lineup { Placed, lineup_of }
 import ./outlook { Outlook }
+import ./pins { keeps_the_ends }
 import ./problems { Problem, problems_in }
 import ./proposal { advise, loses_color, with_worse_paper }
 import ./survey { Survey }
@@ -41,6 +42,9 @@ data Findings { hint: Hint? = none, searches: Int = 0 }
 pub fn hint_for(issue: Issue, unfixed: [Problem]) -> Hint? {
   claim if result is some(hint) { is_worth_following(hint, issue, unfixed) }
   claim if result is some(hint) { is_free_to_move(hint.item, issue) }
+  claim if result is some(hint) {
+    keeps_the_ends(issue, with_move(issue, hint.item.id, hint.to))
+  }
 
   look_for_hint(issue, unfixed).hint
 }

@@ -1,5 +1,8 @@
 import random
-import ./helpers { ad, chapter, color_paper, issue_of, largest_issue, newsprint, pinned }
+import ./helpers {
+  ad, chapter, color_paper, has_the_same_ends, issue_of, largest_issue, newsprint, pinned,
+  with_pinned_ends,
+}
 import ./sample { sample_issue }
 
 test "a color chapter is pointed to where an advertisement can finish the job" {
@@ -66,6 +69,40 @@ test "a weekly gets the hint that searching every move would give, and what it p
   }
 
   expect hinted > 15
+}
+
+test "following a hint, and then the proposal, leaves the pinned ends on their pages" {
+  set_time_limit(120s)
+  var hinted = 0
+  for seed in 0..600 {
+    issue = with_pinned_ends(random_issue(u64(seed)), seed)
+    hint = hint_for(issue, left_by_ads(issue)) else continue
+    moved = with_move(issue, hint.item.id, hint.to)
+    expect has_the_same_ends(issue, moved)
+    expect has_the_same_ends(issue, advise(moved).proposal?.issue else moved)
+    hinted += 1
+  }
+
+  expect hinted > 100
+}
+
+// Seven items of assorted kinds, some of them pinned, which always fit their bundles.
+fn random_issue(seed: u64) -> Issue {
+  var rng = random.new(seed)
+  items = List.filled_by(7, _ => {
+    (pages, color, is_pinned) = (1 + rng.below(4), rng.below(3) / 2, rng.below(4) == 0)
+    match rng.below(7) {
+      0 => Item { kind: :feature, title: "feature", pages, color_pages: color }
+      1 | 2 => ad("ad", pages, is_pinned: is_pinned)
+      else => Item { ..chapter("chapter", pages, color: color), is_pinned }
+    }
+  })
+
+  issue_of(items, List.filled_by(7, _ => if rng.below(4) == 0 {
+    color_paper(4)
+  } else {
+    newsprint(4)
+  }))
 }
 
 fn left_by_ads(issue: Issue) -> List<Problem> {

@@ -3,6 +3,7 @@ import ./bundle { Paper, papers_of }
 import ./issue { Issue, has_same_settings }
 import ./item { Item }
 import ./layout { pages_before, start_pages }
+import ./pins { keeps_the_ends }
 import ./problems { count_wrong_paper, problems_in }
 import ./search { Arrangement, search }
 
@@ -23,6 +24,9 @@ pub fn advise(issue: Issue) -> Advice {
       and has_same_settings(proposal.issue, issue)
       and immovable(proposal.issue.items) == immovable(issue.items)
   }
+
+  // The pinned advertisements at the front and the back keep their pages.
+  claim if result.proposal is some(proposal) { keeps_the_ends(issue, proposal.issue) }
 
   // Something is fixed, and there's no new problem.
   claim if result.proposal is some(proposal) {

@@ -1,6 +1,9 @@
 import random
 import ./flatplan { tiles_of }
-import ./helpers { ad, chapter, color_paper, crowded_weekly, issue_of, newsprint }
+import ./helpers {
+  ad, chapter, color_paper, crowded_weekly, has_the_same_ends, issue_of, newsprint,
+  with_pinned_ends,
+}
 import ./problems { problems_in }
 import ./sample { sample_issue }
 
@@ -37,6 +40,24 @@ test "the search does as well as trying every place for every set of advertiseme
   }
 
   expect improved > 100
+}
+
+test "between pinned ends, the search finds the best of the arrangements that leave them alone" {
+  set_time_limit(120s)
+  var improved = 0
+  for seed in 0..200 {
+    issue = with_pinned_ends(random_issue(u64(seed)), seed)
+    var score: (Int, Int)? = (problems_in(issue).size, 0)
+    if search(issue).best is some(best) {
+      score = score_of(issue, best)
+      improved += 1
+    }
+
+    expect score == best_score(issue)
+    expect left_by(search(issue, effort: 1), issue) <= left_by_one_move(issue)
+  }
+
+  expect improved > 50
 }
 
 // Any other answer would fail the check in proposal.stet, which blanks the advice.
@@ -175,6 +196,8 @@ fn score_of(issue: Issue, arrangement: Arrangement) -> (Int, Int)? {
   if has.any(id => has.count(other => other == id) > had.count(other => other == id)) {
     return none
   }
+
+  if not has_the_same_ends(issue, changed) { return none }
 
   (after.size, arrangement.moved.size)
 }

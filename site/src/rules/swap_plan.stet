@@ -2,6 +2,7 @@
 import ./issue { Issue }
 import ./item { Item }
 import ./layout { pages_before }
+import ./pins { keeps_the_ends }
 import ./problems { problems_in }
 import ./proposal {
   Move, Proposal, advise, checked_proposal, is_reordering, spares_the_color, unlisted,
@@ -22,6 +23,9 @@ pub fn advise_swaps(issue: Issue) -> SwapAdvice {
     is_reordering(plan.issue, issue)
       and plan.issue.items.sum(item => item.pages) <= issue.bundles.sum(bundle => bundle.pages)
   }
+
+  // The pinned advertisements at the front and the back keep their pages.
+  claim if result.plan is some(plan) { keeps_the_ends(issue, plan.issue) }
 
   // It leaves fewer problems than the proposal does, no new one, and no worse paper.
   claim if result.plan is some(plan) {

@@ -1,6 +1,9 @@
 import random
 import ./flatplan { tiles_of }
-import ./helpers { ad, chapter, color_paper, issue_of, newsprint, reshuffled_weekly }
+import ./helpers {
+  ad, chapter, color_paper, has_the_same_ends, issue_of, newsprint, reshuffled_weekly,
+  with_pinned_ends,
+}
 import ./proposal { advise }
 
 test "the search does as well as trying every swap, with every place for every advertisement" {
@@ -17,6 +20,20 @@ test "the search does as well as trying every swap, with every place for every a
   }
 
   expect by_swaps.all(count => count >= 10) and with_ads >= 10
+}
+
+test "between pinned ends, the search finds the best of the plans that leave them alone" {
+  set_time_limit(120s)
+  var planned = 0
+  for seed in 0..100 {
+    issue = with_pinned_ends(random_issue(u64(seed)), seed)
+    findings = search_swaps(issue, left_by_ads(issue))
+    best = best_score(issue)
+    expect findings.best.map(_ => findings.score) == if best.swaps > 0 { some(best) } else { none }
+    if best.swaps > 0 { planned += 1 }
+  }
+
+  expect planned >= 20
 }
 
 test "with no allowance, every single swap among 20 chapters is still considered" {
@@ -145,6 +162,7 @@ fn is_allowed(before: Issue, after: Issue, moved: [Int]) -> Bool {
     and before.items.all(
       item => color_on_newsprint(after, item) <= color_on_newsprint(before, item)
     )
+    and has_the_same_ends(before, after)
 }
 
 fn color_on_newsprint(issue: Issue, item: Item) -> Int {
