@@ -1,13 +1,13 @@
 // Advertisements shift a chapter by only a few pages. If a color opening is further than that from
 // color paper, this looks for a place in the running order that would bring it within their reach.
-import ./bundle { printed_before }
+import ./bundle { papers_of, printed_before }
 import ./issue { Issue }
 import ./item { Item }
 import ./layout { pages_before }
 import ./lineup { Placed, lineup_of }
 import ./outlook { Outlook }
-import ./pins { keeps_the_ends }
-import ./problems { Problem, problems_in }
+import ./pins { between_the_ends, has_kept_the_ends, keeps_the_ends }
+import ./problems { Problem, count_wrong_paper, problems_in }
 import ./proposal { advise, loses_color, with_worse_paper }
 import ./survey { Survey }
 
@@ -46,7 +46,12 @@ pub fn hint_for(issue: Issue, unfixed: [Problem]) -> Hint? {
     keeps_the_ends(issue, with_move(issue, hint.item.id, hint.to))
   }
 
-  look_for_hint(issue, unfixed).hint
+  hint = try look_for_hint(issue, unfixed).hint
+  if not has_kept_the_ends(issue, with_move(issue, hint.item.id, hint.to)) {
+    panic("the hint moved what's pinned")
+  }
+
+  hint
 }
 
 spec fn is_free_to_move(item: Item, issue: Issue) -> Bool {
@@ -126,9 +131,9 @@ fn shortest_moves(issue: Issue, unfixed: [Problem]) -> List<Candidate> {
   claim every candidate in result { is_free_to_move(candidate.item, issue) }
 
   var candidates = List<Candidate>()
-  for placed in lineup_of(issue) {
+  for at, placed in lineup_of(issue) {
     if is_stranded(placed.item, unfixed) and may_suggest(placed.item) {
-      candidates += places_near_color(issue, placed)
+      candidates += within_the_pins(issue, at, places_near_color(issue, placed))
     }
   }
 
@@ -158,6 +163,42 @@ fn places_near_color(issue: Issue, placed: Placed) -> List<Candidate> {
   }
 
   candidates
+}
+
+// Leaves out the places that pins rule out for the item at this position. The nearest one that they
+// leave is tried instead, unless that would waste a try.
+fn within_the_pins(issue: Issue, at: Size, places: [Candidate]) -> List<Candidate> {
+  claim every candidate in result {
+    any place in places { candidate.item == place.item }
+  }
+
+  room = between_the_ends(issue.items) else panic("the item isn't an advertisement")
+  var kept = places.filter(place => room.has(place.to))
+  for edge in [room.first, room.last] {
+    if edge == at or kept.any(place => place.to == edge) { continue }
+
+    beyond = places.filter(place => place.to.clamp(room.first, room.last) == edge)
+    if beyond.min_by(place => place.distance) is some(place)
+        and could_reach_color(issue, place.item, edge) {
+      kept.push(Candidate { ..place, to: edge })
+    }
+  }
+
+  kept
+}
+
+// Whether the item's color would be on color paper, if it went to this position and had the right
+// number of the advertisements' pages before it.
+fn could_reach_color(issue: Issue, item: Item, to: Size) -> Bool {
+  others = issue.items.filter(other => other.id != item.id)
+  earliest = 1 + others[..to].sum(other => if other.is_movable() { 0 } else { other.pages })
+  ad_pages = others.sum(other => if other.is_movable() { other.pages } else { 0 })
+  papers = papers_of(issue.bundles)
+  for start in earliest..=min(earliest + ad_pages, papers.size) {
+    if count_wrong_paper(item, start, papers) == 0 { return true }
+  }
+
+  false
 }
 
 fn trials_of(issue: Issue, candidates: [Candidate]) -> List<Trial> {

@@ -36,6 +36,22 @@ test "a hint passes over a pinned chapter, and suggests another" {
   expect hint_for(issue, problems_in(issue))?.item.title == suggested
 }
 
+// C would start closer to the last page if it went after P.
+test "if a pinned end rules out the closest place, a hint tries the one beside it" {
+  items = [chapter("C", 7, color: 1), chapter("A", 8), pinned(ad("P"))]
+  issue = issue_of(items, [newsprint(8), color_paper(8)])
+  expect hint_for(issue, problems_in(issue)) is some(hint) and hint.follows == "A"
+}
+
+// Five color bundles under the pinned advertisements are nearer to B than the last one is.
+test "places that pinned ends rule out don't use up a hint's tries" {
+  items = List.filled(5, pinned(ad("P", 4)))
+    + [chapter("A", 4), chapter("B", 4, color: 4), chapter("C", 40)]
+  issue = issue_of(items, List.filled(5, color_paper(4)) + [newsprint(44), color_paper(4)])
+  expect shortest_moves(issue, problems_in(issue)).size == 1
+  expect hint_for(issue, problems_in(issue)) is some(hint) and hint.follows == "C"
+}
+
 test "the largest issue's hint takes one search" {
   set_time_limit(120s)
   issue = largest_issue(has_color: true)

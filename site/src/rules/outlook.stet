@@ -62,7 +62,12 @@ pub fn Outlook.new(survey: Survey, focus: Focus = :rough, below: Cost? = none) -
       costs = outlook.passing(survey, at, fixed_pages, costs)
     }
 
-    live_cells = outlook.allow_drops(fixed_pages, edit costs)
+    live_cells = if survey.may_drop(at) {
+      outlook.allow_drops(fixed_pages, edit costs)
+    } else {
+      costs.count(cost => cost < outlook.ceiling)
+    }
+
     outlook.effort += costs.size + live_cells * survey.shapes.size
     if live_cells == 0 { break }
     outlook.columns[at] = costs

@@ -3,6 +3,37 @@ import ./issue { Issue }
 import ./item { Item }
 import ./layout { pages_before }
 
+// A run of positions, with both ends included.
+pub data Span { first: Size, last: Size }
+
+pub fn Span.has(self, at: Size) -> Bool { @first <= at <= @last }
+
+// The positions of the items between the pinned advertisements at the front and those at the back,
+// or none if there's nothing else.
+pub fn between_the_ends(items: [Item]) -> Span? {
+  Span {
+    first: try items.find_where(item => not is_pinned_ad(item)),
+    last: try items.find_last_where(item => not is_pinned_ad(item)),
+  }
+}
+
+fn is_pinned_ad(item: Item) -> Bool { item.kind == :ad and item.is_pinned }
+
+pub fn has_kept_the_ends(before: Issue, after: Issue) -> Bool {
+  claim result == keeps_the_ends(before, after)
+
+  middle = between_the_ends(before.items)
+  for at, item in before.items {
+    if middle is some(span) and span.has(at) { continue }
+    if after.items.get(at) != item
+        or pages_before(after.items, at) != pages_before(before.items, at) {
+      return false
+    }
+  }
+
+  true
+}
+
 // A pinned advertisement that has only others like it before it, or only such after it, keeps its
 // position and its pages.
 pub spec fn keeps_the_ends(before: Issue, after: Issue) -> Bool {

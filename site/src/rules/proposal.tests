@@ -1,4 +1,6 @@
-import ./helpers { Sketch, ad, chapter, color_paper, crowded_weekly, issue_of, newsprint, titles }
+import ./helpers {
+  Sketch, ad, chapter, color_paper, crowded_weekly, issue_of, newsprint, pinned, titles,
+}
 
 fn proposed_order(issue: Issue) -> Text? { titles((try advise(issue).proposal).issue) }
 
@@ -15,9 +17,9 @@ test "a color advertisement is itself moved to color paper" {
 
 test "a pinned advertisement stays, even if it's the only fix" {
   split = chapter("A", 2, pictures: [1])
-  pinned = ad("x", is_pinned: true)
-  expect advise(issue_of([split, pinned], [newsprint(4)])) == Advice {}
-  expect proposed_order(issue_of([split, pinned, ad("y")], [newsprint(4)])) == "y A x"
+  held = pinned(ad("x"))
+  expect advise(issue_of([split, held], [newsprint(4)])) == Advice {}
+  expect proposed_order(issue_of([split, held, ad("y")], [newsprint(4)])) == "y A x"
 }
 
 test "one good picture isn't split to mend two others" {
@@ -41,6 +43,17 @@ test "the check refuses a list of moves that doesn't match the order" {
   expect lists_its_moves(before, after, [2])
   wrong: List<List<Int>> = [[], [3], [1], [2, 2], [2, 4], [2, 9]]
   expect not lists_its_moves(before, after, each(wrong))
+}
+
+test "the check refuses a move that takes a pinned advertisement's first or last place" {
+  items = [pinned(ad("P", 2)), chapter("A", 2, pictures: [1]), ad("x"), pinned(ad("Q"))]
+  before = issue_of(items, [newsprint(8)])
+  var after = copy before
+  (to, is_allowed): (Size, Bool) = each((0, false), (1, true))
+  after.move_item(3, to)
+  expect Proposal { issue: after, moved: [3] }.keeps_the_rules(before, before) == is_allowed
+  after.move_item(3, 3)
+  expect not has_kept_the_ends(before, after)
 }
 
 test "an advertisement isn't moved to where it would still have a problem" {

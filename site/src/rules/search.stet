@@ -39,7 +39,8 @@ type Frontier { groups: List<Map<List<Int>, Route>> }
 
 // Finds the arrangement that leaves the fewest problems, and among those moves the fewest
 // advertisements. It has to fix at least one problem, add none, and put no more of any item's color
-// on newsprint. An advertisement is only moved to where it has no problem itself.
+// on newsprint. An advertisement is only moved to where it has no problem itself, and
+// never into or past the pinned ones at either end.
 pub fn search(issue: Issue, effort: Int = usual_effort) -> Outcome {
   survey = Survey(issue)
   problems = survey.lineup.sum(placed => placed.faults.size)
@@ -134,7 +135,7 @@ fn Route.lifting(self, survey: Survey, at: Size) -> Route? {
 
 fn Route.dropping(self, survey: Survey, shape: Size, before: Size) -> Route? {
   ad = survey.shapes[shape].example
-  if @placed[shape] == survey.shapes[shape].count { return none }
+  if not survey.may_drop(before) or @placed[shape] == survey.shapes[shape].count { return none }
   if not faults_at(ad, @next_page, survey.papers).is_empty() { return none }
 
   var next = @taking(:drop(shape, before))

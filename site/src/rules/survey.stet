@@ -3,6 +3,7 @@ import ./bundle { Paper, papers_of }
 import ./issue { Issue }
 import ./item { Item }
 import ./lineup { Placed, lineup_of }
+import ./pins { Span, between_the_ends }
 import ./problems { count_wrong_paper, faults_at }
 import ./swap { Swap }
 
@@ -19,12 +20,14 @@ pub const detour_cost = Cost { detours: 1 }
 // Movable advertisements that have the same pages, color and pictures.
 pub data Shape { example: Item, count: Int }
 
-// `shape_of` has each item's position in `shapes`, or none if the search won't move it.
+// `shape_of` has each item's position in `shapes`, or none if the search won't move it. `middle`
+// has the items that are between the pinned advertisements at the front and the back.
 pub data Survey {
   lineup: List<Placed>,
   papers: List<Paper>,
   shapes: List<Shape>,
   shape_of: List<Size?>,
+  middle: Span?,
 }
 
 pub fn Cost.plus(self, other: Cost) -> Cost {
@@ -48,7 +51,7 @@ pub fn Survey.new(issue: Issue) -> Survey {
   }
 
   shape_of: List<Size?> = issue.items.map(item => shapes.find_where(shape => shape.fits(item)))
-  Survey { lineup: lineup_of(issue), papers: papers_of(issue.bundles), shapes, shape_of }
+  Survey { lineup: lineup_of(issue), papers: papers_of(issue.bundles), shapes, shape_of, middle: between_the_ends(issue.items) }
 }
 
 // Each item keeps the first page and the faults that it has now, which are what it's judged
@@ -75,6 +78,11 @@ pub fn Survey.has_every_ad(self) -> Bool {
 }
 
 pub fn Survey.may_move(self, at: Size) -> Bool { @shape_of.get(at) is some(some(_)) }
+
+// Whether an advertisement may be dropped in just before this position.
+pub fn Survey.may_drop(self, before: Size) -> Bool {
+  @middle is some(span) and span.first <= before <= span.last + 1
+}
 
 // What it costs for an item to start on this page, or none if that would give it a new problem, or
 // put more of its color on newsprint.
