@@ -1,7 +1,8 @@
 // What a pin holds against proposals, swap plans and hints.
 import test_tabs { BrowserTab, css, wait }
 import ./rules/helpers { ad, chapter, color_paper, issue_of, newsprint, pinned }
-import ./steps { lineup, open_issue }
+import ./rules/item { Item }
+import ./steps { lineup, open_issue, toggle_pin }
 
 with test_tabs
 
@@ -78,4 +79,30 @@ test "no hint sends a chapter ahead of a pinned first advertisement" {
   expect tab.texts(css("#hint")).is_empty()
   unpin_ad(tab, "P")
   expect tab.is_visible("Move B there")
+}
+
+// Chapters A to F, of four pages each. B is pinned, and one has some color.
+fn six_chapters(in_color: Str, color: Int) -> List<Item> {
+  ["A", "B", "C", "D", "E", "F"].map(title => Item {
+    ..chapter(title, 4, color: if title == in_color { color } else { 0 }),
+    is_pinned: title == "B",
+  })
+}
+
+test "no hint takes a chapter past a pinned one, though it may go beyond the reach" {
+  var issue = issue_of(six_chapters("A", 1), [newsprint(20), color_paper(4)])
+  issue.reach = 1
+  tab = open_issue(issue)
+  expect tab.texts(css("#hint")).is_empty()
+  toggle_pin(tab, "B")
+  expect tab.texts(css("#hint"))
+    == ["Ads alone leave A on newsprint. If it went after F, everything could be fixed."]
+}
+
+test "if a pinned chapter is in the way, a hint takes the longer move" {
+  tab = open_issue(issue_of(six_chapters("C", 4), [color_paper(4), newsprint(16), color_paper(4)]))
+  expect tab.texts(css("#hint"))
+    == ["Ads alone leave C on newsprint. If it went after F, everything could be fixed."]
+  tab.click("Move C there")
+  expect lineup(tab) == ["A 1–4", "B 5–8", "D 9–12", "E 13–16", "F 17–20", "C 21–24"]
 }
