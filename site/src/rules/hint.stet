@@ -6,7 +6,7 @@ import ./item { Item }
 import ./layout { pages_before }
 import ./lineup { Placed, lineup_of }
 import ./outlook { Outlook }
-import ./pins { between_the_ends, has_kept_the_ends, keeps_the_ends }
+import ./pins { between_the_ends, has_kept_the_ends, keeps_the_ends, keeps_the_ranks }
 import ./problems { Problem, count_wrong_paper, problems_in }
 import ./proposal { advise, loses_color, with_worse_paper }
 import ./survey { Survey }
@@ -43,7 +43,8 @@ pub fn hint_for(issue: Issue, unfixed: [Problem]) -> Hint? {
   claim if result is some(hint) { is_worth_following(hint, issue, unfixed) }
   claim if result is some(hint) { is_free_to_move(hint.item, issue) }
   claim if result is some(hint) {
-    keeps_the_ends(issue, with_move(issue, hint.item.id, hint.to))
+    moved = with_move(issue, hint.item.id, hint.to)
+    keeps_the_ends(issue, moved) and keeps_the_ranks(issue, moved)
   }
 
   hint = try look_for_hint(issue, unfixed).hint

@@ -102,6 +102,28 @@ test "following a hint, and then the proposal, leaves the pinned ends on their p
   expect hinted > 100
 }
 
+test "following a hint, and then the proposal, leaves each pinned chapter at its rank" {
+  set_time_limit(120s)
+  var hinted = 0
+  for seed in 0..1000 {
+    issue = random_issue(u64(seed))
+    hint = hint_for(issue, left_by_ads(issue)) else continue
+    moved = with_move(issue, hint.item.id, hint.to)
+    expect pinned_ranks(moved) == pinned_ranks(issue)
+    expect pinned_ranks(advise(moved).proposal?.issue else moved) == pinned_ranks(issue)
+    if pinned_ranks(issue).any(id => id is not none) { hinted += 1 }
+  }
+
+  expect hinted > 100
+}
+
+// For each chapter, its id if it's pinned.
+fn pinned_ranks(issue: Issue) -> List<Int?> {
+  issue.items
+    .filter(item => item.kind == :chapter)
+    .map(item => if item.is_pinned { some(item.id) } else { none })
+}
+
 // Seven items of assorted kinds, some of them pinned, which always fit their bundles.
 fn random_issue(seed: u64) -> Issue {
   var rng = random.new(seed)

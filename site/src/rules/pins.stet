@@ -2,6 +2,7 @@
 import ./issue { Issue }
 import ./item { Item }
 import ./layout { pages_before }
+import ./swap { chapters_of }
 
 // A run of positions, with both ends included.
 pub data Span { first: Size, last: Size }
@@ -48,4 +49,11 @@ pub spec fn keeps_the_ends(before: Issue, after: Issue) -> Bool {
 spec fn holds_an_end(items: [Item], at: Size) -> Bool {
   (every other in 0..=at { items[other].kind == :ad and items[other].is_pinned })
     or every other in at..items.size { items[other].kind == :ad and items[other].is_pinned }
+}
+
+// Counting chapters only, each pinned one is as far down the lineup as it was.
+pub spec fn keeps_the_ranks(before: Issue, after: Issue) -> Bool {
+  every rank, item in chapters_of(before.items) {
+    if item.is_pinned { chapters_of(after.items).get(rank) == item }
+  }
 }

@@ -3,9 +3,10 @@ import ./bundle { Paper, papers_of }
 import ./issue { Issue, has_same_settings }
 import ./item { Item }
 import ./layout { pages_before, start_pages }
-import ./pins { has_kept_the_ends, keeps_the_ends }
+import ./pins { has_kept_the_ends, keeps_the_ends, keeps_the_ranks }
 import ./problems { count_wrong_paper, problems_in }
 import ./search { Arrangement, search }
+import ./swap { chapters_of }
 
 // `issue` is how things would be after moving the advertisements that have the ids in `moved`.
 pub data Proposal { issue: Issue, moved: List<Int> }
@@ -25,8 +26,10 @@ pub fn advise(issue: Issue) -> Advice {
       and immovable(proposal.issue.items) == immovable(issue.items)
   }
 
-  // The pinned advertisements at the front and the back keep their pages.
+  // The pinned advertisements at the front and the back keep their pages, and a pinned chapter its
+  // rank.
   claim if result.proposal is some(proposal) { keeps_the_ends(issue, proposal.issue) }
+  claim if result.proposal is some(proposal) { keeps_the_ranks(issue, proposal.issue) }
 
   // Something is fixed, and there's no new problem.
   claim if result.proposal is some(proposal) {
@@ -168,9 +171,17 @@ fn is_improvement(before: Issue, after: Issue) -> Bool {
 
 fn moves_only_ads(before: Issue, after: Issue) -> Bool {
   claim if result { immovable(after.items) == immovable(before.items) }
+  claim if result { chapters_of(after.items) == chapters_of(before.items) }
+
+  proof chapters_are_immovable(before.items)
+  proof chapters_are_immovable(after.items)
 
   after.items.filter(item => not item.is_movable())
     == before.items.filter(item => not item.is_movable())
+}
+
+proof fn chapters_are_immovable(items: [Item]) {
+  claim chapters_of(items) == immovable(items).filter(item => item.kind == :chapter)
 }
 
 // Wrong paper is one problem however many pages it takes in, so it can get worse and not be new.

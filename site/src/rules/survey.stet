@@ -51,7 +51,13 @@ pub fn Survey.new(issue: Issue) -> Survey {
   }
 
   shape_of: List<Size?> = issue.items.map(item => shapes.find_where(shape => shape.fits(item)))
-  Survey { lineup: lineup_of(issue), papers: papers_of(issue.bundles), shapes, shape_of, middle: between_the_ends(issue.items) }
+  Survey {
+    lineup: lineup_of(issue),
+    papers: papers_of(issue.bundles),
+    shapes,
+    shape_of,
+    middle: between_the_ends(issue.items),
+  }
 }
 
 // Each item keeps the first page and the faults that it has now, which are what it's judged
