@@ -6,7 +6,7 @@ import ./item { Item }
 import ./layout { pages_before }
 import ./lineup { Placed, lineup_of }
 import ./outlook { Outlook }
-import ./pins { between_the_ends, has_kept_the_ends, keeps_the_ends, keeps_the_ranks }
+import ./pins { has_kept_the_ends, has_kept_the_ranks, keeps_the_ends, keeps_the_ranks, room_for }
 import ./problems { Problem, count_wrong_paper, problems_in }
 import ./proposal { advise, loses_color, with_worse_paper }
 import ./survey { Survey }
@@ -48,7 +48,8 @@ pub fn hint_for(issue: Issue, unfixed: [Problem]) -> Hint? {
   }
 
   hint = try look_for_hint(issue, unfixed).hint
-  if not has_kept_the_ends(issue, with_move(issue, hint.item.id, hint.to)) {
+  moved = with_move(issue, hint.item.id, hint.to)
+  if not (has_kept_the_ends(issue, moved) and has_kept_the_ranks(issue, moved)) {
     panic("the hint moved what's pinned")
   }
 
@@ -173,7 +174,7 @@ fn within_the_pins(issue: Issue, at: Size, places: [Candidate]) -> List<Candidat
     any place in places { candidate.item == place.item }
   }
 
-  room = between_the_ends(issue.items) else panic("the item isn't an advertisement")
+  room = room_for(issue.items, at)
   var kept = places.filter(place => room.has(place.to))
   for edge in [room.first, room.last] {
     if edge == at or kept.any(place => place.to == edge) { continue }

@@ -29,10 +29,11 @@ test "a hint doesn't move a pinned advertisement" {
   expect hint_for(issue, problems_in(issue)) is none
 }
 
-test "a hint passes over a pinned chapter, and suggests another" {
+test "a hint leaves a pinned chapter where it is, and suggests another" {
   (near, far) = (chapter("B", 4, color: 4), chapter("C", 4, color: 4))
   (second, suggested) = each((near, "B"), (pinned(near), "C"))
-  issue = issue_of([chapter("A", 4), second, far], [color_paper(4), newsprint(8)])
+  items = [chapter("A", 4), second, far, chapter("D", 8)]
+  issue = issue_of(items, [color_paper(4), newsprint(12), color_paper(4)])
   expect hint_for(issue, problems_in(issue))?.item.title == suggested
 }
 
@@ -50,6 +51,35 @@ test "places that pinned ends rule out don't use up a hint's tries" {
   issue = issue_of(items, List.filled(5, color_paper(4)) + [newsprint(44), color_paper(4)])
   expect shortest_moves(issue, problems_in(issue)).size == 1
   expect hint_for(issue, problems_in(issue)) is some(hint) and hint.follows == "C"
+}
+
+// The five color bundles beyond the pinned chapter are nearer to C than the last one is.
+test "places that a pinned chapter rules out don't use up a hint's tries" {
+  items = [chapter("A", 20), pinned(chapter("B", 4)), chapter("C", 4, color: 4), chapter("D", 40)]
+  issue = issue_of(items, List.filled(5, color_paper(4)) + [newsprint(44), color_paper(4)])
+  expect shortest_moves(issue, problems_in(issue)).size == 1
+  expect hint_for(issue, problems_in(issue)) is some(hint) and hint.follows == "D"
+}
+
+test "a feature may pass a pinned chapter, whose rank counts chapters only" {
+  contents = Item { kind: :feature, title: "Contents", pages: 1, color_pages: 1 }
+  items = [contents, pinned(chapter("A", 8)), chapter("B", 3)]
+  issue = issue_of(items, [newsprint(8), color_paper(4)])
+  expect hint_for(issue, problems_in(issue)) is some(hint) and hint.follows == "B"
+}
+
+test "an item's room has just the places that keep the pinned ends and ranks" {
+  for seed in 0..200 {
+    issue = with_pinned_ends(random_issue(u64(seed)), seed)
+    for at, item in issue.items {
+      if not may_suggest(item) { continue }
+      for to in 0..issue.items.size {
+        moved = with_move(issue, item.id, to)
+        expect room_for(issue.items, at).has(to)
+          == (has_the_same_ends(issue, moved) and pinned_ranks(moved) == pinned_ranks(issue))
+      }
+    }
+  }
 }
 
 test "the largest issue's hint takes one search" {
@@ -105,7 +135,7 @@ test "following a hint, and then the proposal, leaves the pinned ends on their p
 test "following a hint, and then the proposal, leaves each pinned chapter at its rank" {
   set_time_limit(120s)
   var hinted = 0
-  for seed in 0..1000 {
+  for seed in 0..1500 {
     issue = random_issue(u64(seed))
     hint = hint_for(issue, left_by_ads(issue)) else continue
     moved = with_move(issue, hint.item.id, hint.to)

@@ -18,6 +18,21 @@ pub fn between_the_ends(items: [Item]) -> Span? {
   }
 }
 
+// Where a hint may take the item at this position, which isn't an advertisement. It stays between
+// the ends, and if it's a chapter, between the pinned chapters on either side of it.
+pub fn room_for(items: [Item], at: Size) -> Span {
+  var room = between_the_ends(items) else panic("the item isn't an advertisement")
+  if items[at].kind != :chapter { return room }
+
+  for other, item in items {
+    if item.kind != :chapter or not item.is_pinned { continue }
+    if other < at { room.first = other + 1 }
+    if other > at { room.last = min(room.last, other - 1) }
+  }
+
+  room
+}
+
 fn is_pinned_ad(item: Item) -> Bool { item.kind == :ad and item.is_pinned }
 
 pub fn has_kept_the_ends(before: Issue, after: Issue) -> Bool {
@@ -49,6 +64,17 @@ pub spec fn keeps_the_ends(before: Issue, after: Issue) -> Bool {
 spec fn holds_an_end(items: [Item], at: Size) -> Bool {
   (every other in 0..=at { items[other].kind == :ad and items[other].is_pinned })
     or every other in at..items.size { items[other].kind == :ad and items[other].is_pinned }
+}
+
+pub fn has_kept_the_ranks(before: Issue, after: Issue) -> Bool {
+  claim result == keeps_the_ranks(before, after)
+
+  chapters = chapters_of(after.items)
+  for rank, item in chapters_of(before.items) {
+    if item.is_pinned and chapters.get(rank) != item { return false }
+  }
+
+  true
 }
 
 // Counting chapters only, each pinned one is as far down the lineup as it was.

@@ -103,8 +103,8 @@ test "a hint that puts more of another chapter's color on newsprint says so" {
   expect tab.count(css(".hint")) == 0
 }
 
-test "a hint warns of each chapter whose paper gets worse" {
-  items = [chapter("A", 12, color: 9), pinned(chapter("B", 7, color: 5)), chapter("C", 5, color: 5)]
+test "a hint warns of each item whose paper gets worse" {
+  items = [chapter("A", 12, color: 9), pinned(ad("B", 7, color: 5)), chapter("C", 5, color: 5)]
   tab = open_issue(issue_of(items, [color_paper(8), newsprint(4), color_paper(4), newsprint(8)]))
   expect tab.texts(css("#hint")) == [
     "Ads alone leave C on newsprint. If it went at the front, all but 2 problems could be fixed. A would have more color on newsprint. B would have more color on newsprint.",
