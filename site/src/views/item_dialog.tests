@@ -2,7 +2,7 @@ import json
 import test_tabs { BrowserTab, css, open_tab, wait }
 import ../rules/helpers { ad, chapter, issue_of, newsprint, titles }
 import ../rules/issue { Issue }
-import ../steps { lineup, on_page, open_issue, totals, verdict }
+import ../steps { lineup, on_page, open_issue, toggle_pin, totals, verdict }
 
 with test_tabs
 
@@ -80,6 +80,40 @@ test "before a chapter becomes empty pages, the form says what will be dropped" 
   tab.click("Edit G-Pen Ink")
   tab.type("Kind", "Empty pages")
   expect mistakes(tab).is_empty()
+}
+
+test "before a chapter becomes a feature or an advertisement, the form says that its author goes" {
+  tab = open_tab("/")
+  tab.click("Edit Thunder Ronin")
+  for kind in ["Feature", "Advertisement"] {
+    tab.type("Kind", kind)
+    expect mistakes(tab) == ["Its author will be dropped."]
+  }
+
+  tab.type("Kind", "Chapter")
+  expect mistakes(tab).is_empty()
+  tab.click("Save")
+  tab.click("Edit Thunder Ronin")
+  expect tab.value("Author") == "Aoi Kurosawa"
+  tab.click("Cancel")
+
+  tab.click("Edit G-Pen Ink")
+  tab.type("Kind", "Feature")
+  expect mistakes(tab).is_empty()
+}
+
+test "the form names a pin that the chosen kind can't have" {
+  tab = open_tab("/")
+  toggle_pin(tab, "Thunder Ronin")
+  tab.click("Edit Thunder Ronin")
+  for (kind, warning) in [
+    ("Feature", "Its author and pin will be dropped."),
+    ("Advertisement", "Its author will be dropped."),
+    ("Empty pages", "Its author, color, pictures and pin will be dropped."),
+  ] {
+    tab.type("Kind", kind)
+    expect mistakes(tab) == [warning]
+  }
 }
 
 test "a lineup that's too long adds no pages, and says what doesn't fit" {
