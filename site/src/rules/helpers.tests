@@ -80,7 +80,7 @@ pub fn Sketch.issue(self) -> Issue {
   issue_of(items, is_color.map(is_so => if is_so { color_paper(4) } else { newsprint(4) }))
 }
 
-fn ItemSketch.item(self) -> Item {
+pub fn ItemSketch.item(self) -> Item {
   pages = 1 + @more_pages
   Item {
     kind: if @role == :chapter { :chapter } else { :ad },

@@ -1,4 +1,4 @@
-import ./helpers { chapter }
+import ./helpers { ItemSketch, chapter }
 
 const example = Item {
   kind: :chapter,
@@ -54,4 +54,30 @@ test "the warning names just what's dropped, and only for empty pages" {
   form = ItemForm { ..form_for(example), author, color_pages, pictures }
   expect ItemForm { ..form, kind: :empty }.warning() == warning
   expect form.warning() is none
+}
+
+// Whole items are compared, so this also covers any field that's added later.
+test "saving as any kind drops just what the form named, in order" (sketch: ItemSketch) {
+  (author, is_pinned) = (each("", "B"), each(false, true))
+  opened = Item { ..sketch.item(), id: 7, author, is_pinned }
+  form = ItemForm { ..form_for(opened), kind: each(Kind.all) }
+  said = form.warning()?.trim_prefix("Its ").trim_suffix(" will be dropped.") else ""
+  named = said.replace(" and ", ", ").split_text(", ").filter(name => not name.is_empty())
+
+  var left = Item { ..opened, kind: form.kind }
+  for name in named {
+    before = copy left
+    match name {
+      "author" => left.author = ""
+      "color" => left.color_pages = 0
+      "pictures" => left.pictures = []
+      "pin" => left.is_pinned = false
+      else => panic("the form named something else")
+    }
+
+    expect left != before
+  }
+
+  expect form.item(7) == left
+  expect named == ["author", "color", "pictures", "pin"].filter(name => named.has(name))
 }
