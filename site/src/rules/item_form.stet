@@ -67,14 +67,16 @@ pub fn ItemForm.item(self, id: Int) -> Item fails Mistake {
   }
 }
 
-// Empty pages have no author, color or pictures. This names any that the form would drop.
+// Names whatever the form has that the chosen kind can't.
 pub fn ItemForm.warning(self) -> Text? {
-  if @kind != :empty { return none }
-
   var dropped = List<Text>()
-  if not unicode.trim(@author).is_empty() { dropped.push("author") }
-  if not @color_pages.is_blank() and read_number(@color_pages) != 0 { dropped.push("color") }
-  if not @pictures.is_empty() { dropped.push("pictures") }
+  if @kind != :chapter and not unicode.trim(@author).is_empty() { dropped.push("author") }
+  if @kind == :empty {
+    if not @color_pages.is_blank() and read_number(@color_pages) != 0 { dropped.push("color") }
+    if not @pictures.is_empty() { dropped.push("pictures") }
+  }
+
+  if @is_pinned and not @kind.has_pin() { dropped.push("pin") }
 
   last = try dropped.pop()
   names = if dropped.is_empty() { last } else { "{dropped.join(", ")} and {last}" }

@@ -40,7 +40,7 @@ test "a pin is kept for a chapter or an advertisement, and nothing else" {
   expect ItemForm { ..form_for(example), kind, is_pinned: true }.item(0).is_pinned == is_kept
 }
 
-test "the warning names just what's dropped, and only for empty pages" {
+test "the warning names just what empty pages drop, and nothing for a chapter" {
   (author, color_pages, pictures, warning): (Text, Text, List<PageCount>, Text?) = each(
     ("B", "3", [2], "Its author, color and pictures will be dropped."),
     ("B", "３", [], "Its author and color will be dropped."),
