@@ -1,0 +1,98 @@
+#!/usr/bin/env python3
+"""Downloads issues in a real Chromium, and checks that each file arrives and opens again.
+
+A page test can't do this, since its downloads never reach a disk.
+"""
+import json
+import os
+import pathlib
+import sys
+import tempfile
+import time
+
+sys.dont_write_bytecode = True
+from crash import CHROMIUM, NAME_FIELD, Browser, serve
+
+SECONDS_ALLOWED = 20
+SAMPLE = "Weekly Comet No. 7"
+MENU = "document.querySelector('[aria-label=\"Issue menu\"]')"
+
+
+def click(browser, words):
+    """Waits for the button or menu item that has these words."""
+    browser.wait_for(f"""[...document.querySelectorAll('button, [role=menuitem]')]
+        .filter(one => one.textContent.trim() == {json.dumps(words)})
+        .map(one => one.click()).length""", 1)
+
+
+def download(browser, folder):
+    """The file that arrives."""
+    had = set(folder.iterdir())
+    browser.run(f"{MENU}.click()")
+    click(browser, "Download as a file")
+    deadline = time.monotonic() + SECONDS_ALLOWED
+    while not (arrived := set(folder.glob("*.json")) - had):
+        assert time.monotonic() < deadline, f"no .json file arrived: {os.listdir(folder)}"
+        time.sleep(0.05)
+    return arrived.pop()
+
+
+def open_file(browser, path):
+    """Opens it in place of the sample."""
+    field = browser.call("Runtime.evaluate", expression="document.querySelector('[type=file]')")
+    browser.call("DOM.setFileInputFiles", files=[str(path)], objectId=field["result"]["objectId"])
+    browser.wait_for(f"{NAME_FIELD}.value != {json.dumps(SAMPLE)}", True)
+
+
+def load_the_sample(browser):
+    browser.run(f"{MENU}.click()")
+    click(browser, "Load the sample")
+    click(browser, "Replace")
+    browser.wait_for(f"{NAME_FIELD}.value", SAMPLE)
+
+
+def comes_back_whole(browser, folder, issue):
+    """Downloads the issue that's open, opens that file, and gives its name."""
+    file = download(browser, folder)
+    assert json.loads(file.read_bytes()) == issue
+    load_the_sample(browser)
+    open_file(browser, file)
+    again = download(browser, folder)
+    assert again.read_bytes() == file.read_bytes()
+    load_the_sample(browser)
+    file.unlink()
+    again.unlink()
+    return file.name
+
+
+def open_issue(browser, issue):
+    with tempfile.NamedTemporaryFile("w", suffix=".json") as file:
+        json.dump(issue, file)
+        file.flush()
+        open_file(browser, file.name)
+
+
+def long_names_are_shortened(browser, folder, sample):
+    browser.rename("漫" * 80)
+    assert comes_back_whole(browser, folder, {**sample, "name": "漫" * 80}) == "漫" * 50 + ".json"
+    issue = {**sample, "name": "a" * 300}
+    open_issue(browser, issue)
+    assert comes_back_whole(browser, folder, issue) == "a" * 50 + ".json"
+
+
+if __name__ == "__main__":
+    if not CHROMIUM:
+        with open(os.environ["SKIP_FILE"], "w") as reason:
+            reason.write("there's no Chromium")
+        sys.exit()
+
+    with tempfile.TemporaryDirectory(ignore_cleanup_errors=True) as scratch:
+        folder = pathlib.Path(scratch, "downloads")
+        folder.mkdir()
+        with Browser(pathlib.Path(scratch, "profile")) as browser:
+            browser.call("Page.setDownloadBehavior", behavior="allow", downloadPath=str(folder))
+            browser.open_page(serve(os.environ["SITE"]), SAMPLE)
+            file = download(browser, folder)
+            assert file.name == "Weekly Comet No. 7.json"
+            sample = json.loads(file.read_bytes())
+            long_names_are_shortened(browser, folder, sample)
