@@ -15,20 +15,23 @@ from crash import CHROMIUM, NAME_FIELD, Browser, serve
 
 SECONDS_ALLOWED = 20
 SAMPLE = "Weekly Comet No. 7"
-MENU = "document.querySelector('[aria-label=\"Issue menu\"]')"
 
 
-def click(browser, words):
-    """Waits for the button or menu item that has these words."""
-    browser.wait_for(f"""[...document.querySelectorAll('button, [role=menuitem]')]
-        .filter(one => one.textContent.trim() == {json.dumps(words)})
-        .map(one => one.click()).length""", 1)
+def click(browser, label):
+    """Waits for the button or menu item that has this label, and clicks it with the mouse."""
+    target = f"""[...document.querySelectorAll('button, [role=menuitem]')]
+        .find(one => (one.ariaLabel ?? one.textContent.trim()) == {json.dumps(label)})"""
+    browser.wait_for(f"{target}?.checkVisibility() && !document.getAnimations().length", True)
+    box = json.loads(browser.run(f"JSON.stringify({target}.getBoundingClientRect())"))
+    for step in ["mousePressed", "mouseReleased"]:
+        browser.call("Input.dispatchMouseEvent", type=step, button="left", clickCount=1,
+                     x=box["x"] + box["width"] / 2, y=box["y"] + box["height"] / 2)
 
 
 def download(browser, folder):
     """The file that arrives."""
     had = set(folder.iterdir())
-    browser.run(f"{MENU}.click()")
+    click(browser, "Issue menu")
     click(browser, "Download as a file")
     deadline = time.monotonic() + SECONDS_ALLOWED
     while not (arrived := set(folder.glob("*.json")) - had):
@@ -45,7 +48,7 @@ def open_file(browser, path):
 
 
 def load_the_sample(browser):
-    browser.run(f"{MENU}.click()")
+    click(browser, "Issue menu")
     click(browser, "Load the sample")
     click(browser, "Replace")
     browser.wait_for(f"{NAME_FIELD}.value", SAMPLE)
@@ -80,6 +83,16 @@ def long_names_are_shortened(browser, folder, sample):
     assert comes_back_whole(browser, folder, issue) == "a" * 50 + ".json"
 
 
+def any_name_comes_back(browser, folder):
+    """Each is short, and then long. Some take many bytes, and some a disk or a browser objects to."""
+    family = "👨\u200d👩\u200d👧\u200d👦"
+    pieces = [".", " ", "../", "\0\n\u202e", '\\:*?"<>|%2e', "𠮷", "か\u3099", family, "\u0301"]
+    for name in [""] + [piece * count for piece in pieces for count in [1, 300]]:
+        issue = {"name": name, "items": [], "bundles": [], "reach": 3, "first_page_number": 1}
+        open_issue(browser, issue)
+        comes_back_whole(browser, folder, issue)
+
+
 if __name__ == "__main__":
     if not CHROMIUM:
         with open(os.environ["SKIP_FILE"], "w") as reason:
@@ -96,3 +109,4 @@ if __name__ == "__main__":
             assert file.name == "Weekly Comet No. 7.json"
             sample = json.loads(file.read_bytes())
             long_names_are_shortened(browser, folder, sample)
+            any_name_comes_back(browser, folder)

@@ -48,3 +48,7 @@ test "a full issue refuses more" {
   expect issue.add_item(ad("B"), 0) fails Full.of_items
   expect issue.add_bundle(newsprint(4)) fails Full.of_bundles
 }
+
+test "any issue reads back from its file just as it was" (issue: Issue) {
+  expect json.try_decode<Issue>(json.encode(issue)) == issue
+}

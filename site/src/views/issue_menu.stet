@@ -7,6 +7,7 @@ import widgets/dialog
 import widgets/menus
 import widgets/toasts
 import ../desk
+import ../rules/file_name { file_name_for }
 import ../rules/issue { Issue }
 import ../rules/sample { sample_issue }
 import ../saved
@@ -41,8 +42,7 @@ pub view IssueMenu() {
 }
 
 fn download() {
-  name = if desk.issue.name.is_empty() { "issue" } else { desk.issue.name }
-  Files.download(File([json.encode(desk.issue)], "{name}.json"))
+  Files.download(File([json.encode(desk.issue)], file_name_for(desk.issue.name)))
 }
 
 // It's named so that Open takes it once it's been repaired.
