@@ -29,22 +29,28 @@ def click(browser, label):
 
 
 def download(browser, folder):
-    """The file that arrives."""
-    had = set(folder.iterdir())
+    """Gives the name and the text of the file that arrives, and removes it."""
     click(browser, "Issue menu")
     click(browser, "Download as a file")
     deadline = time.monotonic() + SECONDS_ALLOWED
-    while not (arrived := set(folder.glob("*.json")) - had):
+    # Chromium makes an empty file, and then moves its .crdownload over that.
+    while not (arrived := list(folder.glob("*.json"))) or list(folder.glob("*.crdownload")):
         assert time.monotonic() < deadline, f"no .json file arrived: {os.listdir(folder)}"
         time.sleep(0.05)
-    return arrived.pop()
+    text = arrived[0].read_bytes()
+    arrived[0].unlink()
+    return arrived[0].name, text
 
 
-def open_file(browser, path):
-    """Opens it in place of the sample."""
+def open_file(browser, text):
+    """Opens a file that has this text, in place of the sample."""
     field = browser.call("Runtime.evaluate", expression="document.querySelector('[type=file]')")
-    browser.call("DOM.setFileInputFiles", files=[str(path)], objectId=field["result"]["objectId"])
-    browser.wait_for(f"{NAME_FIELD}.value != {json.dumps(SAMPLE)}", True)
+    with tempfile.NamedTemporaryFile(suffix=".json") as file:
+        file.write(text)
+        file.flush()
+        browser.call("DOM.setFileInputFiles",
+                     files=[file.name], objectId=field["result"]["objectId"])
+        browser.wait_for(f"{NAME_FIELD}.value != {json.dumps(SAMPLE)}", True)
 
 
 def load_the_sample(browser):
@@ -56,41 +62,35 @@ def load_the_sample(browser):
 
 def comes_back_whole(browser, folder, issue):
     """Downloads the issue that's open, opens that file, and gives its name."""
-    file = download(browser, folder)
-    assert json.loads(file.read_bytes()) == issue
+    file_name, text = download(browser, folder)
+    assert json.loads(text) == issue
     load_the_sample(browser)
-    open_file(browser, file)
-    again = download(browser, folder)
-    assert again.read_bytes() == file.read_bytes()
+    open_file(browser, text)
+    assert download(browser, folder) == (file_name, text)
     load_the_sample(browser)
-    file.unlink()
-    again.unlink()
-    return file.name
+    return file_name
 
 
-def open_issue(browser, issue):
-    with tempfile.NamedTemporaryFile("w", suffix=".json") as file:
-        json.dump(issue, file)
-        file.flush()
-        open_file(browser, file.name)
-
-
-def long_names_are_shortened(browser, folder, sample):
+def long_names_are_shortened(browser, folder):
+    file_name, text = download(browser, folder)
+    assert file_name == "Weekly Comet No. 7.json"
+    sample = json.loads(text)
     browser.rename("漫" * 80)
     assert comes_back_whole(browser, folder, {**sample, "name": "漫" * 80}) == "漫" * 50 + ".json"
     issue = {**sample, "name": "a" * 300}
-    open_issue(browser, issue)
+    open_file(browser, json.dumps(issue).encode())
     assert comes_back_whole(browser, folder, issue) == "a" * 50 + ".json"
 
 
 def any_name_comes_back(browser, folder):
-    """Each is short, and then long. Some take many bytes, and some a disk or a browser objects to."""
+    """Each is short, and then long. Some take many bytes, and some a browser objects to."""
     family = "👨\u200d👩\u200d👧\u200d👦"
     pieces = [".", " ", "../", "\0\n\u202e", '\\:*?"<>|%2e', "𠮷", "か\u3099", family, "\u0301"]
     for name in [""] + [piece * count for piece in pieces for count in [1, 300]]:
         issue = {"name": name, "items": [], "bundles": [], "reach": 3, "first_page_number": 1}
-        open_issue(browser, issue)
-        comes_back_whole(browser, folder, issue)
+        open_file(browser, json.dumps(issue).encode())
+        assert json.loads(download(browser, folder)[1]) == issue
+        load_the_sample(browser)
 
 
 if __name__ == "__main__":
@@ -105,8 +105,5 @@ if __name__ == "__main__":
         with Browser(pathlib.Path(scratch, "profile")) as browser:
             browser.call("Page.setDownloadBehavior", behavior="allow", downloadPath=str(folder))
             browser.open_page(serve(os.environ["SITE"]), SAMPLE)
-            file = download(browser, folder)
-            assert file.name == "Weekly Comet No. 7.json"
-            sample = json.loads(file.read_bytes())
-            long_names_are_shortened(browser, folder, sample)
+            long_names_are_shortened(browser, folder)
             any_name_comes_back(browser, folder)

@@ -49,6 +49,15 @@ test "a full issue refuses more" {
   expect issue.add_bundle(newsprint(4)) fails Full.of_bundles
 }
 
-test "any issue reads back from its file just as it was" (issue: Issue) {
+test "any issue reads back from its file just as it was" (
+  name: Text,
+  items: List<Item>,
+  bundles: List<Bundle>,
+  reach: Reach,
+  first_page_number: FirstPageNumber,
+) {
+  contents =
+    issue_of(items[..min(items.size, max_items)], bundles[..min(bundles.size, max_bundles)])
+  issue = Issue { ..contents, name, reach, first_page_number }
   expect json.try_decode<Issue>(json.encode(issue)) == issue
 }
