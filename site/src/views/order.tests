@@ -1,5 +1,6 @@
-import test_tabs { css, open_tab }
-import ../rules/helpers { chapter, issue_of, newsprint }
+import test_tabs { BrowserTab, css, open_tab, role }
+import ../rules/helpers { ad, chapter, issue_of, newsprint, pinned }
+import ../rules/item { Item }
 import ../steps { carry, lineup, move, on_page, open_issue, pinned_titles, toggle_pin }
 
 with test_tabs
@@ -46,4 +47,46 @@ test "a chapter that's pinned in its form is marked, and can still be dragged" {
   expect lineup(tab) == ["B 1–5", "A 6–8"] and pinned_titles(tab) == ["B"]
   toggle_pin(tab, "B")
   expect pinned_titles(tab).is_empty()
+}
+
+type Width = opening | narrowest | phone
+
+fn show_lineup(tab: BrowserTab, width: Width) {
+  tab.resize(if width == :phone { 390 } else { 1440 }, 900)
+  if width == :phone { tab.click(role(:tab, "Lineup")) }
+  if width == :narrowest {
+    tab.press_in(css("[role=separator][aria-label*=Lineup]"), "home")
+  }
+}
+
+// Whether each of these lies wholly in the part of its row that shows.
+fn are_in_sight(tab: BrowserTab, selector: Str) -> Bool {
+  (rooms, boxes) = (tab.bounding_boxes(css(".about")), tab.bounding_boxes(css(selector)))
+  boxes.all(
+    box => box.width >= 10.0
+      and rooms.any(
+        room => room.x <= box.x + 0.5
+          and box.x + box.width <= room.x + room.width + 0.5
+          and room.y <= box.y + 0.5
+          and box.y + box.height <= room.y + room.height + 0.5
+      )
+  )
+}
+
+test "a crowded row shows its pin and all of its problems" {
+  set_time_limit(120s)
+  items = [
+    chapter("A", 2),
+    pinned(Item { ..ad("Comet Cola", 2, color: 2), pictures: [1] }),
+    pinned(chapter("Thunder Ronin", 19, color: 2, pictures: [1])),
+  ]
+  tab = open_issue(issue_of(items, [newsprint(12)]))
+  width = each(Width.all)
+  show_lineup(tab, width)
+  expect tab.texts(css(".order-row :is(.pinned, .fault)"))
+    == ["pinned", "wrong paper", "split", "pinned", "wrong paper", "split", "doesn't fit"]
+  expect are_in_sight(tab, ".order-row :is(.pinned, .fault)")
+  if width == :opening {
+    expect not tab.overflows_horizontally(css(".order-row .title"))
+  }
 }
