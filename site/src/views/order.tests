@@ -1,6 +1,7 @@
 import test_tabs { BrowserTab, css, open_tab, role }
-import ../rules/helpers { ad, chapter, issue_of, newsprint, pinned }
-import ../rules/item { Item }
+import ../rules/helpers { ad, chapter, issue_of, newsprint, numbered_from, pinned }
+import ../rules/issue { Issue }
+import ../rules/item { Item, Kind }
 import ../steps { carry, lineup, move, on_page, open_issue, pinned_titles, toggle_pin }
 
 with test_tabs
@@ -49,14 +50,14 @@ test "a chapter that's pinned in its form is marked, and can still be dragged" {
   expect pinned_titles(tab).is_empty()
 }
 
+const divider = "[role=separator][aria-label*=Lineup]"
+
 type Width = opening | narrowest | phone
 
 fn show_lineup(tab: BrowserTab, width: Width) {
   tab.resize(if width == :phone { 390 } else { 1440 }, 900)
   if width == :phone { tab.click(role(:tab, "Lineup")) }
-  if width == :narrowest {
-    tab.press_in(css("[role=separator][aria-label*=Lineup]"), "home")
-  }
+  if width == :narrowest { tab.press_in(css(divider), "home") }
 }
 
 // Whether each of these lies wholly in the part of its row that shows.
@@ -88,5 +89,57 @@ test "a crowded row shows its pin and all of its problems" {
   expect are_in_sight(tab, ".order-row :is(.pinned, .fault)")
   if width == :opening {
     expect not tab.overflows_horizontally(css(".order-row .title"))
+  }
+}
+
+// A row for each kind with each choice of pin, color and picture, first in the magazine and then
+// past its end. The last page numbers have five digits, which leaves a row the least room.
+fn every_row(title: Str) -> Issue {
+  var items = List<Item>()
+  for pages in [4, 120, 120, 120, 120] {
+    for kind in [Kind.chapter, :ad, :feature] {
+      for choice in 0..8 {
+        items.push(Item {
+          kind,
+          title,
+          pages,
+          is_pinned: choice % 2 == 1,
+          color_pages: choice / 2 % 2,
+          pictures: if choice >= 4 { [1] } else { [] },
+        })
+      }
+    }
+  }
+
+  numbered_from(999, issue_of(items, [newsprint(48), newsprint(48)]))
+}
+
+test "at any width, every row shows all of its marks, and is as tall as one that has none" {
+  set_time_limit(120s)
+  title = each("Comet Cola", "A title that's far too long for any row of the lineup")
+  tab = open_issue(every_row(title))
+  for width in [280, 320, 390, 480, 979, 980, 1440] {
+    tab.resize(width, 900)
+    if width < 980 { tab.click(role(:tab, "Lineup")) }
+    expect_whole_rows(tab)
+  }
+
+  if title == "Comet Cola" {
+    expect not tab.overflows_horizontally(css(".order-row .title"))
+  }
+
+  tab.press_in(css(divider), "home")
+  for _ in 0..16 {
+    expect_whole_rows(tab)
+    tab.press("right")
+  }
+}
+
+fn expect_whole_rows(tab: BrowserTab) {
+  expect tab.count(css(".order-row .pinned")) == 40 and tab.count(css(".order-row .fault")) == 216
+  expect are_in_sight(tab, ".order-row :is(.pinned, .fault)")
+  for kind in ["chapter", "ad", "feature"] {
+    rows = tab.bounding_boxes(css(".order > li:has([data-kind={kind}])"))
+    expect rows.all(row => (row.height - rows[0].height).abs() < 0.01)
   }
 }
