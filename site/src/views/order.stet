@@ -42,11 +42,17 @@ pub view RunningOrder() {
 
 view OrderRow(placed: Placed) {
   item = placed.item
+  marks = Mark.all.filter(mark => has_mark(placed, mark, desk.issue.printed_pages()))
 
   <div class="order-row" data-kind={item.kind}>
-    <div class="about">
+    <div
+      class="about"
+      style.--marks={marks.size}
+      style.--letters={marks.sum(mark => mark.label.size)}
+    >
       <span class="title">{item.title}</span>
-      <Marks placed={placed}/>
+      <Details placed={placed}/>
+      <Marks marks={marks}/>
     </div>
     <button
       class="plain pages"
@@ -66,25 +72,19 @@ view OrderRow(placed: Placed) {
   </div>
 }
 
-view Marks(placed: Placed) {
+// What a row says of its item, if there's room.
+view Details(placed: Placed) {
   item = placed.item
 
-  <span class="marks">
+  <span class="details">
     match item.kind {
       :chapter => <span>{item.pages.with_noun("page", "pages")}</span>
       else => <span class="kind">{item.kind.name}</span>
     }
-    if item.kind.has_pin() and item.is_pinned {
-      <span class="pinned"><Icon name={icons.pin}/>"pinned"</span>
-    }
-    if placed.faults.has(:wrong_paper) {
-      <span class="fault"><Icon name={icons.palette}/>"wrong paper"</span>
-    } else if item.color_pages > 0 {
+    if item.color_pages > 0 and not placed.faults.has(:wrong_paper) {
       <span><i class="swatch" data-paper="color"></i>"color"</span>
     }
-    if placed.is_split() {
-      <span class="fault"><Icon name={icons.scissors}/>"split"</span>
-    } else if not item.pictures.is_empty() {
+    if not item.pictures.is_empty() and not placed.is_split() {
       <span
         role="img"
         aria-label={item.pictures.size.with_noun("two-page picture", "two-page pictures")}
@@ -92,6 +92,37 @@ view Marks(placed: Placed) {
         <Icon name={icons.book_open}/>"{item.pictures.size}"
       </span>
     }
-    if placed.last_page() > desk.issue.printed_pages() { <span class="fault">"doesn't fit"</span> }
+  </span>
+}
+
+// What a row always shows, if only as an icon.
+table Mark    | label: Str    | icon: icons.Drawing {
+  pinned      | "pinned"      | icons.pin
+  wrong_paper | "wrong paper" | icons.palette
+  split       | "split"       | icons.scissors
+  too_long    | "doesn't fit" | icons.file_x
+}
+
+fn has_mark(placed: Placed, mark: Mark, printed_pages: Int) -> Bool {
+  match mark {
+    :pinned => placed.item.kind.has_pin() and placed.item.is_pinned
+    :wrong_paper => placed.faults.has(:wrong_paper)
+    :split => placed.is_split()
+    :too_long => placed.last_page() > printed_pages
+  }
+}
+
+view Marks(marks: [Mark]) {
+  <span class="marks">
+    for mark in marks {
+      <span
+        class={if mark == :pinned { "pinned" } else { "fault" }}
+        role="img"
+        aria-label={mark.label}
+        data-tip={mark.label}
+      >
+        <Icon name={mark.icon}/><span class="words">{mark.label}</span>
+      </span>
+    }
   </span>
 }

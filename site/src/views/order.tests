@@ -86,6 +86,7 @@ test "a crowded row shows its pin and all of its problems" {
   show_lineup(tab, width)
   expect tab.texts(css(".order-row :is(.pinned, .fault)"))
     == ["pinned", "wrong paper", "split", "pinned", "wrong paper", "split", "doesn't fit"]
+  expect tab.count(css(".order-row [role=img][aria-label=split][data-tip=split]")) == 2
   expect are_in_sight(tab, ".order-row :is(.pinned, .fault)")
   if width == :opening {
     expect not tab.overflows_horizontally(css(".order-row .title"))
@@ -94,9 +95,10 @@ test "a crowded row shows its pin and all of its problems" {
 
 // A row for each kind with each choice of pin, color and picture, first in the magazine and then
 // past its end. The last page numbers have five digits, which leaves a row the least room.
-fn every_row(title: Str) -> Issue {
+fn every_row() -> Issue {
+  (short, long) = ("Comet Cola", "A title that's far too long for any row of the lineup")
   var items = List<Item>()
-  for pages in [4, 120, 120, 120, 120] {
+  for (pages, title) in [(4, short), (120, long), (120, long), (120, long), (120, short)] {
     for kind in [Kind.chapter, :ad, :feature] {
       for choice in 0..8 {
         items.push(Item {
@@ -115,19 +117,15 @@ fn every_row(title: Str) -> Issue {
 }
 
 test "at any width, every row shows all of its marks, and is as tall as one that has none" {
-  set_time_limit(120s)
-  title = each("Comet Cola", "A title that's far too long for any row of the lineup")
-  tab = open_issue(every_row(title))
+  set_time_limit(240s)
+  tab = open_issue(every_row())
   for width in [280, 320, 390, 480, 979, 980, 1440] {
     tab.resize(width, 900)
     if width < 980 { tab.click(role(:tab, "Lineup")) }
     expect_whole_rows(tab)
   }
 
-  if title == "Comet Cola" {
-    expect not tab.overflows_horizontally(css(".order-row .title"))
-  }
-
+  expect not tab.overflows_horizontally(css(".order-row .title", text: "Comet Cola"))
   tab.press_in(css(divider), "home")
   for _ in 0..16 {
     expect_whole_rows(tab)
