@@ -105,6 +105,9 @@ fn look_for_hint(issue: Issue, unfixed: [Problem]) -> Findings {
 
     if (trial.at_best, trial.rank) >= to_beat or long_searches == max_long_searches { break }
 
+    prove is_free_to_move(trial.candidate.item, issue)
+    prove identical(trial.issue, with_move(issue, trial.candidate.item.id, trial.candidate.to))
+
     advice = advise(trial.issue)
     findings.searches += 1
     if not advice.is_exhaustive { long_searches += 1 }
