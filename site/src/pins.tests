@@ -1,8 +1,9 @@
 // What a pin holds against proposals, swap plans and hints.
-import test_tabs { BrowserTab, css, wait }
+import json
+import test_tabs { BrowserTab, css, open_tab, wait }
 import ./rules/helpers { ad, chapter, color_paper, issue_of, newsprint, pinned }
 import ./rules/item { Item }
-import ./steps { lineup, open_issue, toggle_pin }
+import ./steps { choose_file, lineup, open_issue, pinned_titles, toggle_pin, verdict }
 
 with test_tabs
 
@@ -105,4 +106,46 @@ test "if a pinned chapter is in the way, a hint takes the longer move" {
     == ["Ads alone leave C on newsprint. If it went after F, everything could be fixed."]
   tab.click("Move C there")
   expect lineup(tab) == ["A 1–4", "B 5–8", "D 9–12", "E 13–16", "F 17–20", "C 21–24"]
+}
+
+test "a pinned chapter that becomes an advertisement keeps its pin, and so holds the last place" {
+  items = [chapter("A", 4), ad("X", color: 1), chapter("B", 3), pinned(chapter("D", 4))]
+  tab = open_issue(issue_of(items, [newsprint(8), color_paper(4)]))
+  expect proposal(tab) == ["Move 1 ad to fix everything", "X", "From page 5 to 12, after D"]
+  tab.click("Edit D")
+  tab.type("Kind", "Advertisement")
+  expect tab.texts(css("dialog .alert")).is_empty()
+  tab.click("Save")
+  expect pinned_titles(tab) == ["D"] and proposal(tab) == ["No helpful ad moves found"]
+}
+
+test "an advertisement that's pinned from the proposal holds the last place, until that's undone" {
+  items = [chapter("A", 4), ad("X", color: 1), chapter("B", 3), ad("P", 4)]
+  tab = open_issue(issue_of(items, [newsprint(8), color_paper(4)]))
+  moving_p: List<Text> = ["Move 1 ad to fix everything", "P", "From page 9 to 5, after A"]
+  expect proposal(tab) == moving_p
+  tab.click("Pin P")
+  expect proposal(tab) == ["No helpful ad moves found"]
+  tab.click("Undo")
+  expect proposal(tab) == moving_p
+}
+
+test "a lineup of nothing but pinned advertisements gets no proposal, hint or swap" {
+  items = [pinned(ad("P", 4, color: 4)), pinned(ad("Q", 4))]
+  tab = open_issue(issue_of(items, [newsprint(4), color_paper(4)]))
+  expect verdict(tab) == "1 problem" and proposal(tab) == ["No helpful ad moves found"]
+  expect tab.texts(css("#hint")).is_empty()
+  expect find_swaps(tab) == ["No helpful swaps found"]
+}
+
+test "a pin that a file gives a feature isn't shown, holds nothing, and is dropped by its form" {
+  news = pinned(Item { kind: :feature, title: "News", pages: 1, color_pages: 1 })
+  issue = issue_of([news, chapter("A", 8), chapter("B", 3)], [newsprint(8), color_paper(4)])
+  tab = open_tab("/")
+  choose_file(tab, json.encode(issue))
+  expect lineup(tab) == ["News 1", "A 2–9", "B 10–12"] and pinned_titles(tab).is_empty()
+  expect tab.texts(css("#hint"))
+    == ["Ads alone leave News on newsprint. If it went after B, everything could be fixed."]
+  tab.click("Edit News")
+  expect tab.texts(css("dialog .alert")) == ["Its pin will be dropped."]
 }

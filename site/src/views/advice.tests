@@ -93,6 +93,21 @@ test "a hint that takes the color paper from another chapter says so" {
   ]
 }
 
+test "a hint names every chapter that it would give a new problem" {
+  items = [
+    chapter("A", 2, color: 2),
+    chapter("B", 1, color: 1),
+    chapter("C", 5, color: 4, pictures: [2, 4]),
+  ]
+  tab = open_issue(issue_of(items, [color_paper(4), newsprint(4)]))
+  expect verdict(tab) == "3 problems"
+  expect tab.texts(css("#hint")) == [
+    "Ads alone leave C on newsprint. If it went at the front, that could be fixed, but A and B would get a new problem, leaving 2 in all.",
+  ]
+  tab.click("Move C there")
+  expect verdict(tab) == "2 problems" and tab.texts(css(".problem strong")) == ["A", "B"]
+}
+
 test "a hint that puts more of another chapter's color on newsprint says so" {
   items = [chapter("A", 5, color: 5), chapter("B", 3, color: 2)]
   tab = open_issue(issue_of(items, [color_paper(4), newsprint(4)]))

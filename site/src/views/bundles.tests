@@ -36,3 +36,21 @@ test "a lineup that's too long is offered the smallest bundle that holds the res
   expect verdict(tab) == "3 pages still empty"
     and totals(tab) == "12 pages printed: 9 filled, 3 empty"
 }
+
+fn too_long(tab: BrowserTab) -> List<Text> { tab.texts(css("#too-long strong")) }
+
+test "if no bundle holds the rest, the largest is offered, and then another" {
+  tab = open_issue(issue_of([chapter("A", 120)], [newsprint(4)]))
+  expect too_long(tab) == ["116 pages too long."]
+  tab.click("Add a bundle of 64")
+  expect too_long(tab) == ["52 pages too long."]
+  tab.click("Add a bundle of 52")
+  expect tab.texts(css(".stamp")) == ["Passed"]
+}
+
+test "an issue with 40 bundles says why it takes no more, and stays too long" {
+  tab = open_issue(issue_of([chapter("A", 120), chapter("B", 41)], List.filled(40, newsprint(4))))
+  tab.click("Add a bundle of 4")
+  expect tab.is_visible("An issue can have at most 40 bundles.")
+  expect too_long(tab) == ["1 page too long."] and tab.is_disabled("Undo")
+}

@@ -37,6 +37,20 @@ test "a chapter that isn't printed gets no page number" {
   expect listed(tab) == "1 A 12 B — C"
 }
 
+test "with its only chapter removed, the list says what goes there, until that's undone" {
+  tab = open_issue(issue_of([chapter("A", 3), ad("X")], [newsprint(4)]))
+  tab.click("Edit A")
+  tab.click("Remove")
+  expect tab.is_visible("Removed A. Undo brings it back.")
+  tab.click(role(:tab, "Contents"))
+  expect tab.texts(css(".contents-tab :is(.draft, .empty)")) == [
+    "Draft: with 3 pages still empty, these numbers may change.",
+    "Chapters and features will be listed here.",
+  ]
+  tab.click("Undo")
+  expect listed(tab) == "1 A" and tab.texts(css(".stamp")) == ["Passed"]
+}
+
 data FakePrinter {}
 
 FakePrinter is Printer {

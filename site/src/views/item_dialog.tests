@@ -56,6 +56,22 @@ test "a chapter can't be shortened through its picture" {
   expect lineup(tab) == ["A 1–4", "Soda 5"]
 }
 
+test "a count that's out of range is told its range, and blank color pages are none" {
+  tab = open_issue(issue_of([chapter("A", 19, color: 2)], [newsprint(20)]))
+  expect verdict(tab) == "1 problem"
+  tab.click("Edit A")
+  tab.type("Page count", "121")
+  tab.click("Save")
+  expect mistakes(tab) == ["The page count has to be a whole number from 1 to 120."]
+  tab.type("Page count", "19")
+  tab.type("Color pages", "20")
+  tab.click("Save")
+  expect mistakes(tab) == ["Color pages has to be a whole number from 0 to 19."]
+  tab.type("Color pages", "")
+  tab.click("Save")
+  expect not tab.is_visible("Save") and verdict(tab) == "1 page still empty"
+}
+
 test "a late chapter's pages can be held open, or removed" {
   tab = open_small_issue()
   tab.click("Edit A")
