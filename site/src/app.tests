@@ -1,6 +1,6 @@
 import test_tabs { css, open_tab, role }
 import ./rules/helpers { ad, chapter, color_paper, issue_of, largest_issue, newsprint }
-import ./steps { open_issue, verdict }
+import ./steps { open_issue, open_one_chapter, saved_text, verdict }
 
 with test_tabs
 
@@ -65,7 +65,7 @@ test "nothing that a person does at random breaks the page" {
 }
 
 test "the browser asks before a reload loses changes that couldn't be saved" {
-  tab = open_issue(issue_of([chapter("A", 3)], [newsprint(4)]))
+  tab = open_one_chapter()
   tab.set_storage_full(true)
   tab.click(role(:tab, "Bundles"))
   tab.click("Add color paper")
@@ -79,8 +79,8 @@ type Ending = unfinished | saved | storage_full
 test "whatever the work, the browser asks before a reload just when it would be lost" {
   set_time_limit(120s)
   (work, ending) = (each(Work.all), each(Ending.all))
-  tab = open_issue(issue_of([chapter("A", 3)], [newsprint(4)]))
-  before = tab.stored(:unsent, "issue")
+  tab = open_one_chapter()
+  before = saved_text(tab)
   match work {
     :name => tab.type("Issue name", "No. 8")
     :first_page => {
@@ -112,13 +112,13 @@ test "whatever the work, the browser asks before a reload just when it would be 
   if ending != :unfinished { tab.press_in(field, "enter") }
 
   tab.reload()
-  is_lost = tab.stored(:unsent, "issue") == before
+  is_lost = saved_text(tab) == before
   expect is_lost == (ending != :saved)
   expect tab.browser_messages().has("Leave site?") == is_lost
 }
 
 test "it doesn't ask about a form that's untouched or canceled, or a name that's as it was" {
-  tab = open_issue(issue_of([chapter("A", 3)], [newsprint(4)]))
+  tab = open_one_chapter()
   tab.click("Edit A")
   tab.reload()
   tab.click("Edit A")

@@ -1,11 +1,12 @@
 import json
 import test_tabs { BrowserTab, css, open_tab, role, wait }
 import ./rules/helpers { ad, chapter, issue_of, newsprint }
-import ./steps { enter_first_page, move, on_page, open_issue, rename, verdict }
+import ./steps {
+  download, enter_first_page, move, on_page, open_issue, open_one_chapter, rename,
+  save_in_another_tab, save_text_in_another_tab, saved_issue, saved_text, start_new_issue, verdict,
+}
 
 with test_tabs
-
-fn open_small_issue() -> BrowserTab { open_issue(issue_of([chapter("A", 3)], [newsprint(4)])) }
 
 fn says_unsaved(tab: BrowserTab) -> Bool {
   tab.count(role(:alert), showing: "couldn't be saved") > 0
@@ -25,8 +26,7 @@ test "a move can be undone and redone, by button or by key" {
 
 test "changes outlast a reload" {
   tab = open_tab("/")
-  tab.type("Issue name", "週刊コメット 8号")
-  tab.press("enter")
+  rename(tab, "週刊コメット 8号")
   move(tab, "G-Pen Ink", 2)
   tab.reload()
   expect tab.value("Issue name") == "週刊コメット 8号" and on_page(tab, 68) == "G-Pen Ink, page 1"
@@ -34,11 +34,9 @@ test "changes outlast a reload" {
 
 test "Undo can't erase what another tab has done" {
   (first, second) = (open_tab("/"), open_tab("/"))
-  first.type("Issue name", "Mine")
-  first.press("enter")
+  rename(first, "Mine")
   expect not first.is_disabled("Undo")
-  second.type("Issue name", "Yours")
-  second.press("enter")
+  rename(second, "Yours")
   wait(1s)
   expect first.value("Issue name") == "Yours" and first.is_disabled("Undo")
 }
@@ -46,14 +44,14 @@ test "Undo can't erase what another tab has done" {
 test "a saved issue that's damaged is reported" {
   tab = open_tab("/")
   expect tab.count(css("header .alert")) == 0
-  tab.store(:unsent, "issue", "\{")
+  save_text_in_another_tab(tab, "\{")
   tab.reload()
   expect tab.count(css("header .alert")) == 1 and verdict(tab) == "4 problems"
 }
 
 test "the last 200 changes can be undone and redone, one at a time, and no more" {
   set_time_limit(4m)
-  tab = open_small_issue()
+  tab = open_one_chapter()
   for number in 1..=201 { rename(tab, "{number}") }
 
   for number in reverse 1..201 {
@@ -71,7 +69,7 @@ test "the last 200 changes can be undone and redone, one at a time, and no more"
 }
 
 test "an edit that changes nothing isn't a step, and one that does ends Redo" {
-  tab = open_small_issue()
+  tab = open_one_chapter()
   rename(tab, "First")
   tab.click("Undo")
   tab.click("Edit A")
@@ -82,7 +80,7 @@ test "an edit that changes nothing isn't a step, and one that does ends Redo" {
 }
 
 test "what's undone or redone is saved too" {
-  tab = open_small_issue()
+  tab = open_one_chapter()
   rename(tab, "Changed")
   tab.click("Undo")
   expect open_tab("/").value("Issue name") == "Test Weekly"
@@ -91,16 +89,14 @@ test "what's undone or redone is saved too" {
 }
 
 test "with the storage full, the page says so, and the work can still be undone and downloaded" {
-  tab = open_small_issue()
+  tab = open_one_chapter()
   tab.set_storage_full(true)
   rename(tab, "First")
   rename(tab, "Second")
   tab.click("Undo")
   wait(10m)
   expect says_unsaved(tab) and tab.value("Issue name") == "First"
-  tab.click("Issue menu")
-  tab.click("Download as a file")
-  expect json.decode<Issue>(tab.downloads()[0].body.utf8_lossy()).name == "First"
+  expect json.decode<Issue>(download(tab).utf8_lossy()).name == "First"
 
   // What was saved before is unharmed.
   tab.reload()
@@ -108,7 +104,7 @@ test "with the storage full, the page says so, and the work can still be undone 
 }
 
 test "the warning can't be dismissed, and goes once there's room and a change saves everything" {
-  tab = open_small_issue()
+  tab = open_one_chapter()
   tab.set_storage_full(true)
   tab.click(role(:tab, "Bundles"))
   tab.click("Add color paper")
@@ -123,21 +119,17 @@ test "the warning can't be dismissed, and goes once there's room and a change sa
   expect tab.value("Issue name") == "Room" and tab.count(css(".page")) == 8
 }
 
-// Saves another tab's issue without telling this one, as happens to a tab that's frozen.
-fn miss_a_save(tab: BrowserTab) {
-  theirs = issue_of([chapter("Theirs", 7)], [newsprint(8)])
-  tab.store(:unsent, "issue", json.encode(theirs), is_heard: false)
-}
+fn their_issue() -> Issue { issue_of([chapter("Theirs", 7)], [newsprint(8)]) }
 
 test "a tab that missed another's save doesn't erase it" {
-  tab = open_small_issue()
-  miss_a_save(tab)
+  tab = open_one_chapter()
+  save_in_another_tab(tab, their_issue(), is_heard: false)
   rename(tab, "Mine")
   expect steps.lineup(open_tab("/")) == ["Theirs 1–7"]
 }
 
 test "a tab that couldn't save doesn't erase what another has saved since" {
-  tab = open_small_issue()
+  tab = open_one_chapter()
   tab.set_storage_full(true)
   rename(tab, "Mine")
   tab.set_storage_full(false)
@@ -171,7 +163,7 @@ fn make(tab: BrowserTab, one: Edit) {
     :pin => ["Pin Soda"]
     :bundle => [role(:tab, "Bundles"), "Remove bundle 1"]
     :number => return enter_first_page(tab, "3")
-    :new_issue => ["Issue menu", "Start a new issue", "Replace"]
+    :new_issue => return start_new_issue(tab)
     :undo => ["Undo"]
     :redo => ["Redo"]
   }
@@ -195,11 +187,11 @@ fn expect_refused(make_edit: fn(BrowserTab)) {
   rename(tab, "First")
   rename(tab, "Second")
   tab.click("Undo")
-  miss_a_save(tab)
-  theirs = tab.stored(:unsent, "issue")
+  save_in_another_tab(tab, their_issue(), is_heard: false)
+  theirs = saved_text(tab)
 
   make_edit(tab)
-  expect tab.stored(:unsent, "issue") == theirs
+  expect saved_text(tab) == theirs
   expect tab.has_text(css("body"), "Another tab has changed")
   expect not tab.has_text(css("body"), "Removed A")
   if tab.is_visible("Cancel") { tab.click("Cancel") }
@@ -210,11 +202,11 @@ fn expect_refused(make_edit: fn(BrowserTab)) {
 test "if the saved issue is damaged or cleared, even unnoticed, the page can still save" {
   set_time_limit(120s)
   saved: Text? = if each(true, false) { "\{" } else { none }
-  tab = open_small_issue()
-  tab.store(:unsent, "issue", saved, is_heard: each(true, false))
+  tab = open_one_chapter()
+  save_text_in_another_tab(tab, saved, is_heard: each(true, false))
   rename(tab, "First")
   rename(tab, "Second")
-  expect json.decode<Issue>(tab.stored(:unsent, "issue") else "").name == "Second"
+  expect saved_issue(tab).name == "Second"
   expect tab.stored(:unsent, "issue.unread") == saved
 }
 
@@ -224,12 +216,10 @@ test "whatever the edit, it's saved in the storage that outlasts a crash, and no
   rename(tab, "First")
   rename(tab, "Second")
   tab.click("Undo")
-  before = tab.stored(:unsent, "issue")
+  before = saved_text(tab)
 
   make(tab, each(Edit.all))
-  tab.click("Issue menu")
-  tab.click("Download as a file")
-  expect tab.stored(:unsent, "issue") == tab.downloads()[0].body.utf8()
-  expect tab.stored(:unsent, "issue") != before
+  expect download(tab).utf8() == saved_text(tab)
+  expect saved_text(tab) != before
   expect tab.stored_keys(:local).is_empty() and tab.stored_keys(:session).is_empty()
 }

@@ -3,7 +3,10 @@ import json
 import test_tabs { BrowserTab, css, open_tab, role, wait }
 import ./rules/helpers { ad, chapter, issue_of, newsprint, numbered_from, one_swap_issue }
 import ./rules/issue { Issue }
-import ./steps { carry, enter_first_page, lineup, on_page, open_issue, open_pages, totals, verdict }
+import ./steps {
+  carry, enter_first_page, find_swaps, lineup, on_page, open_issue, open_pages, save_in_another_tab,
+  totals, verdict,
+}
 
 with test_tabs
 
@@ -65,8 +68,7 @@ test "a problem, its proposal and the reader use the printer's numbers" {
 test "a swap plan and its preview use them" {
   tab = open_issue(numbered_from(3, one_swap_issue()))
   expect explanations(tab) == ["Wrong paper. Color falls on newsprint on page 7."]
-  tab.click("Find chapter swaps")
-  wait(1s)
+  _ = find_swaps(tab)
   expect tab.texts(css(".swaps .move > *"))
     == ["B", "From page 7 to 11, swapped with C", "C", "From page 11 to 7, swapped with B"]
   tab.click("Preview the swaps")
@@ -124,7 +126,6 @@ test "a link to a page still scrolls to that page" {
 test "if another tab renumbers the issue, the reader stays on the same pages" {
   tab = open_issue(one_move_issue())
   tab.click("Page 5: X, page 1")
-  tab.store(:unsent, "issue", json.encode(numbered_from(20, one_move_issue())))
-  wait(1s)
+  save_in_another_tab(tab, numbered_from(20, one_move_issue()))
   expect open_pages(tab) == ["23", "24"]
 }

@@ -3,30 +3,18 @@ import json
 import test_tabs { BrowserTab, css, open_tab, wait }
 import ./rules/helpers { ad, chapter, color_paper, issue_of, newsprint, pinned }
 import ./rules/item { Item }
-import ./steps { choose_file, lineup, open_issue, pinned_titles, toggle_pin, verdict }
+import ./steps { choose_file, find_swaps, lineup, open_issue, pinned_titles, toggle_pin, verdict }
 
 with test_tabs
 
 fn proposal(tab: BrowserTab) -> List<Text> { tab.texts(css("#advice-title, .move > *")) }
 
-fn find_swaps(tab: BrowserTab) -> List<Text> {
-  tab.click("Find chapter swaps")
-  wait(1s)
-  tab.texts(css("#swap-status"))
-}
-
-fn unpin_ad(tab: BrowserTab, title: Str) {
-  tab.click("Edit {title}")
-  tab.click("Pinned, so that no proposal moves it")
-  tab.click("Save")
-}
-
 test "nothing is put after a pinned advertisement that closes the magazine" {
   items = [chapter("A", 4), ad("X", color: 1), chapter("B", 3), pinned(ad("P", 4))]
   tab = open_issue(issue_of(items, [newsprint(8), color_paper(4)]))
   expect proposal(tab) == ["No helpful ad moves found"]
-  expect find_swaps(tab) == ["No helpful swaps found"]
-  unpin_ad(tab, "P")
+  expect find_swaps(tab) == "No helpful swaps found"
+  toggle_pin(tab, "P")
   expect tab.is_visible("Move 1 ad to fix everything")
 }
 
@@ -34,7 +22,7 @@ test "nothing is put among the pinned advertisements that open the magazine" {
   items = [pinned(ad("P")), pinned(ad("Q", 3)), chapter("A", 7), ad("X", color: 1)]
   tab = open_issue(issue_of(items, [color_paper(4), newsprint(8)]))
   expect proposal(tab) == ["No helpful ad moves found"]
-  unpin_ad(tab, "Q")
+  toggle_pin(tab, "Q")
   expect proposal(tab) == ["Move 1 ad to fix everything", "X", "From page 12 to 2, after P"]
 }
 
@@ -69,7 +57,7 @@ test "a swap plan leaves a pinned advertisement last" {
     pinned(ad("P", 4)),
   ]
   tab = open_issue(issue_of(items, [color_paper(4), newsprint(8), color_paper(4)]))
-  expect find_swaps(tab) == ["Swap 1 pair and move 1 ad to fix everything"]
+  expect find_swaps(tab) == "Swap 1 pair and move 1 ad to fix everything"
   tab.click("Swap and move")
   expect lineup(tab) == ["X 1", "C 2–5", "B 6–9", "A 10–12", "P 13–16"]
 }
@@ -78,7 +66,7 @@ test "no hint sends a chapter ahead of a pinned first advertisement" {
   items = [pinned(ad("P", 4)), chapter("A", 4), chapter("B", 4, color: 4)]
   tab = open_issue(issue_of(items, [color_paper(4), newsprint(8)]))
   expect tab.texts(css("#hint")).is_empty()
-  unpin_ad(tab, "P")
+  toggle_pin(tab, "P")
   expect tab.is_visible("Move B there")
 }
 
@@ -135,7 +123,7 @@ test "a lineup of nothing but pinned advertisements gets no proposal, hint or sw
   tab = open_issue(issue_of(items, [newsprint(4), color_paper(4)]))
   expect verdict(tab) == "1 problem" and proposal(tab) == ["No helpful ad moves found"]
   expect tab.texts(css("#hint")).is_empty()
-  expect find_swaps(tab) == ["No helpful swaps found"]
+  expect find_swaps(tab) == "No helpful swaps found"
 }
 
 test "a pin that a file gives a feature isn't shown, holds nothing, and is dropped by its form" {

@@ -1,26 +1,20 @@
 import random
 import test_tabs { BrowserTab, css, open_blank_tab, open_tab, role, wait }
-import ./rules/helpers { chapter, issue_of, newsprint }
-import ./steps { lineup, open_issue, rename, totals, verdict }
+import ./steps {
+  download, lineup, load_sample, open_after_upgrade, open_one_chapter, rename,
+  save_text_in_another_tab, totals, verdict,
+}
 
 with test_tabs
 
-const download = "Download the unreadable issue"
+const rescue = "Download the unreadable issue"
 const damaged = `{"name":"No. 12","items":[`
-
-// Opens the page in a browser where an earlier version saved this.
-fn open_after_upgrade(text: Str) -> BrowserTab {
-  tab = open_blank_tab()
-  tab.store(:local, "issue", text)
-  tab.visit("/")
-  tab
-}
 
 fn last_download(tab: BrowserTab) -> Text? { (try tab.downloads().last()).body.utf8() }
 
 // What the warning's button downloads, or none if there's no such button.
 fn from_warning(tab: BrowserTab) -> Text? {
-  button = css("header .alert button", text: download)
+  button = css("header .alert button", text: rescue)
   if not tab.is_visible(button) { return none }
 
   tab.click(button)
@@ -30,12 +24,12 @@ fn from_warning(tab: BrowserTab) -> Text? {
 // What the Issue menu's entry downloads, or none if there's no such entry.
 fn from_menu(tab: BrowserTab) -> Text? {
   tab.click("Issue menu")
-  if not tab.is_visible(role(:menuitem, download)) {
+  if not tab.is_visible(role(:menuitem, rescue)) {
     tab.press("escape")
     return none
   }
 
-  tab.click(role(:menuitem, download))
+  tab.click(role(:menuitem, rescue))
   last_download(tab)
 }
 
@@ -54,31 +48,24 @@ test "a browser that never had an unreadable issue offers none" {
   expect from_warning(tab) is none and from_menu(tab) is none
 }
 
-fn open_small_issue() -> BrowserTab { open_issue(issue_of([chapter("A", 3)], [newsprint(4)])) }
-
-fn damage(tab: BrowserTab, text: Str, is_heard: Bool = true) {
-  tab.store(:unsent, "issue", text, is_heard: is_heard)
-  wait(1s)
-}
-
 const unreadable_texts: List<Text> = ["", "\{\"name\":\"週刊", "\u{feff} [\r\n\t]\n"]
 
 type Event = damage | unheard_damage | change | reload
 
 test "whatever happens, the page gives exactly the latest text that it couldn't read" {
   set_time_limit(120s)
-  tab = open_small_issue()
+  tab = open_one_chapter()
   var rng = random.new(u64(each(0..4))), latest: Text? = none, is_damaged = false
   for at in 0..20 {
     text = unreadable_texts[rng.below(unreadable_texts.size)]
     match Event.all[rng.below(Event.all.size)] {
       :damage => {
-        damage(tab, text)
+        save_text_in_another_tab(tab, text)
         (latest, is_damaged) = (text, true)
       }
       // The tab may be out of date, and refuse the first change.
       :unheard_damage => {
-        damage(tab, text, is_heard: false)
+        save_text_in_another_tab(tab, text, is_heard: false)
         rename(tab, "Perhaps {at}")
         rename(tab, "No. {at}")
         (latest, is_damaged) = (text, false)
@@ -97,17 +84,17 @@ test "whatever happens, the page gives exactly the latest text that it couldn't 
 
 test "the latest is given even if it's the eleventh, or is the same as an earlier one" {
   set_time_limit(120s)
-  tab = open_small_issue()
+  tab = open_one_chapter()
   for number in List.filled_by(11, at => at + 1) + [1] {
-    damage(tab, "[{number}")
+    save_text_in_another_tab(tab, "[{number}")
     rename(tab, "No. {number}")
     expect from_menu(tab) == "[{number}"
   }
 }
 
 test "with the storage full, an edit doesn't cost the unreadable issue" {
-  tab = open_small_issue()
-  damage(tab, damaged)
+  tab = open_one_chapter()
+  save_text_in_another_tab(tab, damaged)
   tab.set_storage_full(true)
   rename(tab, "No room")
   expect from_menu(tab) == damaged
@@ -121,19 +108,11 @@ const older = `{"name":"No. 12","items":[`
   + `{"id":2,"kind":"ad","title":"X","author":"","pages":1,"color_pages":0,"pictures":[],"is_pinned":false}`
   + `],"bundles":[{"id":1,"pages":8,"paper":"white"}]}`
 
-fn load_sample(tab: BrowserTab) {
-  tab.click("Issue menu")
-  tab.click("Load the sample")
-  tab.click("Replace")
-}
-
 test "an earlier version's issue opens unchanged, and doesn't come back over later work" {
   tab = open_after_upgrade(older)
   expect tab.value("Issue name") == "No. 12" and tab.count(css("header .alert")) == 0
   expect lineup(tab) == ["A 1–7", "X 8"] and totals(tab) == "8 pages printed: 8 filled, 0 empty"
-  tab.click("Issue menu")
-  tab.click("Download as a file")
-  expect last_download(tab) == older.replace("}]}", `}],"reach":3,"first_page_number":1}`)
+  expect download(tab).utf8() == older.replace("}]}", `}],"reach":3,"first_page_number":1}`)
     and from_menu(tab) is none
 
   rename(tab, "No. 13")
@@ -158,15 +137,14 @@ test "opening the page saves nothing, so later work can still come back" {
   tab = open_after_upgrade(each(older, damaged))
   wait(1m)
   expect tab.stored_keys(:unsent).is_empty()
-  tab.store(:unsent, "issue", older.replace("No. 12", "No. 13"))
-  wait(1s)
+  save_text_in_another_tab(tab, older.replace("No. 12", "No. 13"))
   expect tab.value("Issue name") == "No. 13" and tab.count(css("header .alert")) == 0
 }
 
 test "if later work is damaged, the page warns, and doesn't pass off the older issue as it" {
   tab = open_after_upgrade(older)
   rename(tab, "No. 13")
-  damage(tab, damaged)
+  save_text_in_another_tab(tab, damaged)
 
   // A page that's open keeps the last issue that it could read.
   is_reloaded = each(true, false)
@@ -183,7 +161,7 @@ test "the unreadable issues that an earlier version put aside are offered, until
   tab.store(:local, "issue.unread.2", "second")
   tab.reload()
   expect from_warning(tab) is none and from_menu(tab) == "second"
-  damage(tab, "third")
+  save_text_in_another_tab(tab, "third")
   rename(tab, "No. 13")
   expect from_menu(tab) == "third"
 }
@@ -202,7 +180,8 @@ test "with the storage full, an earlier version's issue opens, and isn't harmed 
 
 test "before the first save, a tab doesn't erase a save that it missed, by either version" {
   tab = open_after_upgrade(older)
-  tab.store(each(:local, :unsent), "issue", older.replace("No. 12", "Theirs"), is_heard: false)
+  theirs = older.replace("No. 12", "Theirs")
+  save_text_in_another_tab(tab, theirs, area: each(:local, :unsent), is_heard: false)
   rename(tab, "Mine")
   expect tab.has_text(css("body"), "Another tab has changed") and tab.is_disabled("Undo")
   expect tab.value("Issue name") == "Theirs" and open_tab("/").value("Issue name") == "Theirs"
@@ -210,12 +189,10 @@ test "before the first save, a tab doesn't erase a save that it missed, by eithe
 
 test "an earlier version that's still open is followed only until this one has saved" {
   (first, second) = (open_after_upgrade(older), open_tab("/"))
-  first.store(:local, "issue", older.replace("No. 12", "Old tab"))
-  wait(1s)
+  save_text_in_another_tab(first, older.replace("No. 12", "Old tab"), area: :local)
   expect first.value("Issue name") == "Old tab"
   rename(first, "No. 13")
-  first.store(:local, "issue", older)
-  wait(1s)
+  save_text_in_another_tab(first, older, area: :local)
   expect first.is_enabled("Undo")
   expect [first, second, open_tab("/")].all(tab => tab.value("Issue name") == "No. 13")
 }

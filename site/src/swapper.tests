@@ -5,22 +5,15 @@ import ./rules/helpers {
   reshuffled_weekly,
 }
 import ./steps {
-  choose_file, download, enter_first_page, lineup, on_page, open_issue, pinned_titles, rename,
-  toggle_pin, verdict,
+  choose_file, download, enter_first_page, find_swaps, lineup, on_page, open_issue, pinned_titles,
+  rename, save_in_another_tab, save_text_in_another_tab, saved_issue, saved_text, start_new_issue,
+  swap_status, toggle_pin, verdict,
 }
 
 with test_tabs
 
 const ask = "Find chapter swaps"
 const unasked = "Swapping chapters that are near each other may fix more."
-
-fn said(tab: BrowserTab) -> Text { tab.texts(css("#swap-status")).join("") }
-
-fn search(tab: BrowserTab) -> Text {
-  tab.click(ask)
-  wait(1s)
-  said(tab)
-}
 
 fn rows(tab: BrowserTab) -> List<Text> { tab.texts(css(".swaps .move > *")) }
 
@@ -32,11 +25,11 @@ fn mixed_issue() -> Issue {
 
 test "a plan is found and listed, and applying it is one step to undo" {
   tab = open_issue(one_swap_issue())
-  expect said(tab) == unasked
+  expect swap_status(tab) == unasked
   tab.click(ask)
-  expect said(tab) == "Searching for swaps…" and rows(tab).is_empty()
+  expect swap_status(tab) == "Searching for swaps…" and rows(tab).is_empty()
   wait(1s)
-  expect said(tab) == "Swap 1 pair to fix everything"
+  expect swap_status(tab) == "Swap 1 pair to fix everything"
   expect rows(tab)
     == ["B", "From page 5 to 9, swapped with C", "C", "From page 9 to 5, swapped with B"]
   expect not tab.has_text(css(".swaps"), "Still wrong")
@@ -45,13 +38,13 @@ test "a plan is found and listed, and applying it is one step to undo" {
   expect lineup(tab) == ["A 1–4", "C 5–8", "B 9–12"] and tab.texts(css(".stamp")) == ["Passed"]
   tab.click("Undo")
   expect lineup(tab) == ["A 1–4", "B 5–8", "C 9–12"] and tab.is_disabled("Undo")
-  expect said(tab) == unasked
+  expect swap_status(tab) == unasked
 }
 
 test "a plan lists its advertisements too, and they land where it says" {
   items = [chapter("A", 4, color: 1), ad("X"), chapter("B", 6, pictures: [1]), chapter("C", 5)]
   tab = open_issue(issue_of(items, [newsprint(4), color_paper(4), newsprint(8)]))
-  expect search(tab) == "Swap 1 pair and move 1 ad to fix everything"
+  expect find_swaps(tab) == "Swap 1 pair and move 1 ad to fix everything"
   expect rows(tab) == [
     "A", "From page 1 to 8, swapped with B",
     "B", "From page 6 to 2, swapped with A",
@@ -63,32 +56,32 @@ test "a plan lists its advertisements too, and they land where it says" {
 
 test "the ads-only proposal stays available beside a plan" {
   tab = open_issue(mixed_issue())
-  expect search(tab) == "Swap 1 pair and move 1 ad to fix everything"
+  expect find_swaps(tab) == "Swap 1 pair and move 1 ad to fix everything"
   expect tab.is_visible("Move 1 ad to fix 1 of 2")
   tab.click("Move the ads")
-  expect verdict(tab) == "1 problem" and said(tab) == unasked
+  expect verdict(tab) == "1 problem" and swap_status(tab) == unasked
 }
 
 test "two swaps are listed pair by pair, and a shorter reach rules them out" {
   items = [chapter("A", 4, color: 2), chapter("B", 4), chapter("C", 3), chapter("D", 5)]
   tab = open_issue(issue_of(items, [newsprint(8), color_paper(4), newsprint(4)]))
-  expect search(tab) == "Swap 2 pairs to fix everything"
+  expect find_swaps(tab) == "Swap 2 pairs to fix everything"
   expect tab.texts(css(".swaps strong")) == ["A", "C", "B", "D"]
   tab.type("Reach", "1")
-  expect search(tab) == "No helpful swaps found" and not tab.is_visible("Swap and move")
+  expect find_swaps(tab) == "No helpful swaps found" and not tab.is_visible("Swap and move")
 }
 
 test "a plan that fixes only some problems names what's left" {
   items = one_swap_issue().items + [chapter("D", 2, pictures: [1]), chapter("E", 2, color: 1)]
   tab = open_issue(issue_of(items, [newsprint(8), color_paper(4), newsprint(4)]))
-  expect search(tab) == "Swap 1 pair to fix 1 of 3"
+  expect find_swaps(tab) == "Swap 1 pair to fix 1 of 3"
   expect tab.texts(css("#swaps-unfixed")) == ["Still wrong afterward: D, E."]
 }
 
 test "a search that's cut short says that a better plan may exist" {
   set_time_limit(120s)
   tab = open_issue(reshuffled_weekly(2, more_ads: 12, reach: 5))
-  expect search(tab).starts_with("Swap 1 pair")
+  expect find_swaps(tab).starts_with("Swap 1 pair")
   expect tab.has_text(css(".swaps"), "a better plan may exist")
 }
 
@@ -97,16 +90,16 @@ test "the sample isn't offered swaps until two chapters have been exchanged" {
   expect not open_tab("/", browser: "other").is_visible(ask)
   tab = open_issue(exchanged_sample())
   expect verdict(tab) == "6 problems" and tab.has_text(css("#advice-title"), "to fix 3 of 6")
-  expect search(tab).ends_with("to fix everything")
+  expect find_swaps(tab).ends_with("to fix everything")
   expect tab.texts(css(".swaps li:nth-child(-n+2) strong")) == ["Mr. Onigiri", "Detective Tanuki"]
-  expect said(tab).starts_with("Swap 1 pair and move")
+  expect swap_status(tab).starts_with("Swap 1 pair and move")
   tab.click("Swap and move")
   expect tab.texts(css(".stamp")) == ["Passed"]
 }
 
 test "a preview shows one offer at a time, and Keep it applies that one" {
   tab = open_issue(mixed_issue())
-  _ = search(tab)
+  _ = find_swaps(tab)
   tab.click("Preview")
   expect on_page(tab, 3) == "X, page 1" and tab.texts(css("#page-3 .move-number")) == ["1"]
   tab.click("Preview the swaps")
@@ -124,7 +117,7 @@ test "a preview shows one offer at a time, and Keep it applies that one" {
 
 test "a swapped chapter's badge is clear of its title and its page number" {
   tab = open_issue(one_swap_issue())
-  _ = search(tab)
+  _ = find_swaps(tab)
   tab.click("Preview the swaps")
   tab.resize(each(390, 1300), 800)
   for (title, number) in [("C", 5), ("B", 9)] {
@@ -141,7 +134,7 @@ test "a swapped chapter's badge is clear of its title and its page number" {
 
 test "a preview of swaps ends with its plan" {
   tab = open_issue(one_swap_issue())
-  _ = search(tab)
+  _ = find_swaps(tab)
   tab.click("Preview the swaps")
   expect tab.is_visible("Keep it")
   if each(true, false) { tab.click(ask) } else { tab.type("Reach", "2") }
@@ -150,21 +143,21 @@ test "a preview of swaps ends with its plan" {
 
 test "pinning a chapter from the list searches again, until no plan is left" {
   tab = open_issue(one_swap_issue())
-  _ = search(tab)
+  _ = find_swaps(tab)
   tab.click("Pin C")
-  expect said(tab) == "Searching for swaps…" and pinned_titles(tab) == ["C"]
+  expect swap_status(tab) == "Searching for swaps…" and pinned_titles(tab) == ["C"]
   wait(1s)
-  expect said(tab) == "No helpful swaps found"
+  expect swap_status(tab) == "No helpful swaps found"
   toggle_pin(tab, "C")
-  expect said(tab) == unasked and search(tab) == "Swap 1 pair to fix everything"
+  expect swap_status(tab) == unasked and find_swaps(tab) == "Swap 1 pair to fix everything"
 }
 
 test "pinning a chapter or an advertisement from the list can bring another plan" {
   tab = open_issue(mixed_issue())
-  _ = search(tab)
+  _ = find_swaps(tab)
   tab.click(css(".swaps [aria-label='Pin {each("B", "X")}']"))
   wait(1s)
-  expect said(tab) == "Swap 1 pair to fix everything"
+  expect swap_status(tab) == "Swap 1 pair to fix everything"
   tab.click("Swap and move")
   expect lineup(tab) == ["C 1–3", "B 4–5", "X 6", "A 7–8"]
 }
@@ -187,32 +180,27 @@ test "any change ends a search and removes its plan, and undoing it brings neith
     :reach => tab.type("Reach", "5")
     :first_page => enter_first_page(tab, "5")
     :pin => toggle_pin(tab, "A")
-    :other_tab => tab.store(:unsent, "issue", json.encode(mixed_issue()))
+    :other_tab => save_in_another_tab(tab, mixed_issue())
   }
 
   wait(1s)
-  expect said(tab) == unasked and not tab.is_visible("Swap and move")
-  if change == :other_tab {
-    tab.store(:unsent, "issue", json.encode(one_swap_issue()))
-  } else {
-    tab.click("Undo")
-  }
+  expect swap_status(tab) == unasked and not tab.is_visible("Swap and move")
+  if change == :other_tab { save_in_another_tab(tab, one_swap_issue()) } else { tab.click("Undo") }
 
   wait(1s)
-  expect said(tab) == unasked and search(tab) == "Swap 1 pair to fix everything"
+  expect swap_status(tab) == unasked and find_swaps(tab) == "Swap 1 pair to fix everything"
 }
 
 test "a tab that missed another's save doesn't apply its plan, a pin or its reach over that" {
   set_time_limit(120s)
   tab = open_issue(one_swap_issue())
-  _ = search(tab)
-  theirs = json.encode(mixed_issue())
-  tab.store(:unsent, "issue", theirs, is_heard: false)
+  _ = find_swaps(tab)
+  save_in_another_tab(tab, mixed_issue(), is_heard: false)
   control = each("Swap and move", "Pin B", "Reach")
   if control == "Reach" { tab.type(control, "5") } else { tab.click(control) }
-  expect tab.stored(:unsent, "issue") == theirs
+  expect saved_text(tab) == json.encode(mixed_issue())
     and tab.has_text(css("body"), "Another tab has changed")
-  expect said(tab) == unasked and tab.value("Reach") == "3"
+  expect swap_status(tab) == unasked and tab.value("Reach") == "3"
 }
 
 test "the reach is from 1 to 5, can be undone, and carries over to a new issue" {
@@ -222,8 +210,8 @@ test "the reach is from 1 to 5, can be undone, and carries over to a new issue" 
   tab.click("Undo")
   expect tab.value("Reach") == "3"
   tab.click("Redo")
-  for target in ["Issue menu", "Start a new issue", "Replace"] { tab.click(target) }
-  saved = json.decode<Issue>(tab.stored(:unsent, "issue") else "")
+  start_new_issue(tab)
+  saved = saved_issue(tab)
   expect saved.items.is_empty() and saved.reach == 2
 }
 
@@ -238,7 +226,7 @@ test "an issue from before swaps opens with a reach of 3, and keeps a new reach 
   set_time_limit(120s)
   tab = open_tab("/")
   if each(true, false) {
-    tab.store(:unsent, "issue", older)
+    save_text_in_another_tab(tab, older)
     tab.reload()
   } else {
     choose_file(tab, older)

@@ -92,6 +92,11 @@ pub fn ItemSketch.item(self) -> Item {
   }
 }
 
+// It has no problems, and six spare pages.
+pub fn chapter_and_ad() -> Issue {
+  issue_of([chapter("A", 5, pictures: [4]), ad("Soda")], [newsprint(12)])
+}
+
 // B's color is on newsprint, and only swapping it with C would mend that.
 pub fn one_swap_issue() -> Issue {
   items = [chapter("A", 4), chapter("B", 4, color: 1), chapter("C", 4)]

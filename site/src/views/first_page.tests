@@ -1,7 +1,9 @@
-import json
 import test_tabs { BrowserTab, css, open_tab, role, wait }
 import ../rules/helpers { numbered_from, one_swap_issue }
-import ../steps { choose_file, download, enter_first_page, lineup, open_issue }
+import ../steps {
+  choose_file, download, enter_first_page, lineup, load_sample, open_issue, save_in_another_tab,
+  save_text_in_another_tab, start_new_issue,
+}
 
 with test_tabs
 
@@ -61,8 +63,7 @@ test "the field follows Undo and another tab, and either clears the message" {
   tab.click("Undo")
   expect tab.value(field) == "1" and not tab.is_visible(message)
   enter_first_page(tab, "0")
-  tab.store(:unsent, "issue", json.encode(numbered_from(7, one_swap_issue())))
-  wait(1s)
+  save_in_another_tab(tab, numbered_from(7, one_swap_issue()))
   expect tab.value(field) == "7" and not tab.is_visible(message)
 }
 
@@ -82,7 +83,7 @@ test "an older issue opens whole and numbered from 1, and keeps a new number" {
   set_time_limit(120s)
   tab = open_tab("/")
   if each(true, false) {
-    tab.store(:unsent, "issue", older)
+    save_text_in_another_tab(tab, older)
     tab.reload()
   } else {
     choose_file(tab, older)
@@ -100,8 +101,8 @@ test "an older issue opens whole and numbered from 1, and keeps a new number" {
   expect tab.is_visible("That file isn't an issue that this page can read.")
     and download(tab) == file
 
-  for target in ["Issue menu", "Start a new issue", "Replace"] { tab.click(target) }
+  start_new_issue(tab)
   expect lineup(tab).is_empty() and number_in(tab) == "3"
-  for target in ["Issue menu", "Load the sample", "Replace"] { tab.click(target) }
+  load_sample(tab)
   expect lineup(tab).has("Thunder Ronin 5–29") and number_in(tab) == "1"
 }

@@ -1,22 +1,16 @@
 import json
 import test_tabs { BrowserTab, open_tab }
-import ../rules/helpers { ad, chapter, issue_of, newsprint, numbered_from }
-import ../steps { choose_file, lineup, open_issue, totals }
+import ../rules/helpers { chapter_and_ad, numbered_from }
+import ../steps { choose_file, lineup, open_issue, saved_issue, start_new_issue, totals }
 
 with test_tabs
 
-fn small_issue() -> Issue {
-  issue_of([chapter("A", 5, pictures: [4]), ad("Soda")], [newsprint(12)])
-}
-
 test "a downloaded issue opens in another browser" {
-  tab = open_issue(small_issue())
-  tab.click("Issue menu")
-  tab.click("Download as a file")
-  file = tab.downloads()[0]
-  expect file.name == "Test Weekly.json"
+  tab = open_issue(chapter_and_ad())
+  file = steps.download(tab)
+  expect tab.downloads()[0].name == "Test Weekly.json"
   other = open_tab("/", browser: "other")
-  choose_file(other, file.body)
+  choose_file(other, file)
   expect lineup(other) == ["A 1–5", "Soda 6"] and totals(other) == totals(tab)
 }
 
@@ -34,20 +28,16 @@ test "a file that breaks a rule is refused, and changes nothing" {
     (`"items"`, `"something_else"`),
   )
   tab = open_tab("/")
-  choose_file(tab, json.encode(small_issue()).replace(good, bad))
+  choose_file(tab, json.encode(chapter_and_ad()).replace(good, bad))
   expect tab.is_visible("That file isn't an issue that this page can read.")
     and tab.is_disabled("Undo")
 }
 
 test "a new issue asks first, keeps the bundles, and can be undone" {
-  tab = open_issue(small_issue())
-  tab.click("Issue menu")
-  tab.click("Start a new issue")
-  tab.click("Cancel")
+  tab = open_issue(chapter_and_ad())
+  start_new_issue(tab, answer: "Cancel")
   expect lineup(tab).size == 2
-  tab.click("Issue menu")
-  tab.click("Start a new issue")
-  tab.click("Replace")
+  start_new_issue(tab)
   expect tab.is_visible("Add a chapter to begin.")
     and totals(tab) == "12 pages printed: 0 filled, 12 empty"
   tab.click("Undo")
@@ -56,8 +46,8 @@ test "a new issue asks first, keeps the bundles, and can be undone" {
 
 test "the first page number comes from a file, and carries over to a new issue" {
   tab = open_tab("/")
-  choose_file(tab, json.encode(numbered_from(999, small_issue())))
-  for target in ["Issue menu", "Start a new issue", "Replace"] { tab.click(target) }
-  saved = json.decode<Issue>(tab.stored(:unsent, "issue") else "")
+  choose_file(tab, json.encode(numbered_from(999, chapter_and_ad())))
+  start_new_issue(tab)
+  saved = saved_issue(tab)
   expect saved.items.is_empty() and saved.first_page_number == 999
 }

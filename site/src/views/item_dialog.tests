@@ -1,16 +1,11 @@
-import json
 import test_tabs { BrowserTab, css, open_tab, wait }
-import ../rules/helpers { ad, chapter, issue_of, newsprint, titles }
+import ../rules/helpers { ad, chapter, chapter_and_ad, issue_of, newsprint, titles }
 import ../rules/issue { Issue }
-import ../steps { lineup, on_page, open_issue, toggle_pin, totals, verdict }
-
-with test_tabs
-
-fn small_issue() -> Issue {
-  issue_of([chapter("A", 5, pictures: [4]), ad("Soda")], [newsprint(12)])
+import ../steps {
+  lineup, on_page, open_issue, save_in_another_tab, saved_issue, toggle_pin, totals, verdict,
 }
 
-fn open_small_issue() -> BrowserTab { open_issue(small_issue()) }
+with test_tabs
 
 fn start_adding(tab: BrowserTab, kind: Str) {
   tab.click("Add")
@@ -20,7 +15,7 @@ fn start_adding(tab: BrowserTab, kind: Str) {
 fn mistakes(tab: BrowserTab) -> List<Text> { tab.texts(css("dialog .alert")) }
 
 test "a chapter is added in the chosen place, with its color and its picture" {
-  tab = open_small_issue()
+  tab = open_issue(chapter_and_ad())
   start_adding(tab, "Chapter")
   tab.type("Title", "B")
   tab.type("Page count", "4")
@@ -34,7 +29,7 @@ test "a chapter is added in the chosen place, with its color and its picture" {
 }
 
 test "a form that's refused or canceled changes nothing, and isn't remembered" {
-  tab = open_small_issue()
+  tab = open_issue(chapter_and_ad())
   start_adding(tab, "Chapter")
   tab.type("Page count", "7")
   tab.click("Save")
@@ -46,7 +41,7 @@ test "a form that's refused or canceled changes nothing, and isn't remembered" {
 }
 
 test "a chapter can't be shortened through its picture" {
-  tab = open_small_issue()
+  tab = open_issue(chapter_and_ad())
   tab.click("Edit A")
   tab.type("Page count", "4")
   tab.click("Save")
@@ -73,7 +68,7 @@ test "a count that's out of range is told its range, and blank color pages are n
 }
 
 test "a late chapter's pages can be held open, or removed" {
-  tab = open_small_issue()
+  tab = open_issue(chapter_and_ad())
   tab.click("Edit A")
   tab.type("Kind", "Empty pages")
   tab.click("Save")
@@ -133,7 +128,7 @@ test "the form names a pin that the chosen kind can't have" {
 }
 
 test "a lineup that's too long adds no pages, and says what doesn't fit" {
-  tab = open_small_issue()
+  tab = open_issue(chapter_and_ad())
   tab.click("Edit A")
   tab.type("Page count", "12")
   tab.click("Save")
@@ -143,7 +138,7 @@ test "a lineup that's too long adds no pages, and says what doesn't fit" {
 }
 
 test "a form doesn't overwrite what another tab did while it was open" {
-  first = open_small_issue()
+  first = open_issue(chapter_and_ad())
   second = open_tab("/")
   first.click("Edit A")
   second.click("Edit A")
@@ -167,19 +162,12 @@ test "an advertisement that's unpinned in its form can be proposed again" {
     issue_of([chapter("A", 2, pictures: [1]), ad("Soda", is_pinned: true)], [newsprint(4)])
   )
   expect not tab.is_visible("Move the ads")
-  tab.click("Edit Soda")
-  tab.click("Pinned, so that no proposal moves it")
-  tab.click("Save")
+  toggle_pin(tab, "Soda")
   expect tab.is_visible("Move the ads")
 }
 
-fn save_in_another_tab(tab: BrowserTab, issue: Issue) {
-  tab.store(:unsent, "issue", json.encode(issue))
-  wait(1s)
-}
-
 test "Remove doesn't take out another tab's item that has the same id" {
-  tab = open_small_issue()
+  tab = open_issue(chapter_and_ad())
   tab.click("Edit A")
   save_in_another_tab(tab, issue_of([chapter("Theirs", 3)], [newsprint(12)]))
   tab.click("Remove")
@@ -187,10 +175,10 @@ test "Remove doesn't take out another tab's item that has the same id" {
 }
 
 test "a new item follows the one that was chosen, even if another tab has moved that" {
-  tab = open_small_issue()
+  tab = open_issue(chapter_and_ad())
   start_adding(tab, "Empty pages")
   tab.type("Place", "After A")
-  var theirs = small_issue()
+  var theirs = chapter_and_ad()
   theirs.move_item(1, 1)
   save_in_another_tab(tab, theirs)
   tab.click("Save")
@@ -199,9 +187,9 @@ test "a new item follows the one that was chosen, even if another tab has moved 
 
 type OtherEdit = move_it | change_it | remove_it | replace_it | add_before_it
 
-// The small issue, after something has been done to A, whose id is 1.
+// The chapter and the advertisement, after something has been done to A, whose id is 1.
 fn after(other_edit: OtherEdit) -> Issue {
-  var issue = small_issue()
+  var issue = chapter_and_ad()
   match other_edit {
     :move_it => issue.move_item(1, 1)
     :change_it => issue.update_item(Item { ..chapter("A", 7), id: 1 })
@@ -216,7 +204,7 @@ fn after(other_edit: OtherEdit) -> Issue {
 test "whatever another tab does, a form acts on the item that it named, or says that it can't" {
   set_time_limit(120s)
   (theirs, wanted) = (after(each(OtherEdit.all)), each("follow", "retitle", "remove"))
-  tab = open_small_issue()
+  tab = open_issue(chapter_and_ad())
   if wanted == "follow" {
     start_adding(tab, "Empty pages")
     tab.type("Place", "After A")
@@ -228,8 +216,8 @@ test "whatever another tab does, a form acts on the item that it named, or says 
   save_in_another_tab(tab, theirs)
   tab.click(if wanted == "remove" { "Remove" } else { "Save" })
 
-  saved = json.decode<Issue>(tab.stored(:unsent, "issue") else "")
-  if theirs.items.has(small_issue().items[0]) {
+  saved = saved_issue(tab)
+  if theirs.items.has(chapter_and_ad().items[0]) {
     in_its_place = match wanted {
       "follow" => "A N "
       "retitle" => "N "

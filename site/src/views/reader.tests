@@ -1,13 +1,12 @@
-import json
 import test_tabs { BrowserTab, css, open_tab, wait }
 import ../rules/bundle { BundleSize }
 import ../rules/helpers { chapter, issue_of, newsprint }
-import ../steps { open_issue, open_pages }
+import ../steps { open_issue, open_one_chapter, open_pages, save_in_another_tab }
 
 with test_tabs
 
 test "the left arrow goes forward, and neither arrow goes past a cover" {
-  tab = open_issue(issue_of([chapter("A", 3)], [newsprint(4)]))
+  tab = open_one_chapter()
   tab.click("Leaf through")
   tab.press("right")
   expect open_pages(tab) == ["1"]
@@ -40,8 +39,7 @@ test "the halves of a split picture are a turn apart" {
 fn read_while_resized(number: Int, pages: BundleSize) -> BrowserTab {
   tab = open_issue(issue_of([chapter("A", 3)], [newsprint(12)]))
   tab.click(css("#page-{number}"))
-  tab.store(:unsent, "issue", json.encode(issue_of([chapter("A", 3)], [newsprint(pages)])))
-  wait(1s)
+  save_in_another_tab(tab, issue_of([chapter("A", 3)], [newsprint(pages)]))
   tab
 }
 
