@@ -1,5 +1,6 @@
 import random
 import test_tabs { BrowserTab, css, open_blank_tab, open_tab, role, wait }
+import ./saved_formats { before_crash_safety }
 import ./steps {
   download, lineup, load_sample, open_after_upgrade, open_one_chapter, rename,
   save_text_in_another_tab, totals, verdict,
@@ -102,17 +103,12 @@ test "with the storage full, an edit doesn't cost the unreadable issue" {
   expect from_warning(tab) == damaged
 }
 
-// This is as the earlier version wrote it.
-const older = `{"name":"No. 12","items":[`
-  + `{"id":1,"kind":"chapter","title":"A","author":"","pages":7,"color_pages":2,"pictures":[5],"is_pinned":false},`
-  + `{"id":2,"kind":"ad","title":"X","author":"","pages":1,"color_pages":0,"pictures":[],"is_pinned":false}`
-  + `],"bundles":[{"id":1,"pages":8,"paper":"white"}]}`
-
 test "an earlier version's issue opens unchanged, and doesn't come back over later work" {
-  tab = open_after_upgrade(older)
+  tab = open_after_upgrade(before_crash_safety)
   expect tab.value("Issue name") == "No. 12" and tab.count(css("header .alert")) == 0
   expect lineup(tab) == ["A 1–7", "X 8"] and totals(tab) == "8 pages printed: 8 filled, 0 empty"
-  expect download(tab).utf8() == older.replace("}]}", `}],"reach":3,"first_page_number":1}`)
+  expect download(tab).utf8()
+      == before_crash_safety.replace("}]}", `}],"reach":3,"first_page_number":1}`)
     and from_menu(tab) is none
 
   rename(tab, "No. 13")
@@ -121,11 +117,11 @@ test "an earlier version's issue opens unchanged, and doesn't come back over lat
   load_sample(tab)
   tab.reload()
   expect tab.value("Issue name") == "Weekly Comet No. 7" and lineup(tab).size == 41
-  expect tab.stored(:local, "issue") == older
+  expect tab.stored(:local, "issue") == before_crash_safety
 }
 
 test "loading the sample is saved even if it's the first change, and so is undoing that" {
-  tab = open_after_upgrade(older)
+  tab = open_after_upgrade(before_crash_safety)
   load_sample(tab)
   expect open_tab("/").value("Issue name") == "Weekly Comet No. 7"
   tab.click("Undo")
@@ -134,15 +130,15 @@ test "loading the sample is saved even if it's the first change, and so is undoi
 
 // After a crash, the later work comes back a moment after the page opens.
 test "opening the page saves nothing, so later work can still come back" {
-  tab = open_after_upgrade(each(older, damaged))
+  tab = open_after_upgrade(each(before_crash_safety, damaged))
   wait(1m)
   expect tab.stored_keys(:unsent).is_empty()
-  save_text_in_another_tab(tab, older.replace("No. 12", "No. 13"))
+  save_text_in_another_tab(tab, before_crash_safety.replace("No. 12", "No. 13"))
   expect tab.value("Issue name") == "No. 13" and tab.count(css("header .alert")) == 0
 }
 
 test "if later work is damaged, the page warns, and doesn't pass off the older issue as it" {
-  tab = open_after_upgrade(older)
+  tab = open_after_upgrade(before_crash_safety)
   rename(tab, "No. 13")
   save_text_in_another_tab(tab, damaged)
 
@@ -156,7 +152,7 @@ test "if later work is damaged, the page warns, and doesn't pass off the older i
 }
 
 test "the unreadable issues that an earlier version put aside are offered, until there's a later" {
-  tab = open_after_upgrade(older)
+  tab = open_after_upgrade(before_crash_safety)
   tab.store(:local, "issue.unread", "first")
   tab.store(:local, "issue.unread.2", "second")
   tab.reload()
@@ -168,7 +164,7 @@ test "the unreadable issues that an earlier version put aside are offered, until
 
 test "with the storage full, an earlier version's issue opens, and isn't harmed by an edit" {
   tab = open_blank_tab()
-  tab.store(:local, "issue", older)
+  tab.store(:local, "issue", before_crash_safety)
   tab.set_storage_full(true)
   tab.visit("/")
   expect tab.value("Issue name") == "No. 12" and tab.count(css("header .alert")) == 0
@@ -179,8 +175,8 @@ test "with the storage full, an earlier version's issue opens, and isn't harmed 
 }
 
 test "before the first save, a tab doesn't erase a save that it missed, by either version" {
-  tab = open_after_upgrade(older)
-  theirs = older.replace("No. 12", "Theirs")
+  tab = open_after_upgrade(before_crash_safety)
+  theirs = before_crash_safety.replace("No. 12", "Theirs")
   save_text_in_another_tab(tab, theirs, area: each(:local, :unsent), is_heard: false)
   rename(tab, "Mine")
   expect tab.has_text(css("body"), "Another tab has changed") and tab.is_disabled("Undo")
@@ -188,11 +184,11 @@ test "before the first save, a tab doesn't erase a save that it missed, by eithe
 }
 
 test "an earlier version that's still open is followed only until this one has saved" {
-  (first, second) = (open_after_upgrade(older), open_tab("/"))
-  save_text_in_another_tab(first, older.replace("No. 12", "Old tab"), area: :local)
+  (first, second) = (open_after_upgrade(before_crash_safety), open_tab("/"))
+  save_text_in_another_tab(first, before_crash_safety.replace("No. 12", "Old tab"), area: :local)
   expect first.value("Issue name") == "Old tab"
   rename(first, "No. 13")
-  save_text_in_another_tab(first, older, area: :local)
+  save_text_in_another_tab(first, before_crash_safety, area: :local)
   expect first.is_enabled("Undo")
   expect [first, second, open_tab("/")].all(tab => tab.value("Issue name") == "No. 13")
 }

@@ -4,6 +4,7 @@ import ./rules/helpers {
   ad, chapter, color_paper, exchanged_sample, issue_of, newsprint, one_swap_issue,
   reshuffled_weekly,
 }
+import ./saved_formats { before_swaps }
 import ./steps {
   choose_file, download, enter_first_page, find_swaps, lineup, on_page, open_issue, pinned_titles,
   rename, save_in_another_tab, save_text_in_another_tab, saved_issue, saved_text, start_new_issue,
@@ -215,24 +216,17 @@ test "the reach is from 1 to 5, can be undone, and carries over to a new issue" 
   expect saved.items.is_empty() and saved.reach == 2
 }
 
-// This is as the version before swaps wrote it.
-const older = `{"name":"No. 12","items":[`
-  + `{"id":1,"kind":"chapter","title":"A","author":"","pages":4,"color_pages":0,"pictures":[],"is_pinned":false},`
-  + `{"id":2,"kind":"chapter","title":"B","author":"","pages":4,"color_pages":1,"pictures":[],"is_pinned":false},`
-  + `{"id":3,"kind":"chapter","title":"C","author":"","pages":4,"color_pages":0,"pictures":[],"is_pinned":false}`
-  + `],"bundles":[{"id":1,"pages":8,"paper":"white"},{"id":2,"pages":4,"paper":"color"}]}`
-
 test "an issue from before swaps opens with a reach of 3, and keeps a new reach and a pin" {
   set_time_limit(120s)
   tab = open_tab("/")
   if each(true, false) {
-    save_text_in_another_tab(tab, older)
+    save_text_in_another_tab(tab, before_swaps)
     tab.reload()
   } else {
-    choose_file(tab, older)
+    choose_file(tab, before_swaps)
   }
 
-  expect download(tab).utf8() == older.replace("}]}", `}],"reach":3,"first_page_number":1}`)
+  expect download(tab).utf8() == before_swaps.replace("}]}", `}],"reach":3,"first_page_number":1}`)
   expect tab.value("Reach") == "3" and pinned_titles(tab).is_empty()
   tab.type("Reach", "5")
   toggle_pin(tab, "A")

@@ -1,5 +1,6 @@
 import test_tabs { BrowserTab, css, open_tab, role, wait }
 import ../rules/helpers { numbered_from, one_swap_issue }
+import ../saved_formats { before_first_page_number }
 import ../steps {
   choose_file, download, enter_first_page, lineup, load_sample, open_issue, save_in_another_tab,
   save_text_in_another_tab, start_new_issue,
@@ -67,13 +68,6 @@ test "the field follows Undo and another tab, and either clears the message" {
   expect tab.value(field) == "7" and not tab.is_visible(message)
 }
 
-// This is as the version before the first page number wrote it.
-const older = `{"name":"No. 12","items":[`
-  + `{"id":1,"kind":"chapter","title":"A","author":"","pages":4,"color_pages":0,"pictures":[],"is_pinned":true},`
-  + `{"id":2,"kind":"chapter","title":"B","author":"","pages":4,"color_pages":1,"pictures":[],"is_pinned":false},`
-  + `{"id":3,"kind":"chapter","title":"C","author":"","pages":4,"color_pages":0,"pictures":[],"is_pinned":false}`
-  + `],"bundles":[{"id":1,"pages":8,"paper":"white"},{"id":2,"pages":4,"paper":"color"}],"reach":2}`
-
 fn number_in(tab: BrowserTab) -> Text {
   tab.click(role(:tab, "Bundles"))
   tab.value(field)
@@ -83,14 +77,15 @@ test "an older issue opens whole and numbered from 1, and keeps a new number" {
   set_time_limit(120s)
   tab = open_tab("/")
   if each(true, false) {
-    save_text_in_another_tab(tab, older)
+    save_text_in_another_tab(tab, before_first_page_number)
     tab.reload()
   } else {
-    choose_file(tab, older)
+    choose_file(tab, before_first_page_number)
   }
 
   expect lineup(tab) == from_1 and number_in(tab) == "1"
-  expect download(tab).utf8() == older.replace(`"reach":2`, `"reach":2,"first_page_number":1`)
+  expect download(tab).utf8()
+    == before_first_page_number.replace(`"reach":2`, `"reach":2,"first_page_number":1`)
   enter_first_page(tab, "3")
   tab.reload()
   (file, other) = (download(tab), open_tab("/", browser: "other"))
