@@ -11,10 +11,9 @@ import tempfile
 import time
 
 sys.dont_write_bytecode = True
-from crash import CHROMIUM, NAME_FIELD, Browser, serve
+from chromium import NAME_FIELD, SAMPLE, Browser, scratch_folder, serve, skip_without_chromium
 
 SECONDS_ALLOWED = 20
-SAMPLE = "Weekly Comet No. 7"
 
 
 def click(browser, label):
@@ -94,12 +93,8 @@ def any_name_comes_back(browser, folder):
 
 
 if __name__ == "__main__":
-    if not CHROMIUM:
-        with open(os.environ["SKIP_FILE"], "w") as reason:
-            reason.write("there's no Chromium")
-        sys.exit()
-
-    with tempfile.TemporaryDirectory(ignore_cleanup_errors=True) as scratch:
+    skip_without_chromium()
+    with scratch_folder() as scratch:
         folder = pathlib.Path(scratch, "downloads")
         folder.mkdir()
         with Browser(pathlib.Path(scratch, "profile")) as browser:

@@ -12,7 +12,7 @@ import tempfile
 import time
 
 sys.dont_write_bytecode = True
-from crash import CHROMIUM, Browser, serve
+from chromium import SAMPLE, Browser, scratch_folder, serve, skip_without_chromium
 
 SECONDS_ALLOWED = 5
 SEARCHING = "Searching for swaps…"
@@ -47,7 +47,7 @@ def shuffled_issue(name, count, seed):
 def start_search(browser, url, issue):
     browser.call("Emulation.setDeviceMetricsOverride",
                  width=1400, height=900, deviceScaleFactor=1, mobile=False)
-    browser.open_page(url, "Weekly Comet No. 7")
+    browser.open_page(url, SAMPLE)
     browser.run(f"localStorage.setItem('issue', {json.dumps(json.dumps(issue))})")
     browser.open_page(url, issue["name"])
     began = time.monotonic()
@@ -83,16 +83,12 @@ def a_worker_that_cannot_load_is_reported(browser, site):
 
 
 if __name__ == "__main__":
-    if not CHROMIUM:
-        with open(os.environ["SKIP_FILE"], "w") as reason:
-            reason.write("there's no Chromium")
-        sys.exit()
-
+    skip_without_chromium()
     for check in [
         a_weekly_is_answered_in_time,
         the_largest_issue_can_be_edited_during_a_search,
         a_worker_that_cannot_load_is_reported,
     ]:
-        with tempfile.TemporaryDirectory(ignore_cleanup_errors=True) as profile:
+        with scratch_folder() as profile:
             with Browser(profile) as browser:
                 check(browser, os.environ["SITE"])
