@@ -1,8 +1,8 @@
 import json
 import test_tabs { BrowserTab, css, open_tab, wait }
+import ./rules/drawn { reshuffled_weekly }
 import ./rules/helpers {
   ad, chapter, color_paper, exchanged_sample, issue_of, newsprint, one_swap_issue,
-  reshuffled_weekly,
 }
 import ./saved_formats { before_swaps }
 import ./steps {

@@ -1,10 +1,8 @@
 // Short ways to write the issues that tests use.
-import random
 import ./bundle { Bundle, BundleSize }
 import ./flatplan { tiles_of }
 import ./issue { FirstPageNumber, Issue, Reach }
 import ./item { Item, PageCount }
-import ./proposal { advise }
 import ./sample { sample_issue }
 import ./swap { Swap, chapters_of, with_swaps }
 
@@ -17,8 +15,8 @@ pub fn chapter(
   Item { kind: :chapter, title, pages, color_pages: color, pictures }
 }
 
-pub fn ad(title: Str, pages: PageCount = 1, color: Int = 0, is_pinned: Bool = false) -> Item {
-  Item { kind: :ad, title, pages, color_pages: color, is_pinned }
+pub fn ad(title: Str, pages: PageCount = 1, color: Int = 0) -> Item {
+  Item { kind: :ad, title, pages, color_pages: color }
 }
 
 pub fn pinned(item: Item) -> Item { Item { ..item, is_pinned: true } }
@@ -42,14 +40,6 @@ pub fn numbered_from(first: FirstPageNumber, take issue: Issue) -> Issue {
 }
 
 pub fn titles(issue: Issue) -> Text { issue.items.map(item => item.title).join(" ") }
-
-// Adds a pinned page at the front, at the back or at both, and paper for them.
-pub fn with_pinned_ends(take issue: Issue, seed: Int) -> Issue {
-  if seed % 3 != 0 { issue.add_item(pinned(ad("first")), 0) }
-  if seed % 3 != 1 { issue.add_item(pinned(ad("last")), issue.items.size) }
-  issue.add_bundle(color_paper(4))
-  issue
-}
 
 // Whether the plan shows the pinned advertisements that opened and closed the magazine on the pages
 // that they had.
@@ -121,42 +111,4 @@ pub fn largest_issue(has_color: Bool = false) -> Issue {
 
   is_color = List.filled_by(40, at => has_color and at % 9 == 4)
   issue_of(items, is_color.map(is_so => if is_so { color_paper(64) } else { newsprint(64) }))
-}
-
-// The sample with its problems fixed and more advertisements, after a survey has moved its
-// chapters.
-pub fn reshuffled_weekly(seed: u64, more_ads: Int = 0, reach: Reach = 3) -> Issue {
-  var rng = random.new(seed)
-  var issue = advise(sample_issue()).proposal?.issue else panic("it has one")
-  add_assorted_ads(edit issue, more_ads, edit rng)
-  while issue.pages_over() > 0 { issue.add_bundle(newsprint(4)) }
-  for _ in 0..2 + rng.below(8) {
-    (chapters, at) = (chapters_of(issue.items), rng.below(17))
-    issue =
-      with_swaps(issue, [Swap { first: chapters[at], second: chapters[at + 1 + rng.below(3)] }])
-  }
-
-  issue.reach = reach
-  issue
-}
-
-// The sample, which has 16 advertisements, with more of assorted shapes and three moves at random.
-pub fn crowded_weekly(seed: u64, more_ads: Int) -> Issue {
-  var rng = random.new(seed), issue = sample_issue()
-  add_assorted_ads(edit issue, more_ads, edit rng)
-  while issue.pages_over() > 0 { issue.add_bundle(newsprint(32)) }
-  for _ in 0..3 {
-    issue.move_item(1 + rng.below(issue.items.size), rng.below(issue.items.size))
-  }
-
-  issue
-}
-
-fn add_assorted_ads(edit issue: Issue, count: Int, edit rng: random.Rng) {
-  for _ in 0..count {
-    pages = 1 + rng.below(4)
-    var extra = ad("x", pages, color: if rng.below(5) == 0 { pages } else { 0 })
-    if pages > 1 and rng.below(4) == 0 { extra.pictures = [1] }
-    issue.add_item(extra, 4 + rng.below(38))
-  }
 }

@@ -1,9 +1,7 @@
-import random
+import ./drawn { crowded_weekly, issue_for_hints, with_pinned_ends }
 import ./helpers {
   ad, chapter, color_paper, has_the_same_ends, issue_of, largest_issue, newsprint, pinned,
-  with_pinned_ends,
 }
-import ./sample { sample_issue }
 
 test "a color chapter is pointed to where an advertisement can finish the job" {
   items = [chapter("A", 3), chapter("B", 6), ad("x"), chapter("C", 4, color: 4)]
@@ -24,8 +22,7 @@ test "there's no hint for a chapter that stays on newsprint, even if its move me
 }
 
 test "a hint doesn't move a pinned advertisement" {
-  issue =
-    issue_of([chapter("A", 6), ad("x", color: 1, is_pinned: true)], [color_paper(4), newsprint(4)])
+  issue = issue_of([chapter("A", 6), pinned(ad("x", color: 1))], [color_paper(4), newsprint(4)])
   expect hint_for(issue, problems_in(issue)) is none
 }
 
@@ -70,7 +67,7 @@ test "a feature may pass a pinned chapter, whose rank counts chapters only" {
 
 test "an item's room has just the places that keep the pinned ends and ranks" {
   for seed in 0..200 {
-    issue = with_pinned_ends(random_issue(u64(seed)), seed)
+    issue = with_pinned_ends(issue_for_hints(u64(seed)), seed)
     for at, item in issue.items {
       if not may_suggest(item) { continue }
       for to in 0..issue.items.size {
@@ -92,7 +89,7 @@ test "the largest issue's hint takes one search" {
 
 test "of five promising moves whose searches are cut short, only two are searched" {
   set_time_limit(120s)
-  issue = stirred_sample(17, more_ads: 12)
+  issue = crowded_weekly(12, 12)
   unfixed = left_by_ads(issue)
   trials = trials_of(issue, shortest_moves(issue, unfixed))
   expect trials.count(trial => trial.at_best < unfixed.size) == 5
@@ -103,7 +100,7 @@ test "a weekly gets the hint that searching every move would give, and what it p
   set_time_limit(120s)
   var hinted = 0
   for seed in 0..24 {
-    issue = stirred_sample(u64(seed))
+    issue = crowded_weekly(u64(seed), 0)
     unfixed = left_by_ads(issue)
     best = shortest_moves(issue, unfixed)
       .filter(move => reaches_color(issue, move))
@@ -121,7 +118,7 @@ test "following a hint, and then the proposal, leaves the pinned ends on their p
   set_time_limit(120s)
   var hinted = 0
   for seed in 0..600 {
-    issue = with_pinned_ends(random_issue(u64(seed)), seed)
+    issue = with_pinned_ends(issue_for_hints(u64(seed)), seed)
     hint = hint_for(issue, left_by_ads(issue)) else continue
     moved = with_move(issue, hint.item.id, hint.to)
     expect has_the_same_ends(issue, moved)
@@ -136,7 +133,7 @@ test "following a hint, and then the proposal, leaves each pinned chapter at its
   set_time_limit(120s)
   var hinted = 0
   for seed in 0..1500 {
-    issue = random_issue(u64(seed))
+    issue = issue_for_hints(u64(seed))
     hint = hint_for(issue, left_by_ads(issue)) else continue
     moved = with_move(issue, hint.item.id, hint.to)
     expect pinned_ranks(moved) == pinned_ranks(issue)
@@ -154,25 +151,6 @@ fn pinned_ranks(issue: Issue) -> List<Int?> {
     .map(item => if item.is_pinned { some(item.id) } else { none })
 }
 
-// Seven items of assorted kinds, some of them pinned, which always fit their bundles.
-fn random_issue(seed: u64) -> Issue {
-  var rng = random.new(seed)
-  items = List.filled_by(7, _ => {
-    (pages, color, is_pinned) = (1 + rng.below(4), rng.below(3) / 2, rng.below(4) == 0)
-    match rng.below(7) {
-      0 => Item { kind: :feature, title: "feature", pages, color_pages: color }
-      1 | 2 => ad("ad", pages, is_pinned: is_pinned)
-      else => Item { ..chapter("chapter", pages, color: color), is_pinned }
-    }
-  })
-
-  issue_of(items, List.filled_by(7, _ => if rng.below(4) == 0 {
-    color_paper(4)
-  } else {
-    newsprint(4)
-  }))
-}
-
 fn left_by_ads(issue: Issue) -> List<Problem> {
   problems_in(advise(issue).proposal?.issue else issue)
 }
@@ -184,16 +162,4 @@ fn left_after_move(take issue: Issue, move: Candidate) -> List<Problem> {
 
 fn reaches_color(issue: Issue, move: Candidate) -> Bool {
   not left_after_move(issue, move).has(Problem { item_id: move.item.id, fault: :wrong_paper })
-}
-
-// The sample after three moves at random, which usually strand a color opening.
-fn stirred_sample(seed: u64, more_ads: Int = 0) -> Issue {
-  var rng = random.new(seed), issue = sample_issue()
-  if more_ads > 0 { issue.add_bundle(newsprint(32)) }
-  for n in 0..more_ads { issue.add_item(ad("x", 1 + n % 4), 4 + rng.below(38)) }
-  for _ in 0..3 {
-    issue.move_item(1 + rng.below(issue.items.size), rng.below(issue.items.size))
-  }
-
-  issue
 }

@@ -1,6 +1,5 @@
-import ./helpers {
-  Sketch, ad, chapter, color_paper, crowded_weekly, issue_of, newsprint, pinned, titles,
-}
+import ./drawn { crowded_weekly }
+import ./helpers { Sketch, ad, chapter, color_paper, issue_of, newsprint, pinned, titles }
 
 fn proposed_order(issue: Issue) -> Text? { titles((try advise(issue).proposal).issue) }
 
@@ -36,7 +35,7 @@ test "there's no proposal for an issue that's right, or too long" {
 test "the search's answer always passes the check" (sketch: Sketch) { _ = advise(sketch.issue()) }
 
 test "the check refuses a list of moves that doesn't match the order" {
-  items = [chapter("A", 2), ad("x"), ad("y"), ad("pinned", is_pinned: true)]
+  items = [chapter("A", 2), ad("x"), ad("y"), pinned(ad("P"))]
   before = issue_of(items, [newsprint(8)])
   var after = copy before
   after.move_item(2, 0)

@@ -1,9 +1,7 @@
 import random
+import ./drawn { crowded_weekly, issue_for_ad_moves, with_pinned_ends }
 import ./flatplan { tiles_of }
-import ./helpers {
-  ad, chapter, color_paper, crowded_weekly, has_the_same_ends, issue_of, newsprint,
-  with_pinned_ends,
-}
+import ./helpers { ad, chapter, color_paper, has_the_same_ends, issue_of, newsprint }
 import ./problems { problems_in }
 import ./sample { sample_issue }
 
@@ -29,7 +27,7 @@ test "the search does as well as trying every place for every set of advertiseme
   set_time_limit(120s)
   var improved = 0
   for seed in 0..400 {
-    issue = random_issue(u64(seed))
+    issue = issue_for_ad_moves(u64(seed))
     var score = (problems_in(issue).size, 0)
     if search(issue).best is some(best) {
       score = score_of(issue, best) else panic("seed {seed} gave an arrangement that isn't allowed")
@@ -46,7 +44,7 @@ test "between pinned ends, the search finds the best of the arrangements that le
   set_time_limit(120s)
   var improved = 0
   for seed in 0..200 {
-    issue = with_pinned_ends(random_issue(u64(seed)), seed)
+    issue = with_pinned_ends(issue_for_ad_moves(u64(seed)), seed)
     var score: (Int, Int)? = (problems_in(issue).size, 0)
     if search(issue).best is some(best) {
       score = score_of(issue, best)
@@ -65,7 +63,7 @@ test "a search that's cut short still gives only arrangements that are allowed" 
   set_time_limit(120s)
   var cut_short = 0
   for seed in 0..1000 {
-    issue = random_issue(u64(seed), ad_count: 6)
+    issue = issue_for_ad_moves(u64(seed), ad_count: 6)
     outcome = search(issue, effort: 1)
     best = outcome.best else continue
     expect score_of(issue, best) is some(score) and score.0 < problems_in(issue).size
@@ -78,7 +76,7 @@ test "a search that's cut short still gives only arrangements that are allowed" 
 test "with the least effort, a search does as well as the best single move" {
   set_time_limit(120s)
   for seed in 0..400 {
-    issue = random_issue(u64(seed), ad_count: 6)
+    issue = issue_for_ad_moves(u64(seed), ad_count: 6)
     expect left_by(search(issue, effort: 1), issue) <= left_by_one_move(issue)
   }
 }
@@ -128,7 +126,7 @@ test "if nearly every advertisement has its own shape, only the smallest are mov
 test "the outlook never expects more problems than the best arrangement leaves" {
   set_time_limit(120s)
   for seed in 0..100 {
-    issue = random_issue(u64(seed))
+    issue = issue_for_ad_moves(u64(seed))
     expect Outlook(Survey(issue)).least_cost(0) is some(rough)
       and Outlook(Survey(issue), focus: :close).least_cost(0) is some(close)
       and best_score(issue) is some(best)
@@ -139,7 +137,7 @@ test "the outlook never expects more problems than the best arrangement leaves" 
 
 test "an outlook with a ceiling gives the same cost if it's below that, and otherwise none" {
   for seed in 0..100 {
-    survey = Survey(random_issue(u64(seed)))
+    survey = Survey(issue_for_ad_moves(u64(seed)))
     least = Outlook(survey, focus: :close).least_cost(0) else panic("moving no ads is allowed")
     above = Cost { ..least, renumbered: least.renumbered + 1 }
     expect Outlook(survey, focus: :close, below: above).least_cost(0) == least
@@ -152,29 +150,6 @@ test "a close outlook sees that the color paper is full" {
   survey = Survey(issue_of(items, [color_paper(4), newsprint(4)]))
   expect Outlook(survey).least_cost(0)?.problems == 0
   expect Outlook(survey, focus: :close).least_cost(0)?.problems == 1
-}
-
-// Four chapters and a few advertisements of assorted shapes, which always fit their bundles.
-fn random_issue(seed: u64, ad_count: Size = 3) -> Issue {
-  var rng = random.new(seed), items = List<Item>()
-  for _ in 0..4 {
-    pages = 2 + rng.below(3)
-    color = if rng.below(4) == 0 { 1 + rng.below(2) } else { 0 }
-    items.push(chapter("chapter", pages, color: color, pictures: [1 + rng.below(pages - 1)]))
-  }
-
-  for _ in 0..ad_count {
-    var next = ad("ad", 1 + rng.below(2), color: rng.below(3) / 2, is_pinned: rng.below(8) == 0)
-    if next.pages == 2 and rng.below(2) == 0 { next.pictures = [1] }
-    items.push(next)
-  }
-
-  rng.shuffle(edit items)
-  issue_of(items, List.filled_by(4 + ad_count.ceil_div(2), _ => if rng.below(3) == 0 {
-    color_paper(4)
-  } else {
-    newsprint(4)
-  }))
 }
 
 // The problems left and the moves made, or none if the arrangement isn't allowed.

@@ -1,6 +1,7 @@
+import ./drawn { reshuffled_weekly }
 import ./helpers {
   Sketch, ad, chapter, color_paper, exchanged_sample, issue_of, newsprint, numbered_from,
-  one_swap_issue, pinned, reshuffled_weekly, titles,
+  one_swap_issue, pinned, titles,
 }
 import ./hint { hint_for }
 import ./issue { Reach }

@@ -1,16 +1,13 @@
-import random
+import ./drawn { issue_for_swaps, reshuffled_weekly, with_pinned_ends }
 import ./flatplan { tiles_of }
-import ./helpers {
-  ad, chapter, color_paper, has_the_same_ends, issue_of, newsprint, reshuffled_weekly,
-  with_pinned_ends,
-}
+import ./helpers { chapter, color_paper, has_the_same_ends, issue_of, newsprint }
 import ./proposal { advise }
 
 test "the search does as well as trying every swap, with every place for every advertisement" {
   set_time_limit(120s)
   var by_swaps = [0, 0, 0], with_ads = 0
   for seed in 0..300 {
-    issue = random_issue(u64(seed))
+    issue = issue_for_swaps(u64(seed))
     findings = search_swaps(issue, left_by_ads(issue))
     best = best_score(issue)
     expect findings.is_exhaustive
@@ -26,7 +23,7 @@ test "between pinned ends, the search finds the best of the plans that leave the
   set_time_limit(120s)
   var planned = 0
   for seed in 0..100 {
-    issue = with_pinned_ends(random_issue(u64(seed)), seed)
+    issue = with_pinned_ends(issue_for_swaps(u64(seed)), seed)
     findings = search_swaps(issue, left_by_ads(issue))
     best = best_score(issue)
     expect findings.best.map(_ => findings.score) == if best.swaps > 0 { some(best) } else { none }
@@ -69,34 +66,6 @@ test "on a weekly with 20 advertisements, it does as well as a full search of ea
 }
 
 fn left_by_ads(issue: Issue) -> Int { problems_in(advise(issue).proposal?.issue else issue).size }
-
-// Five chapters, two advertisements and a feature, which always fit their bundles.
-fn random_issue(seed: u64) -> Issue {
-  var rng = random.new(seed), items = List<Item>()
-  for _ in 0..5 {
-    pages = 2 + rng.below(3)
-    var next =
-      chapter("chapter", pages, color: if rng.below(3) == 0 { 1 + rng.below(2) } else { 0 })
-    if rng.below(2) == 0 { next.pictures = [1 + rng.below(pages - 1)] }
-    next.is_pinned = rng.below(8) == 0
-    items.push(next)
-  }
-
-  for _ in 0..2 {
-    items.push(ad("ad", 1 + rng.below(2), color: rng.below(3) / 2, is_pinned: rng.below(8) == 0))
-  }
-
-  items.push(Item { kind: :feature, title: "feature", pages: 1 + rng.below(2) })
-  rng.shuffle(edit items)
-  var issue = issue_of(items, List.filled_by(7, _ => if rng.below(3) == 0 {
-    color_paper(4)
-  } else {
-    newsprint(4)
-  }))
-
-  issue.reach = 1 + rng.below(4)
-  issue
-}
 
 // A slow model of the ticket's rules. With no swaps, the score is that of the advertisements alone.
 fn best_score(issue: Issue) -> Score {

@@ -1,5 +1,5 @@
 import test_tabs { BrowserTab, css, open_tab, wait }
-import ../rules/helpers { ad, chapter, chapter_and_ad, issue_of, newsprint, titles }
+import ../rules/helpers { ad, chapter, chapter_and_ad, issue_of, newsprint, pinned, titles }
 import ../rules/issue { Issue }
 import ../steps {
   lineup, on_page, open_issue, save_in_another_tab, saved_issue, toggle_pin, totals, verdict,
@@ -158,9 +158,7 @@ test "a full issue says why it takes no more" {
 }
 
 test "an advertisement that's unpinned in its form can be proposed again" {
-  tab = open_issue(
-    issue_of([chapter("A", 2, pictures: [1]), ad("Soda", is_pinned: true)], [newsprint(4)])
-  )
+  tab = open_issue(issue_of([chapter("A", 2, pictures: [1]), pinned(ad("Soda"))], [newsprint(4)]))
   expect not tab.is_visible("Move the ads")
   toggle_pin(tab, "Soda")
   expect tab.is_visible("Move the ads")
