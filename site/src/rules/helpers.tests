@@ -3,6 +3,8 @@ import ./bundle { Bundle, BundleSize }
 import ./flatplan { tiles_of }
 import ./issue { FirstPageNumber, Issue, Reach }
 import ./item { Item, PageCount }
+import ./problems { Problem, problems_in }
+import ./proposal { advise }
 import ./sample { sample_issue }
 import ./swap { Swap, chapters_of, with_swaps }
 
@@ -41,6 +43,10 @@ pub fn numbered_from(first: FirstPageNumber, take issue: Issue) -> Issue {
 
 pub fn titles(issue: Issue) -> Text { issue.items.map(item => item.title).join(" ") }
 
+pub fn left_by_ads(issue: Issue) -> List<Problem> {
+  problems_in(advise(issue).proposal?.issue else issue)
+}
+
 // Whether the plan shows the pinned advertisements that opened and closed the magazine on the pages
 // that they had.
 pub fn has_the_same_ends(before: Issue, after: Issue) -> Bool {
@@ -56,6 +62,17 @@ pub fn has_the_same_ends(before: Issue, after: Issue) -> Bool {
 }
 
 fn pages_of(issue: Issue, id: Int) -> List<Bool> { tiles_of(issue).map(tile => tile.item_id == id) }
+
+// Whether the plan marks no more of any item's pages as on the wrong paper than it did.
+pub fn has_no_worse_paper(before: Issue, after: Issue) -> Bool {
+  (had, has) = (color_on_newsprint(before), color_on_newsprint(after))
+  has.all(id => has.count(other => other == id) <= had.count(other => other == id))
+}
+
+// An item's id for each page that the plan marks as on the wrong paper.
+fn color_on_newsprint(issue: Issue) -> List<Int> {
+  tiles_of(issue).filter(tile => tile.is_on_wrong_paper()).filter_map(tile => tile.item_id)
+}
 
 // A small issue for Stet to generate. Every value makes a valid one.
 pub data Sketch { items: List<ItemSketch>, is_color: List<Bool> }

@@ -1,6 +1,7 @@
 import ./drawn { crowded_weekly, issue_for_hints, with_pinned_ends }
 import ./helpers {
-  ad, chapter, color_paper, has_the_same_ends, issue_of, largest_issue, newsprint, pinned,
+  ad, chapter, color_paper, has_the_same_ends, issue_of, largest_issue, left_by_ads, newsprint,
+  pinned,
 }
 
 test "a color chapter is pointed to where an advertisement can finish the job" {
@@ -72,8 +73,7 @@ test "an item's room has just the places that keep the pinned ends and ranks" {
       if not may_suggest(item) { continue }
       for to in 0..issue.items.size {
         moved = with_move(issue, item.id, to)
-        expect room_for(issue.items, at).has(to)
-          == (has_the_same_ends(issue, moved) and pinned_ranks(moved) == pinned_ranks(issue))
+        expect room_for(issue.items, at).has(to) == has_the_same_pins(issue, moved)
       }
     }
   }
@@ -116,32 +116,32 @@ test "a weekly gets the hint that searching every move would give, and what it p
 
 test "following a hint, and then the proposal, leaves the pinned ends on their pages" {
   set_time_limit(120s)
-  var hinted = 0
-  for seed in 0..600 {
-    issue = with_pinned_ends(issue_for_hints(u64(seed)), seed)
-    hint = hint_for(issue, left_by_ads(issue)) else continue
-    moved = with_move(issue, hint.item.id, hint.to)
-    expect has_the_same_ends(issue, moved)
-    expect has_the_same_ends(issue, advise(moved).proposal?.issue else moved)
-    hinted += 1
-  }
-
-  expect hinted > 100
+  issues = List.filled_by(600, seed => with_pinned_ends(issue_for_hints(u64(seed)), seed))
+  expect follow_hints(issues).size > 100
 }
 
 test "following a hint, and then the proposal, leaves each pinned chapter at its rank" {
   set_time_limit(120s)
-  var hinted = 0
-  for seed in 0..1500 {
-    issue = issue_for_hints(u64(seed))
+  hinted = follow_hints(List.filled_by(1500, seed => issue_for_hints(u64(seed))))
+  expect hinted.count(issue => pinned_ranks(issue).any(id => id is not none)) > 100
+}
+
+// Expects the pins to hold after each hint and after its proposal, and gives the issues with hints.
+fn follow_hints(issues: [Issue]) -> List<Issue> {
+  var hinted = List<Issue>()
+  for issue in issues {
     hint = hint_for(issue, left_by_ads(issue)) else continue
     moved = with_move(issue, hint.item.id, hint.to)
-    expect pinned_ranks(moved) == pinned_ranks(issue)
-    expect pinned_ranks(advise(moved).proposal?.issue else moved) == pinned_ranks(issue)
-    if pinned_ranks(issue).any(id => id is not none) { hinted += 1 }
+    expect has_the_same_pins(issue, moved)
+    expect has_the_same_pins(issue, advise(moved).proposal?.issue else moved)
+    hinted.push(issue)
   }
 
-  expect hinted > 100
+  hinted
+}
+
+fn has_the_same_pins(before: Issue, after: Issue) -> Bool {
+  has_the_same_ends(before, after) and pinned_ranks(after) == pinned_ranks(before)
 }
 
 // For each chapter, its id if it's pinned.
@@ -149,10 +149,6 @@ fn pinned_ranks(issue: Issue) -> List<Int?> {
   issue.items
     .filter(item => item.kind == :chapter)
     .map(item => if item.is_pinned { some(item.id) } else { none })
-}
-
-fn left_by_ads(issue: Issue) -> List<Problem> {
-  problems_in(advise(issue).proposal?.issue else issue)
 }
 
 fn left_after_move(take issue: Issue, move: Candidate) -> List<Problem> {

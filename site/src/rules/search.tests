@@ -1,7 +1,9 @@
 import random
 import ./drawn { crowded_weekly, issue_for_ad_moves, with_pinned_ends }
 import ./flatplan { tiles_of }
-import ./helpers { ad, chapter, color_paper, has_the_same_ends, issue_of, newsprint }
+import ./helpers {
+  ad, chapter, color_paper, has_no_worse_paper, has_the_same_ends, issue_of, newsprint,
+}
 import ./problems { problems_in }
 import ./sample { sample_issue }
 
@@ -25,37 +27,33 @@ test "a search that gives up routes says so" {
 
 test "the search does as well as trying every place for every set of advertisements" {
   set_time_limit(120s)
-  var improved = 0
-  for seed in 0..400 {
-    issue = issue_for_ad_moves(u64(seed))
-    var score = (problems_in(issue).size, 0)
-    if search(issue).best is some(best) {
-      score = score_of(issue, best) else panic("seed {seed} gave an arrangement that isn't allowed")
-      improved += 1
-    }
-
-    expect score == best_score(issue)
-  }
-
-  expect improved > 100
+  issues = List.filled_by(400, seed => issue_for_ad_moves(u64(seed)))
+  expect compare_with_brute_force(issues) > 100
 }
 
 test "between pinned ends, the search finds the best of the arrangements that leave them alone" {
   set_time_limit(120s)
+  issues = List.filled_by(200, seed => with_pinned_ends(issue_for_ad_moves(u64(seed)), seed))
+  expect compare_with_brute_force(issues) > 50
+  for issue in issues {
+    expect left_by(search(issue, effort: 1), issue) <= left_by_one_move(issue)
+  }
+}
+
+// Expects the best score for each issue, and counts those that the search improves.
+fn compare_with_brute_force(issues: [Issue]) -> Int {
   var improved = 0
-  for seed in 0..200 {
-    issue = with_pinned_ends(issue_for_ad_moves(u64(seed)), seed)
-    var score: (Int, Int)? = (problems_in(issue).size, 0)
+  for at, issue in issues {
+    var score = (problems_in(issue).size, 0)
     if search(issue).best is some(best) {
-      score = score_of(issue, best)
+      score = score_of(issue, best) else panic("issue {at} got an arrangement that isn't allowed")
       improved += 1
     }
 
     expect score == best_score(issue)
-    expect left_by(search(issue, effort: 1), issue) <= left_by_one_move(issue)
   }
 
-  expect improved > 50
+  improved
 }
 
 // Any other answer would fail the check in proposal.stet, which blanks the advice.
@@ -167,19 +165,9 @@ fn score_of(issue: Issue, arrangement: Arrangement) -> (Int, Int)? {
     return none
   }
 
-  (had, has) = (color_on_newsprint(issue), color_on_newsprint(changed))
-  if has.any(id => has.count(other => other == id) > had.count(other => other == id)) {
-    return none
-  }
-
-  if not has_the_same_ends(issue, changed) { return none }
+  if not has_no_worse_paper(issue, changed) or not has_the_same_ends(issue, changed) { return none }
 
   (after.size, arrangement.moved.size)
-}
-
-// An item's id for each page that the plan marks as on the wrong paper.
-fn color_on_newsprint(issue: Issue) -> List<Int> {
-  tiles_of(issue).filter(tile => tile.is_on_wrong_paper()).filter_map(tile => tile.item_id)
 }
 
 fn best_score(issue: Issue) -> (Int, Int)? {

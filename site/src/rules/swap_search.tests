@@ -1,36 +1,30 @@
 import ./drawn { issue_for_swaps, reshuffled_weekly, with_pinned_ends }
 import ./flatplan { tiles_of }
-import ./helpers { chapter, color_paper, has_the_same_ends, issue_of, newsprint }
+import ./helpers {
+  chapter, color_paper, has_no_worse_paper, has_the_same_ends, issue_of, left_by_ads, newsprint,
+}
 import ./proposal { advise }
 
 test "the search does as well as trying every swap, with every place for every advertisement" {
   set_time_limit(120s)
-  var by_swaps = [0, 0, 0], with_ads = 0
-  for seed in 0..300 {
-    issue = issue_for_swaps(u64(seed))
-    findings = search_swaps(issue, left_by_ads(issue))
-    best = best_score(issue)
-    expect findings.is_exhaustive
-    expect findings.best.map(_ => findings.score) == if best.swaps > 0 { some(best) } else { none }
-    by_swaps[best.swaps] += 1
-    if best.swaps > 0 and best.moved > 0 { with_ads += 1 }
-  }
-
-  expect by_swaps.all(count => count >= 10) and with_ads >= 10
+  scores = List.filled_by(300, seed => compare_with_brute_force(issue_for_swaps(u64(seed))))
+  for swaps in 0..=2 { expect scores.count(score => score.swaps == swaps) >= 10 }
+  expect scores.count(score => score.swaps > 0 and score.moved > 0) >= 10
 }
 
 test "between pinned ends, the search finds the best of the plans that leave them alone" {
   set_time_limit(120s)
-  var planned = 0
-  for seed in 0..100 {
-    issue = with_pinned_ends(issue_for_swaps(u64(seed)), seed)
-    findings = search_swaps(issue, left_by_ads(issue))
-    best = best_score(issue)
-    expect findings.best.map(_ => findings.score) == if best.swaps > 0 { some(best) } else { none }
-    if best.swaps > 0 { planned += 1 }
-  }
+  issues = List.filled_by(100, seed => with_pinned_ends(issue_for_swaps(u64(seed)), seed))
+  expect issues.count(issue => compare_with_brute_force(issue).swaps > 0) >= 20
+}
 
-  expect planned >= 20
+// Expects the search to find the best plan if there is one, and gives the best score.
+fn compare_with_brute_force(issue: Issue) -> Score {
+  findings = search_swaps(issue, left_by_ads(issue).size)
+  best = best_score(issue)
+  expect findings.is_exhaustive
+  expect findings.best.map(_ => findings.score) == if best.swaps > 0 { some(best) } else { none }
+  best
 }
 
 test "with no allowance, every single swap among 20 chapters is still considered" {
@@ -56,7 +50,7 @@ test "a search that runs out of its allowance says so" {
 test "on a weekly with 20 advertisements, it does as well as a full search of each single swap" {
   set_time_limit(120s)
   issue = reshuffled_weekly(u64(each(0..4)), more_ads: 4, reach: 5)
-  unfixed = left_by_ads(issue)
+  unfixed = left_by_ads(issue).size
   score = search_swaps(issue, unfixed).score
   for choice in choices_in(issue).filter(choice => choice.swaps.size == 1) {
     survey = Survey(issue).with_swaps(choice.swaps)
@@ -64,8 +58,6 @@ test "on a weekly with 20 advertisements, it does as well as a full search of ea
     expect search_below(survey, Outlook(survey), to_beat, usual_effort).best is none
   }
 }
-
-fn left_by_ads(issue: Issue) -> Int { problems_in(advise(issue).proposal?.issue else issue).size }
 
 // A slow model of the ticket's rules. With no swaps, the score is that of the advertisements alone.
 fn best_score(issue: Issue) -> Score {
@@ -128,12 +120,6 @@ fn arrangements_of(issue: Issue, order: [Int]) -> List<Arrangement> {
 fn is_allowed(before: Issue, after: Issue, moved: [Int]) -> Bool {
   had = problems_in(before)
   problems_in(after).all(problem => had.has(problem) and not moved.has(problem.item_id))
-    and before.items.all(
-      item => color_on_newsprint(after, item) <= color_on_newsprint(before, item)
-    )
+    and has_no_worse_paper(before, after)
     and has_the_same_ends(before, after)
-}
-
-fn color_on_newsprint(issue: Issue, item: Item) -> Int {
-  tiles_of(issue).count(tile => tile.item_id == item.id and tile.is_on_wrong_paper())
 }
