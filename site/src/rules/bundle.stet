@@ -1,11 +1,11 @@
 // The bundles of pages that a magazine is printed in, each on one paper.
 
-pub const max_pages = 64
+pub const max_bundle_pages = 64
 
 // A folded sheet has four pages, so a bundle can't have a number in between.
-pub type BundleSize = Int where 4 <= it <= max_pages and it % 4 == 0
+pub type BundleSize = Int where 4 <= it <= max_bundle_pages and it % 4 == 0
 
-pub const sizes: List<BundleSize> = List.filled_by(max_pages / 4, sheets => (sheets + 1) * 4)
+pub const sizes: List<BundleSize> = List.filled_by(max_bundle_pages / 4, sheets => (sheets + 1) * 4)
 
 // Only `color` takes color ink. The others are the tinted newsprints of a weekly.
 pub table Paper | label: Str {
@@ -21,7 +21,7 @@ pub data Bundle { key id: Int = 0, pages: BundleSize, paper: Paper }
 
 // The smallest size that holds this many pages, or else the largest there is.
 pub fn size_for(pages: Int) -> BundleSize {
-  sizes.first_where(size => size >= pages) else max_pages
+  sizes.first_where(size => size >= pages) else max_bundle_pages
 }
 
 // How many pages the bundles before the one at this position have.

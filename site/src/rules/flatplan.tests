@@ -1,4 +1,4 @@
-import ./helpers { Sketch, ad, chapter, color_paper, issue_of, newsprint }
+import ./helpers { IssueRecipe, ad, chapter, color_paper, issue_of, newsprint }
 
 fn small_issue() -> Issue {
   issue_of(
@@ -33,8 +33,8 @@ test "a label covers just its own pages in each row" {
   expect rows[1].bundles == [Run { at: 1, column: 1, span: 3, is_start: false }]
 }
 
-test "reading right and then left meets every page once, in order" (sketch: Sketch) {
-  issue = sketch.issue()
+test "reading right and then left meets every page once, in order" (recipe: IssueRecipe) {
+  issue = recipe.issue()
   var met = List<Int>()
   for row in rows_of(issue, 3) {
     for opening in row.openings {
@@ -46,14 +46,16 @@ test "reading right and then left meets every page once, in order" (sketch: Sket
   expect met == List.filled_by(issue.bundles.size * 4, index => index + 1)
 }
 
-test "each page has its own item's label above it, and its own bundle's below" (sketch: Sketch) {
-  issue = sketch.issue()
+test "each page has its own item's label above it, and its own bundle's below" (
+  recipe: IssueRecipe,
+) {
+  issue = recipe.issue()
   for row in rows_of(issue, each(1, 3, 4)) {
     sides: List<Tile?> = row.openings.flat_map(opening => [opening.right, opening.left])
     for column in 0..sides.size + 2 {
       var item_labels = List<(Int, Bool)>(), bundle_labels = List<(Int, Bool)>()
       if sides.get(column - 1) is some(some(tile)) {
-        // A sketch's bundles have four pages each, and its ids count from 1.
+        // A recipe's bundles have four pages each, and its ids count from 1.
         bundle_labels.push(((tile.number - 1) / 4, tile.number % 4 == 1))
         if tile.item_id is some(id) { item_labels.push((id - 1, tile.page == 1)) }
       }

@@ -75,19 +75,19 @@ fn color_on_newsprint(issue: Issue) -> List<Int> {
 }
 
 // A small issue for Stet to generate. Every value makes a valid one.
-pub data Sketch { items: List<ItemSketch>, is_color: List<Bool> }
+pub data IssueRecipe { items: List<ItemRecipe>, is_color: List<Bool> }
 
 pub type Few = Int where 0 <= it <= 3
 pub type Role = chapter | ad | pinned_ad
-pub data ItemSketch { role: Role, more_pages: Few, color_pages: Few, picture: Few }
+pub data ItemRecipe { role: Role, more_pages: Few, color_pages: Few, picture: Few }
 
-pub fn Sketch.issue(self) -> Issue {
-  items = @items[..min(@items.size, 150)].map(sketch => sketch.item())
+pub fn IssueRecipe.issue(self) -> Issue {
+  items = @items[..min(@items.size, 150)].map(recipe => recipe.item())
   is_color = @is_color[..min(@is_color.size, 40)]
   issue_of(items, is_color.map(is_so => if is_so { color_paper(4) } else { newsprint(4) }))
 }
 
-pub fn ItemSketch.item(self) -> Item {
+pub fn ItemRecipe.item(self) -> Item {
   pages = 1 + @more_pages
   Item {
     kind: if @role == :chapter { :chapter } else { :ad },

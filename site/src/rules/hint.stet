@@ -31,12 +31,12 @@ pub data Hint {
 
 data Candidate { item: Item, to: Size, distance: Int }
 
-// The issue after a candidate's move. No proposal can leave it fewer problems than `at_best`, and
-// the shortest move has the lowest `rank`.
-data Trial { candidate: Candidate, rank: Size, issue: Issue, at_best: Int }
+// The issue after a candidate's move. No proposal can leave it fewer problems than `at_best`. Of
+// two that leave as many, the lower `tie_break` wins, which is the shorter move.
+data Trial { candidate: Candidate, tie_break: Size, issue: Issue, at_best: Int }
 
 // `searches` lets a test limit the work without a clock.
-data Findings { hint: Hint? = none, searches: Int = 0 }
+data HintFindings { hint: Hint? = none, searches: Int = 0 }
 
 // `unfixed` has the problems that advertisements alone would leave.
 pub fn hint_for(issue: Issue, unfixed: [Problem]) -> Hint? {
@@ -92,18 +92,18 @@ fn with_move(take issue: Issue, id: Int, to: Size) -> Issue {
 }
 
 // Searches the most promising trials first, and stops once none of the rest could win.
-fn look_for_hint(issue: Issue, unfixed: [Problem]) -> Findings {
+fn look_for_hint(issue: Issue, unfixed: [Problem]) -> HintFindings {
   claim if result.hint is some(hint) { is_worth_following(hint, issue, unfixed) }
   claim if result.hint is some(hint) { is_free_to_move(hint.item, issue) }
 
-  var findings = Findings {}, long_searches = 0
+  var findings = HintFindings {}, long_searches = 0
   var to_beat: (Int, Int) = (unfixed.size, 0)
   for trial in trials_of(issue, shortest_moves(issue, unfixed)) {
     invariant to_beat <= (unfixed.size, 0)
     invariant if findings.hint is some(hint) { is_worth_following(hint, issue, unfixed) }
     invariant if findings.hint is some(hint) { is_free_to_move(hint.item, issue) }
 
-    if (trial.at_best, trial.rank) >= to_beat or long_searches == max_long_searches { break }
+    if (trial.at_best, trial.tie_break) >= to_beat or long_searches == max_long_searches { break }
 
     prove is_free_to_move(trial.candidate.item, issue)
     prove identical(trial.issue, with_move(issue, trial.candidate.item.id, trial.candidate.to))
@@ -114,7 +114,7 @@ fn look_for_hint(issue: Issue, unfixed: [Problem]) -> Findings {
 
     finished = advice.proposal?.issue else trial.issue
     left = problems_in(finished)
-    score: (Int, Int) = (left.size, trial.rank)
+    score: (Int, Int) = (left.size, trial.tie_break)
     if score < to_beat and not is_stranded(trial.candidate.item, left) {
       to_beat = score
       findings.hint = trial.hint(issue, finished)
@@ -213,10 +213,10 @@ fn trials_of(issue: Issue, candidates: [Candidate]) -> List<Trial> {
   }
 
   var trials = List<Trial>()
-  for rank, candidate in candidates {
+  for tie_break, candidate in candidates {
     moved = with_move(issue, candidate.item.id, candidate.to)
     least = Outlook(Survey(moved)).least_cost(0) else panic("moving no ads adds no problem")
-    trials.push(Trial { candidate, rank, issue: moved, at_best: least.problems })
+    trials.push(Trial { candidate, tie_break, issue: moved, at_best: least.problems })
   }
 
   trials.sorted_by(trial => trial.at_best)

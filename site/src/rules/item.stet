@@ -2,9 +2,9 @@
 
 // A weekly's longest chapters have about 60 pages. The limit keeps a slip of the finger, or a
 // damaged file, from asking the browser to draw millions.
-pub const max_pages = 120
+pub const max_item_pages = 120
 
-pub type PageCount = Int where 1 <= it <= max_pages
+pub type PageCount = Int where 1 <= it <= max_item_pages
 
 // An item of the kind `empty` holds pages open, as for a chapter that hasn't come in.
 pub table Kind | label: Str {

@@ -1,6 +1,6 @@
 // What has been typed about an item, and whether that makes one.
 import unicode
-import ./item { Item, Kind, PageCount, max_pages, pictures_fit }
+import ./item { Item, Kind, PageCount, max_item_pages, pictures_fit }
 import ./typed { read_number }
 
 pub data ItemForm {
@@ -40,8 +40,10 @@ pub fn ItemForm.set_picture(edit self, first: PageCount, is_picture: Bool) {
 pub fn ItemForm.item(self, id: Int) -> Item fails Mistake {
   title = unicode.trim(@title)
   if title.is_empty() { fail Mistake { message: "Give it a title." } }
-  pages = @page_count()
-    else fail Mistake { message: "The page count has to be a whole number from 1 to {max_pages}." }
+  pages = @page_count() else fail Mistake {
+    message: "The page count has to be a whole number from 1 to {max_item_pages}.",
+  }
+
   if @kind == :empty { return Item { id, kind: :empty, title, pages } }
 
   color_pages = if @color_pages.is_blank() {

@@ -1,4 +1,4 @@
-import ./helpers { ItemSketch, chapter }
+import ./helpers { ItemRecipe, chapter }
 
 const example = Item {
   kind: :chapter,
@@ -57,9 +57,9 @@ test "the warning names just what empty pages drop, and nothing for a chapter" {
 }
 
 // Whole items are compared, so this also covers any field that's added later.
-test "saving as any kind drops just what the form named, in order" (sketch: ItemSketch) {
+test "saving as any kind drops just what the form named, in order" (recipe: ItemRecipe) {
   (author, is_pinned) = (each("", "B"), each(false, true))
-  opened = Item { ..sketch.item(), id: 7, author, is_pinned }
+  opened = Item { ..recipe.item(), id: 7, author, is_pinned }
   form = ItemForm { ..form_for(opened), kind: each(Kind.all) }
   said = form.warning()?.trim_prefix("Its ").trim_suffix(" will be dropped.") else ""
   named = said.replace(" and ", ", ").split_text(", ").filter(name => not name.is_empty())

@@ -1,7 +1,7 @@
 // The least that the rest of a running order can cost, which tells the search which routes are
 // worth following. It's worked out backward, as if advertisements of any shape were always at hand.
 import ./issue { max_items }
-import ./item { max_pages }
+import ./item { max_item_pages }
 import ./problems { faults_at }
 import ./survey { Cost, Shape, Survey, detour_cost }
 
@@ -13,13 +13,18 @@ pub type Focus = rough | close
 const max_close_cells = 2_000
 
 // A cost is kept as one number that sorts as it does, since a search for swaps adds up millions.
+// Each part has room below the next, even with 150 items of 120 pages:
+// - An item is renumbered at most once, and 150 is less than 1 << 8.
+// - An item is lifted at most once, and each drop uses up some of at most 18,000 pages. That's at
+//   most 18,150 detours, which is less than the 1 << 15 that fit in a problem.
+// - An item has at most 61 problems, and 9,150 is less than the 1 << 17 that fit in `impossible`.
 const per_detour = 1 << 8
 const per_problem = 1 << 23
 const impossible = 1 << 40
 
 // These ranges let the browser use plain arithmetic, where an Int needs a test for a large value.
 type Packed = Int where 0 <= it <= impossible
-type Pages = Int where 0 <= it <= max_items * max_pages
+type Pages = Int where 0 <= it <= max_items * max_item_pages
 
 // The pages of some movable advertisements.
 pub data Tally { plain: Pages = 0, color: Pages = 0 }

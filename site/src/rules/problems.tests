@@ -1,4 +1,4 @@
-import ./helpers { Sketch, ad, chapter, color_paper, issue_of, newsprint }
+import ./helpers { IssueRecipe, ad, chapter, color_paper, issue_of, newsprint }
 
 test "a picture passes on pages 2 and 3, and is split on 3 and 4" {
   var issue = issue_of([chapter("A", 5, pictures: [2]), ad("x")], [newsprint(8)])
@@ -31,8 +31,8 @@ test "being too long counts as one problem, beside the others" {
   expect count_problems(issue_of([chapter("A", 9, color: 2, pictures: [1])], [newsprint(4)])) == 3
 }
 
-test "the problems are those that a reader meets by turning the leaves" (sketch: Sketch) {
-  issue = sketch.issue()
+test "the problems are those that a reader meets by turning the leaves" (recipe: IssueRecipe) {
+  issue = recipe.issue()
   var unread = Deque<Paper>()
   for bundle in issue.bundles {
     for _ in 0..bundle.pages { unread.push_back(bundle.paper) }

@@ -1,5 +1,5 @@
 import ./drawn { crowded_weekly }
-import ./helpers { Sketch, ad, chapter, color_paper, issue_of, newsprint, pinned, titles }
+import ./helpers { IssueRecipe, ad, chapter, color_paper, issue_of, newsprint, pinned, titles }
 
 fn proposed_order(issue: Issue) -> Text? { titles((try advise(issue).proposal).issue) }
 
@@ -32,7 +32,9 @@ test "there's no proposal for an issue that's right, or too long" {
   expect proposed_order(issue_of(items, [newsprint(4)])) is none
 }
 
-test "the search's answer always passes the check" (sketch: Sketch) { _ = advise(sketch.issue()) }
+test "the search's answer always passes the check" (recipe: IssueRecipe) {
+  _ = advise(recipe.issue())
+}
 
 test "the check refuses a list of moves that doesn't match the order" {
   items = [chapter("A", 2), ad("x"), ad("y"), pinned(ad("P"))]

@@ -65,8 +65,8 @@ pub fn search_below(survey: Survey, outlook: Outlook, to_beat: Cost, effort: Int
     var next = Frontier(ad_count)
     for group in 0..=ad_count {
       routes = by_promise(frontier.groups[group].values(), outlook, at, to_beat)
-      for rank, route in routes {
-        if rank >= width and route.distance_from(placed_now) > 1 {
+      for routes_ahead, route in routes {
+        if routes_ahead >= width and route.distance_from(placed_now) > 1 {
           is_exhaustive = false
           continue
         }

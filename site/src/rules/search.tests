@@ -85,8 +85,8 @@ test "on a crowded weekly, a search does as well as the best single move" {
   expect left_by(search(issue), issue) <= left_by_one_move(issue)
 }
 
-// A search with no limit on its effort needs ten moves for each of these. Before there was an
-// outlook, the usual effort found nothing at all.
+// A search with no limit on its effort needs ten moves for each of these. The usual effort finds
+// them only because the outlook tells it which routes to follow.
 test "with 28 advertisements the search is cut short, and still finds the best answer" {
   var rng = random.new(each(2, 9)), issue = sample_issue()
   issue.add_bundle(newsprint(32))

@@ -10,8 +10,10 @@ import ./swap { Swap }
 // About how many steps a search may try. Past that it follows only its cheapest routes.
 pub const usual_effort = 400_000
 
-// The fields are in order of importance. Lifting an advertisement out is one detour, and dropping
-// it in is another.
+// Lifting an advertisement out is one detour, and dropping it in is another.
+pub const detours_per_move = 2
+
+// The fields are in order of importance.
 pub data Cost { problems: Int = 0, detours: Int = 0, renumbered: Int = 0 }
 pub Cost is Ordered
 

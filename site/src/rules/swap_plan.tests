@@ -1,6 +1,6 @@
 import ./drawn { reshuffled_weekly }
 import ./helpers {
-  Sketch, ad, chapter, color_paper, exchanged_sample, issue_of, newsprint, numbered_from,
+  IssueRecipe, ad, chapter, color_paper, exchanged_sample, issue_of, newsprint, numbered_from,
   one_swap_issue, pinned, titles,
 }
 import ./hint { hint_for }
@@ -81,8 +81,8 @@ test "the sample with two chapters exchanged is fixed by one swap" {
   expect is_passed(plan.issue)
 }
 
-test "the search's answer always passes the check" (sketch: Sketch, reach: Reach) {
-  var issue = sketch.issue()
+test "the search's answer always passes the check" (recipe: IssueRecipe, reach: Reach) {
+  var issue = recipe.issue()
   issue.reach = reach
   _ = advise_swaps(issue)
 }

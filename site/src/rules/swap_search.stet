@@ -11,7 +11,7 @@ import ./item { Item }
 import ./outlook { Outlook }
 import ./problems { problems_in }
 import ./search { Arrangement, least_effort, search_below }
-import ./survey { Cost, Survey, usual_effort }
+import ./survey { Cost, Survey, detours_per_move, usual_effort }
 import ./swap { Swap, chapters_of }
 
 // This many choices are considered whatever they take, which covers every single swap among 20
@@ -33,7 +33,7 @@ pub data Found { swaps: List<Swap>, arrangement: Arrangement }
 
 // `score` is that of `best`, or else of the advertisements alone. `is_exhaustive` is false if
 // something better may have been missed.
-pub data Findings { best: Found? = none, score: Score, is_exhaustive: Bool, effort: Int = 0 }
+pub data SwapFindings { best: Found? = none, score: Score, is_exhaustive: Bool, effort: Int = 0 }
 
 data Choice { swaps: List<Swap>, distance: Int }
 
@@ -41,17 +41,17 @@ data Choice { swaps: List<Swap>, distance: Int }
 data Doubt { choice: Choice, at_best: Cost }
 
 // Finds the best plan that leaves fewer than `unfixed` problems. The issue has to fit its bundles.
-pub fn search_swaps(issue: Issue, unfixed: Int, allowance: Int = usual_allowance) -> Findings {
+pub fn search_swaps(issue: Issue, unfixed: Int, allowance: Int = usual_allowance) -> SwapFindings {
   survey = Survey(issue)
-  var findings = Findings {
+  var findings = SwapFindings {
     score: Score { problems: unfixed },
     is_exhaustive: survey.has_every_ad(),
   }
 
   var doubts = List<Doubt>()
-  for rank, choice in choices_in(issue) {
+  for considered, choice in choices_in(issue) {
     if not findings.could_lose(choice, Cost {}) { break }
-    if rank >= sure_choices and findings.effort > allowance {
+    if considered >= sure_choices and findings.effort > allowance {
       findings.is_exhaustive = false
       break
     }
@@ -77,7 +77,7 @@ pub fn search_swaps(issue: Issue, unfixed: Int, allowance: Int = usual_allowance
 }
 
 // Keeps this choice if it's the best so far, and gives a doubt if it may be better than was found.
-fn Findings.consider(
+fn SwapFindings.consider(
   edit self,
   issue: Issue,
   survey: Survey,
@@ -95,8 +95,8 @@ fn Findings.consider(
   if outcome.best is some(arrangement) {
     var finished = copy issue
     finished.reorder(arrangement.order)
-    cost = Cost { problems: problems_in(finished).size, detours: arrangement.moved.size * 2 }
-    @score = choice.score(cost)
+    detours = arrangement.moved.size * detours_per_move
+    @score = choice.score(Cost { problems: problems_in(finished).size, detours })
     @best = Found { swaps: choice.swaps, arrangement }
   }
 
@@ -105,15 +105,15 @@ fn Findings.consider(
   Doubt { choice, at_best }
 }
 
-fn Findings.could_lose(self, choice: Choice, cost: Cost) -> Bool { choice.score(cost) < @score }
+fn SwapFindings.could_lose(self, choice: Choice, cost: Cost) -> Bool { choice.score(cost) < @score }
 
 // Less change to the chapters wins with as many problems, and more has to leave fewer.
-fn Findings.cost_to_beat(self, choice: Choice) -> Cost {
+fn SwapFindings.cost_to_beat(self, choice: Choice) -> Cost {
   change: (Int, Int) = (choice.swaps.size, choice.distance)
   if change < (@score.swaps, @score.distance) { return Cost { problems: @score.problems + 1 } }
   if change > (@score.swaps, @score.distance) { return Cost { problems: @score.problems } }
 
-  Cost { problems: @score.problems, detours: @score.moved * 2 }
+  Cost { problems: @score.problems, detours: @score.moved * detours_per_move }
 }
 
 fn Choice.score(self, cost: Cost) -> Score {
@@ -121,7 +121,7 @@ fn Choice.score(self, cost: Cost) -> Score {
     problems: cost.problems,
     swaps: @swaps.size,
     distance: @distance,
-    moved: cost.detours.ceil_div(2),
+    moved: cost.detours.ceil_div(detours_per_move),
   }
 }
 

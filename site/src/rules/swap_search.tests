@@ -59,7 +59,8 @@ test "on a weekly with 20 advertisements, it does as well as a full search of ea
   }
 }
 
-// A slow model of the ticket's rules. With no swaps, the score is that of the advertisements alone.
+// A slow model, which tries every plan that's allowed. With no swaps, the score is that of the
+// advertisements alone.
 fn best_score(issue: Issue) -> Score {
   ids = issue.items.map(item => item.id)
   places = List.filled_by(ids.size, at => at).filter(at => issue.items[at].kind == :chapter)
