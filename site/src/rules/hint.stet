@@ -6,7 +6,9 @@ import ./item { Item }
 import ./layout { pages_before }
 import ./lineup { Placed, lineup_of }
 import ./outlook { Outlook }
-import ./pins { has_kept_the_ends, has_kept_the_ranks, keeps_the_ends, keeps_the_ranks, room_for }
+import ./pins {
+  check_keeps_the_ends, check_keeps_the_ranks, keeps_the_ends, keeps_the_ranks, room_for,
+}
 import ./problems { Problem, count_wrong_paper, problems_in }
 import ./proposal { advise, loses_color, with_worse_paper }
 import ./survey { Survey }
@@ -49,7 +51,7 @@ pub fn hint_for(issue: Issue, unfixed: [Problem]) -> Hint? {
 
   hint = try look_for_hint(issue, unfixed).hint
   moved = with_move(issue, hint.item.id, hint.to)
-  if not (has_kept_the_ends(issue, moved) and has_kept_the_ranks(issue, moved)) {
+  if not (check_keeps_the_ends(issue, moved) and check_keeps_the_ranks(issue, moved)) {
     panic("the hint moved what's pinned")
   }
 

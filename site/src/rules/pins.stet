@@ -35,7 +35,7 @@ pub fn room_for(items: [Item], at: Size) -> Span {
 
 fn is_pinned_ad(item: Item) -> Bool { item.kind == :ad and item.is_pinned }
 
-pub fn has_kept_the_ends(before: Issue, after: Issue) -> Bool {
+pub fn check_keeps_the_ends(before: Issue, after: Issue) -> Bool {
   claim result == keeps_the_ends(before, after)
 
   middle = between_the_ends(before.items)
@@ -66,7 +66,7 @@ spec fn holds_an_end(items: [Item], at: Size) -> Bool {
     or every other in at..items.size { items[other].kind == :ad and items[other].is_pinned }
 }
 
-pub fn has_kept_the_ranks(before: Issue, after: Issue) -> Bool {
+pub fn check_keeps_the_ranks(before: Issue, after: Issue) -> Bool {
   claim result == keeps_the_ranks(before, after)
 
   chapters = chapters_of(after.items)

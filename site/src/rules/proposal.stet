@@ -3,7 +3,7 @@ import ./bundle { Paper, papers_of }
 import ./issue { Issue, has_same_settings }
 import ./item { Item }
 import ./layout { pages_before, start_pages }
-import ./pins { has_kept_the_ends, keeps_the_ends, keeps_the_ranks }
+import ./pins { check_keeps_the_ends, keeps_the_ends, keeps_the_ranks }
 import ./problems { count_wrong_paper, problems_in }
 import ./search { Arrangement, search }
 import ./swap { chapters_of }
@@ -136,7 +136,7 @@ fn Proposal.places_to_put_back(self, id: Int, start: Issue) -> List<Size> {
 pub fn Proposal.keeps_the_rules(self, start: Issue, present: Issue) -> Bool {
   is_improvement(present, @issue)
     and moves_only_ads(start, @issue)
-    and has_kept_the_ends(present, @issue)
+    and check_keeps_the_ends(present, @issue)
     and lists_its_moves(start, @issue, @moved)
     and with_worse_paper(present, @issue).is_empty()
 }

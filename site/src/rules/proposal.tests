@@ -54,7 +54,7 @@ test "the check refuses a move that takes a pinned advertisement's first or last
   after.move_item(3, to)
   expect Proposal { issue: after, moved: [3] }.keeps_the_rules(before, before) == is_allowed
   after.move_item(3, 3)
-  expect not has_kept_the_ends(before, after)
+  expect not check_keeps_the_ends(before, after)
 }
 
 test "an advertisement isn't moved to where it would still have a problem" {

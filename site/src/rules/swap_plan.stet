@@ -2,7 +2,7 @@
 import ./issue { Issue }
 import ./item { Item }
 import ./layout { pages_before }
-import ./pins { keeps_the_ends }
+import ./pins { check_keeps_the_ranks, keeps_the_ends, keeps_the_ranks }
 import ./problems { problems_in }
 import ./proposal {
   Move, Proposal, advise, checked_proposal, is_reordering, spares_the_color, unlisted,
@@ -37,7 +37,7 @@ pub fn advise_swaps(issue: Issue) -> SwapAdvice {
   // There are one or two swaps, each of two unpinned chapters within reach, and none is in both.
   claim if result.plan is some(plan) {
     1 <= plan.swaps.size <= 2
-      and (every swap in plan.swaps { is_allowed(swap, issue) })
+      and (every swap in plan.swaps { is_allowed_swap(swap, issue) })
       and if plan.swaps is [one, other] {
         every id in [one.first.id, one.second.id] { id != other.first.id and id != other.second.id }
       }
@@ -56,10 +56,11 @@ pub fn advise_swaps(issue: Issue) -> SwapAdvice {
       and every problem in problems_in(plan.issue) { not moved.has(problem.item_id) }
   }
 
-  // However the swaps are described, no chapter ends up out of reach of where the survey put it, a
-  // pinned one keeps its rank, and whatever isn't listed keeps its order.
+  // However the swaps are described, no chapter ends up out of reach of its present rank, a pinned
+  // one keeps its rank, and whatever isn't listed keeps its order.
   claim if result.plan is some(plan) {
-    respects_the_survey(issue, plan.issue)
+    keeps_chapters_near(issue, plan.issue)
+      and keeps_the_ranks(issue, plan.issue)
       and unlisted(plan.issue.items, plan.listed()) == unlisted(issue.items, plan.listed())
   }
 
@@ -77,7 +78,7 @@ pub fn advise_swaps(issue: Issue) -> SwapAdvice {
   SwapAdvice { plan, is_exhaustive: findings.is_exhaustive }
 }
 
-spec fn is_allowed(swap: Swap, issue: Issue) -> Bool {
+spec fn is_allowed_swap(swap: Swap, issue: Issue) -> Bool {
   chapters = issue.items.filter(item => item.kind == :chapter)
   not swap.first.is_pinned and not swap.second.is_pinned and any first, one in chapters {
     any second, other in chapters {
@@ -86,12 +87,10 @@ spec fn is_allowed(swap: Swap, issue: Issue) -> Bool {
   }
 }
 
-spec fn respects_the_survey(before: Issue, after: Issue) -> Bool {
+spec fn keeps_chapters_near(before: Issue, after: Issue) -> Bool {
   every was, item in chapters_of(before.items) {
     every now, other in chapters_of(after.items) {
-      if other.id == item.id {
-        (now - was).abs() <= before.reach and if item.is_pinned { now == was }
-      }
+      if other.id == item.id { (now - was).abs() <= before.reach }
     }
   }
 }
@@ -102,20 +101,22 @@ fn SwapPlan.keeps_the_rules(self, present: Issue, unfixed: Int) -> Bool {
     and may_swap(@swaps, present)
     and are_in_order(@issue.items, present.items.map(item => partner_of(item, @swaps)), @moved)
     and are_in_order(@issue.items, present.items, @listed())
-    and keeps_chapters_near(present, @issue)
+    and check_keeps_chapters_near(present, @issue)
+    and check_keeps_the_ranks(present, @issue)
 }
 
 fn may_swap(swaps: [Swap], issue: Issue) -> Bool {
   match swaps {
-    [only] => is_within_reach(only, issue)
-    [one, other] =>
-      is_within_reach(one, issue) and is_within_reach(other, issue) and not one.overlaps(other)
+    [only] => check_is_allowed_swap(only, issue)
+    [one, other] => check_is_allowed_swap(one, issue)
+      and check_is_allowed_swap(other, issue)
+      and not one.overlaps(other)
     else => false
   }
 }
 
-fn is_within_reach(swap: Swap, issue: Issue) -> Bool {
-  claim if result { is_allowed(swap, issue) }
+fn check_is_allowed_swap(swap: Swap, issue: Issue) -> Bool {
+  claim if result { is_allowed_swap(swap, issue) }
 
   chapters = chapters_of(issue.items)
   first = chapters.find(swap.first) else return false
@@ -129,14 +130,13 @@ fn are_in_order(after: [Item], before: [Item], listed: [Int]) -> Bool {
   after.filter(item => not listed.has(item.id)) == before.filter(item => not listed.has(item.id))
 }
 
-fn keeps_chapters_near(before: Issue, after: Issue) -> Bool {
-  claim result == respects_the_survey(before, after)
+fn check_keeps_chapters_near(before: Issue, after: Issue) -> Bool {
+  claim result == keeps_chapters_near(before, after)
 
   chapters = chapters_of(after.items)
   for was, item in chapters_of(before.items) {
-    furthest = if item.is_pinned { 0 } else { before.reach }
     for now, other in chapters {
-      if other.id == item.id and (now - was).abs() > furthest { return false }
+      if other.id == item.id and (now - was).abs() > before.reach { return false }
     }
   }
 
