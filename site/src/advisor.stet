@@ -3,8 +3,9 @@ import ./desk
 import ./rules/hint { hint_for }
 import ./rules/issue { Issue }
 import ./rules/item { Item }
+import ./rules/moves { Move }
 import ./rules/problems { problems_in }
-import ./rules/proposal { Move, advise }
+import ./rules/proposal { advise }
 import ./swapper
 
 pub type Offer = ads | swaps

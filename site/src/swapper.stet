@@ -2,7 +2,7 @@
 import worker
 import ./desk
 import ./rules/issue { Issue, Reach }
-import ./rules/proposal { Move }
+import ./rules/moves { Move }
 import ./rules/swap_plan { SwapAdvice, SwapPlan, advise_swaps }
 
 // `failed` is for a browser that couldn't load the worker's script.

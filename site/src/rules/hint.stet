@@ -10,8 +10,9 @@ import ./pins {
   check_keeps_the_ends, check_keeps_the_ranks, keeps_the_ends, keeps_the_ranks, room_for,
 }
 import ./problems { Problem, count_wrong_paper, problems_in }
-import ./proposal { advise, loses_color, with_worse_paper }
+import ./proposal { advise }
 import ./survey { Survey }
+import ./worse_paper { loses_color, with_worse_paper }
 
 // A try can take a whole search, so only the shortest moves are tried.
 const max_tries = 5

@@ -1,6 +1,5 @@
 import random
 import ./drawn { crowded_weekly, issue_for_ad_moves, with_pinned_ends }
-import ./flatplan { tiles_of }
 import ./helpers {
   ad, chapter, color_paper, has_no_worse_paper, has_the_same_ends, issue_of, newsprint,
 }

@@ -1,14 +1,13 @@
 // Plans chapter swaps, and holds the search's answer to what editors are promised.
 import ./issue { Issue }
 import ./item { Item }
-import ./layout { pages_before }
+import ./moves { Move, list_moves, starts_on }
 import ./pins { check_keeps_the_ranks, keeps_the_ends, keeps_the_ranks }
 import ./problems { problems_in }
-import ./proposal {
-  Move, Proposal, advise, checked_proposal, is_reordering, spares_the_color, unlisted,
-}
+import ./proposal { advise, checked_proposal, is_reordering, unlisted }
 import ./swap { Swap, chapters_of, partner_of, with_swaps }
 import ./swap_search { search_swaps }
+import ./worse_paper { spares_the_color }
 
 // `issue` is how things would be after the swaps, and then moving the advertisements that have the
 // ids in `moved`.
@@ -159,12 +158,6 @@ pub fn SwapPlan.moves_from(self, present: Issue) -> List<Move> {
   }
 
   swapped = @listed()[..@swaps.size * 2]
-  Proposal { issue: @issue, moved: @listed() }.moves_from(present)
+  list_moves(present, @issue, @listed())
     .sorted_by(move => swapped.find(move.item.id) else swapped.size)
-}
-
-spec fn starts_on(folio: Int, item: Item, issue: Issue) -> Bool {
-  any at, other in issue.items {
-    other.id == item.id and folio == issue.first_page_number + pages_before(issue.items, at)
-  }
 }

@@ -114,7 +114,7 @@ test "the first page number changes no problem, proposal, hint or plan" {
   left = problems_in(proposal.issue)
   expect problems_in(renumbered) == problems_in(issue)
   expect advise(renumbered).proposal
-    == Proposal { ..proposal, issue: numbered_from(first, proposal.issue) }
+    == proposal.Proposal { ..proposal, issue: numbered_from(first, proposal.issue) }
   expect hint_for(issue, left) is some(hint) and hint_for(renumbered, left) == hint
   expect advise_swaps(renumbered).plan
     == SwapPlan { ..plan, issue: numbered_from(first, plan.issue) }

@@ -1,9 +1,7 @@
 import ./drawn { issue_for_swaps, reshuffled_weekly, with_pinned_ends }
-import ./flatplan { tiles_of }
 import ./helpers {
   chapter, color_paper, has_no_worse_paper, has_the_same_ends, issue_of, left_by_ads, newsprint,
 }
-import ./proposal { advise }
 
 test "the search does as well as trying every swap, with every place for every advertisement" {
   set_time_limit(120s)

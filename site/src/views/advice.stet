@@ -5,8 +5,8 @@ import ../desk
 import ../rules/hint { Hint }
 import ../rules/issue { max_reach }
 import ../rules/layout { pages_before }
+import ../rules/moves { Move }
 import ../rules/problems { Problem, problems_in }
-import ../rules/proposal { Move }
 import ../rules/swap { partner_of }
 import ../rules/swap_plan { SwapPlan }
 import ../swapper
