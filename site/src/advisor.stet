@@ -16,8 +16,7 @@ pub live advice = advise(desk.issue)
 pub live moves: List<Move> = @advice.proposal?.moves_from(desk.issue) else []
 pub live problems = problems_in(desk.issue)
 
-// The issue after the proposal, or as it is if there's none.
-live proposed: Issue = @advice.proposal?.issue else desk.issue
+live proposed = @advice.applied_to(desk.issue)
 pub live problems_left = problems_in(@proposed)
 pub live color_hint = hint_for(desk.issue, @problems_left)
 
@@ -26,7 +25,7 @@ pub live previewed: Offer? = if desk.is_dragging { none } else { @wanted_preview
 
 pub live shown: Issue = match @previewed {
   some(:ads) => @proposed
-  some(:swaps) => swapper.plan?.issue else desk.issue
+  some(:swaps) => swapper.plan?.proposal.issue else desk.issue
   none => desk.draft
 }
 
@@ -42,7 +41,7 @@ task end_preview_at_any_change {
 pub fn set_preview(offer: Offer?) { @wanted_preview = offer }
 
 pub fn apply(offer: Offer) {
-  accepted = if offer == :ads { @proposed } else { swapper.plan?.issue else return }
+  accepted = if offer == :ads { @proposed } else { swapper.plan?.proposal.issue else return }
   desk.change(it => it = accepted)
 }
 

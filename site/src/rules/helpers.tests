@@ -43,9 +43,7 @@ pub fn numbered_from(first: FirstPageNumber, take issue: Issue) -> Issue {
 
 pub fn titles(issue: Issue) -> Text { issue.items.map(item => item.title).join(" ") }
 
-pub fn left_by_ads(issue: Issue) -> List<Problem> {
-  problems_in(advise(issue).proposal?.issue else issue)
-}
+pub fn left_by_ads(issue: Issue) -> List<Problem> { problems_in(advise(issue).applied_to(issue)) }
 
 // Whether the plan shows the pinned advertisements that opened and closed the magazine on the pages
 // that they had.

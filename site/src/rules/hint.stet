@@ -68,7 +68,7 @@ spec fn is_free_to_move(item: Item, issue: Issue) -> Bool {
 // the items that have a new one, or worse paper.
 spec fn is_worth_following(hint: Hint, issue: Issue, unfixed: [Problem]) -> Bool {
   moved = with_move(issue, hint.item.id, hint.to)
-  finished = advise(moved).proposal?.issue else moved
+  finished = advise(moved).applied_to(moved)
   left = problems_in(finished)
   not left.has(Problem { item_id: hint.item.id, fault: :wrong_paper })
     and left.size == hint.problems_left
@@ -115,7 +115,7 @@ fn look_for_hint(issue: Issue, unfixed: [Problem]) -> HintFindings {
     findings.searches += 1
     if not advice.is_exhaustive { long_searches += 1 }
 
-    finished = advice.proposal?.issue else trial.issue
+    finished = advice.applied_to(trial.issue)
     left = problems_in(finished)
     score: (Int, Int) = (left.size, trial.tie_break)
     if score < to_beat and not is_stranded(trial.candidate.item, left) {

@@ -133,7 +133,7 @@ fn follow_hints(issues: [Issue]) -> List<Issue> {
     hint = hint_for(issue, left_by_ads(issue)) else continue
     moved = with_move(issue, hint.item.id, hint.to)
     expect has_the_same_pins(issue, moved)
-    expect has_the_same_pins(issue, advise(moved).proposal?.issue else moved)
+    expect has_the_same_pins(issue, advise(moved).applied_to(moved))
     hinted.push(issue)
   }
 

@@ -36,44 +36,6 @@ test "the search's answer always passes the check" (recipe: IssueRecipe) {
   _ = advise(recipe.issue())
 }
 
-test "the check refuses a list of moves that doesn't match the order" {
-  items = [chapter("A", 2), ad("x"), ad("y"), pinned(ad("P"))]
-  before = issue_of(items, [newsprint(8)])
-  var after = copy before
-  after.move_item(2, 0)
-  expect lists_its_moves(before, after, [2])
-  wrong: List<List<Int>> = [[], [3], [1], [2, 2], [2, 4], [2, 9]]
-  expect not lists_its_moves(before, after, each(wrong))
-}
-
-test "the check refuses a move that takes a pinned advertisement's first or last place" {
-  items = [pinned(ad("P", 2)), chapter("A", 2, pictures: [1]), ad("x"), pinned(ad("Q"))]
-  before = issue_of(items, [newsprint(8)])
-  var after = copy before
-  (to, is_allowed): (Size, Bool) = each((0, false), (1, true))
-  after.move_item(3, to)
-  expect Proposal { issue: after, moved: [3] }.keeps_the_rules(before, before) == is_allowed
-  after.move_item(3, 3)
-  expect not check_keeps_the_ends(before, after)
-}
-
-test "an advertisement isn't moved to where it would still have a problem" {
-  before = issue_of([chapter("A", 2, pictures: [1]), ad("x", color: 1)], [newsprint(4)])
-  var after = copy before
-  after.move_item(2, 0)
-  expect is_improvement(before, after) and not lists_its_moves(before, after, [2])
-  expect advise(before) == Advice {}
-}
-
-test "the check refuses a move that puts more of an opening on newsprint" {
-  items = [chapter("A", 8, color: 5, pictures: [7]), ad("x", 3)]
-  before = issue_of(items, [color_paper(4), newsprint(8)])
-  var after = copy before
-  after.move_item(2, 0)
-  expect is_improvement(before, after) and lists_its_moves(before, after, [2])
-  expect not Proposal { issue: after, moved: [2] }.keeps_the_rules(before, before)
-}
-
 // Putting y before B would renumber less, but take B's one page of color paper from it.
 test "if the best fix would worsen the paper, the next best is proposed" {
   items = [ad("x"), chapter("A", 2), chapter("B", 5, color: 3, pictures: [2]), ad("y")]

@@ -1,7 +1,8 @@
 // A search that's cut short can move more advertisements than it needs to. This puts those back.
 import ./issue { Issue }
 import ./problems { problems_in }
-import ./proposal { Proposal, is_reordering }
+import ./promises { is_reordering, passes_the_check }
+import ./proposal { Proposal }
 
 pub fn without_needless_moves(proposal: Proposal, start: Issue, present: Issue) -> Proposal {
   claim is_reordering(result.issue, proposal.issue)
@@ -20,7 +21,7 @@ fn with_one_move_less(proposal: Proposal, start: Issue, present: Issue) -> Propo
       var shorter = Proposal { ..proposal, moved: proposal.moved.filter(other => other != id) }
       shorter.issue.move_item(id, to)
       if problems_in(shorter.issue).size <= problem_count
-          and shorter.keeps_the_rules(start, present) {
+          and passes_the_check(shorter, start, present) {
         return shorter
       }
     }

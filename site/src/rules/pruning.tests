@@ -20,7 +20,7 @@ fn could_stay(id: Int, issue: Issue, proposal: Proposal) -> Bool {
   for to in 0..issue.items.size {
     var changed = copy proposal.issue
     changed.move_item(id, to)
-    is_allowed = Proposal { issue: changed, moved: others }.keeps_the_rules(issue, issue)
+    is_allowed = passes_the_check(Proposal { issue: changed, moved: others }, issue, issue)
     if is_allowed and problems_in(changed).size <= problems_in(proposal.issue).size { return true }
   }
 

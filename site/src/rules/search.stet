@@ -9,7 +9,7 @@
 // a color advertisement is lifted and has nowhere to land. So it also follows each route that's
 // within one advertisement of the present order, which covers every single move.
 //
-// Nothing here is proved. proposal.stet checks each answer before anyone sees it.
+// Nothing here is proved. Each answer has to pass the check in promises.stet before anyone sees it.
 import ./issue { Issue }
 import ./item { Item }
 import ./outlook { Outlook, Tally }

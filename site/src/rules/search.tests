@@ -55,7 +55,7 @@ fn compare_with_brute_force(issues: [Issue]) -> Int {
   improved
 }
 
-// Any other answer would fail the check in proposal.stet, which blanks the advice.
+// Any other answer would fail the check in promises.stet, which blanks the advice.
 test "a search that's cut short still gives only arrangements that are allowed" {
   set_time_limit(120s)
   var cut_short = 0

@@ -1,36 +1,25 @@
 // Plans chapter swaps, and holds the search's answer to what editors are promised.
 import ./issue { Issue }
-import ./item { Item }
 import ./moves { Move, list_moves, starts_on }
-import ./pins { check_keeps_the_ranks, keeps_the_ends, keeps_the_ranks }
+import ./pins { check_keeps_the_ranks }
 import ./problems { problems_in }
-import ./proposal { advise, checked_proposal, is_reordering, unlisted }
+import ./promises { check_keeps_the_order, keeps_the_order, keeps_the_promises }
+import ./proposal { Proposal, advise, checked_proposal }
 import ./swap { Swap, chapters_of, partner_of, with_swaps }
 import ./swap_search { search_swaps }
-import ./worse_paper { spares_the_color }
 
-// `issue` is how things would be after the swaps, and then moving the advertisements that have the
-// ids in `moved`.
-pub data SwapPlan { issue: Issue, swaps: List<Swap>, moved: List<Int> }
+// The proposal moves advertisements once the swaps are made, so its issue is the finished one.
+pub data SwapPlan { swaps: List<Swap>, proposal: Proposal }
 
 // `is_exhaustive` is false if the search was cut short, and may have missed something better.
 pub data SwapAdvice { plan: SwapPlan? = none, is_exhaustive: Bool = true }
 
 pub fn advise_swaps(issue: Issue) -> SwapAdvice {
-  // Nothing is lost, added or altered, and all of it fits.
-  claim if result.plan is some(plan) {
-    is_reordering(plan.issue, issue)
-      and plan.issue.items.sum(item => item.pages) <= issue.bundles.sum(bundle => bundle.pages)
-  }
+  claim if result.plan is some(plan) { keeps_the_promises(plan.proposal, issue) }
 
-  // The pinned advertisements at the front and the back keep their pages.
-  claim if result.plan is some(plan) { keeps_the_ends(issue, plan.issue) }
-
-  // It leaves fewer problems than the proposal does, no new one, and no worse paper.
+  // It leaves fewer problems than the advertisements alone do.
   claim if result.plan is some(plan) {
-    problems_in(plan.issue).size < problems_in(advise(issue).proposal?.issue else issue).size
-      and (every problem in problems_in(plan.issue) { problems_in(issue).has(problem) })
-      and spares_the_color(issue, plan.issue)
+    problems_in(plan.proposal.issue).size < problems_in(advise(issue).applied_to(issue)).size
   }
 
   // There are one or two swaps, each of two unpinned chapters within reach, and none is in both.
@@ -42,37 +31,29 @@ pub fn advise_swaps(issue: Issue) -> SwapAdvice {
       }
   }
 
-  // Apart from the moved advertisements, the lineup is the present one with those swaps made. Each
-  // of them is unpinned, is listed once, and has no problem where it lands.
+  // Apart from the moved advertisements, the lineup is the present one with those swaps made.
   claim if result.plan is some(plan) {
-    moved = plan.moved
-    unlisted(plan.issue.items, moved)
-        == unlisted(issue.items.map(item => partner_of(item, plan.swaps)), moved)
-      and (every id in moved { moved.count(other => other == id) == 1 })
-      and (every id in moved {
-        any item in issue.items { item.id == id and item.kind == :ad and not item.is_pinned }
-      })
-      and every problem in problems_in(plan.issue) { not moved.has(problem.item_id) }
+    swapped = issue.items.map(item => partner_of(item, plan.swaps))
+    keeps_the_order(swapped, plan.proposal.issue.items, plan.proposal.moved)
   }
 
-  // However the swaps are described, no chapter ends up out of reach of its present rank, a pinned
-  // one keeps its rank, and whatever isn't listed keeps its order.
+  // However the swaps are described, no chapter ends up out of reach of its present rank, and
+  // whatever isn't listed keeps its order.
   claim if result.plan is some(plan) {
-    keeps_chapters_near(issue, plan.issue)
-      and keeps_the_ranks(issue, plan.issue)
-      and unlisted(plan.issue.items, plan.listed()) == unlisted(issue.items, plan.listed())
+    keeps_chapters_near(issue, plan.proposal.issue)
+      and keeps_the_order(issue.items, plan.proposal.issue.items, plan.listed())
   }
 
   if issue.pages_over() > 0 { return SwapAdvice {} }
 
-  unfixed = problems_in(advise(issue).proposal?.issue else issue).size
+  unfixed = problems_in(advise(issue).applied_to(issue)).size
   if unfixed == 0 { return SwapAdvice {} }
 
   findings = search_swaps(issue, unfixed)
   best = findings.best else return SwapAdvice { is_exhaustive: findings.is_exhaustive }
   proposal = checked_proposal(best.arrangement, with_swaps(issue, best.swaps), issue)
-  plan = SwapPlan { issue: proposal.issue, swaps: best.swaps, moved: proposal.moved }
-  if not plan.keeps_the_rules(issue, unfixed) { panic("the search broke its own rules") }
+  plan = SwapPlan { swaps: best.swaps, proposal }
+  if not plan.passes_the_check(issue, unfixed) { panic("the search broke its own rules") }
 
   SwapAdvice { plan, is_exhaustive: findings.is_exhaustive }
 }
@@ -94,14 +75,16 @@ spec fn keeps_chapters_near(before: Issue, after: Issue) -> Bool {
   }
 }
 
-// The rules that a plan has beyond those of a proposal.
-fn SwapPlan.keeps_the_rules(self, present: Issue, unfixed: Int) -> Bool {
-  problems_in(@issue).size < unfixed
+// Its proposal has passed a check of its own, so these are just the rules for swaps.
+fn SwapPlan.passes_the_check(self, present: Issue, unfixed: Int) -> Bool {
+  after = @proposal.issue
+  swapped = present.items.map(item => partner_of(item, @swaps))
+  problems_in(after).size < unfixed
     and may_swap(@swaps, present)
-    and are_in_order(@issue.items, present.items.map(item => partner_of(item, @swaps)), @moved)
-    and are_in_order(@issue.items, present.items, @listed())
-    and check_keeps_chapters_near(present, @issue)
-    and check_keeps_the_ranks(present, @issue)
+    and check_keeps_the_order(swapped, after.items, @proposal.moved)
+    and check_keeps_the_order(present.items, after.items, @listed())
+    and check_keeps_chapters_near(present, after)
+    and check_keeps_the_ranks(present, after)
 }
 
 fn may_swap(swaps: [Swap], issue: Issue) -> Bool {
@@ -123,12 +106,6 @@ fn check_is_allowed_swap(swap: Swap, issue: Issue) -> Bool {
   1 <= second - first <= issue.reach and not swap.first.is_pinned and not swap.second.is_pinned
 }
 
-fn are_in_order(after: [Item], before: [Item], listed: [Int]) -> Bool {
-  claim result == (unlisted(after, listed) == unlisted(before, listed))
-
-  after.filter(item => not listed.has(item.id)) == before.filter(item => not listed.has(item.id))
-}
-
 fn check_keeps_chapters_near(before: Issue, after: Issue) -> Bool {
   claim result == keeps_chapters_near(before, after)
 
@@ -144,20 +121,20 @@ fn check_keeps_chapters_near(before: Issue, after: Issue) -> Bool {
 
 // The ids of the swapped chapters, pair by pair, and then of the moved advertisements.
 pub fn SwapPlan.listed(self) -> List<Int> {
-  @swaps.flat_map(swap => [swap.first.id, swap.second.id]) + @moved
+  @swaps.flat_map(swap => [swap.first.id, swap.second.id]) + @proposal.moved
 }
 
 // The swapped chapters, pair by pair, and then the advertisements in the order of their new pages.
 pub fn SwapPlan.moves_from(self, present: Issue) -> List<Move> {
   claim is_permutation(
     result.map(move => move.item),
-    @issue.items.filter(item => @listed().has(item.id)),
+    @proposal.issue.items.filter(item => @listed().has(item.id)),
   )
   claim every move in result {
-    starts_on(move.from, move.item, present) and starts_on(move.to, move.item, @issue)
+    starts_on(move.from, move.item, present) and starts_on(move.to, move.item, @proposal.issue)
   }
 
   swapped = @listed()[..@swaps.size * 2]
-  list_moves(present, @issue, @listed())
+  list_moves(present, @proposal.issue, @listed())
     .sorted_by(move => swapped.find(move.item.id) else swapped.size)
 }

@@ -4,7 +4,8 @@ import ./helpers {
   one_swap_issue, pinned, titles,
 }
 import ./hint { hint_for }
-import ./issue { Reach }
+import ./issue { FirstPageNumber, Reach }
+import ./item { Item }
 import ./standing { is_passed }
 
 // The plan's moves and the lineup that it gives, as in "B 5→9, C 9→5: A C B".
@@ -14,7 +15,7 @@ fn planned(take issue: Issue, reach: Reach = 3) -> Text? {
   expect advice.is_exhaustive
   plan = try advice.plan
   moves = plan.moves_from(issue).map(move => "{move.item.title} {move.from}→{move.to}")
-  "{moves.join(", ")}: {titles(plan.issue)}"
+  "{moves.join(", ")}: {titles(plan.proposal.issue)}"
 }
 
 test "one swap brings an opening to color paper" {
@@ -78,7 +79,7 @@ test "the sample with two chapters exchanged is fixed by one swap" {
   plan = advise_swaps(issue).plan else panic("there's no plan")
   expect plan.swaps.map(swap => (swap.first.title, swap.second.title))
     == [("Mr. Onigiri", "Detective Tanuki")]
-  expect is_passed(plan.issue)
+  expect is_passed(plan.proposal.issue)
 }
 
 test "the search's answer always passes the check" (recipe: IssueRecipe, reach: Reach) {
@@ -113,9 +114,12 @@ test "the first page number changes no problem, proposal, hint or plan" {
   plan = advise_swaps(issue).plan else panic("there's no plan")
   left = problems_in(proposal.issue)
   expect problems_in(renumbered) == problems_in(issue)
-  expect advise(renumbered).proposal
-    == proposal.Proposal { ..proposal, issue: numbered_from(first, proposal.issue) }
+  expect advise(renumbered).proposal == renumber(proposal, first)
   expect hint_for(issue, left) is some(hint) and hint_for(renumbered, left) == hint
   expect advise_swaps(renumbered).plan
-    == SwapPlan { ..plan, issue: numbered_from(first, plan.issue) }
+    == SwapPlan { ..plan, proposal: renumber(plan.proposal, first) }
+}
+
+fn renumber(proposal: Proposal, first: FirstPageNumber) -> Proposal {
+  Proposal { ..proposal, issue: numbered_from(first, proposal.issue) }
 }

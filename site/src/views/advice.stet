@@ -126,7 +126,7 @@ view PlannedSwaps(plan: SwapPlan) {
       <ListedMove offer={:swaps} number={at + 1} move={move} place={name_change(move, plan)}/>
     }
   </ol>
-  <Unfixed id="swaps-unfixed" problems={problems_in(plan.issue)}/>
+  <Unfixed id="swaps-unfixed" problems={problems_in(plan.proposal.issue)}/>
   <footer>
     <PreviewButton offer={:swaps} aria-label="Preview the swaps"/>
     <button class="primary" on.click={advisor.apply(:swaps)}>"Swap and move"</button>
@@ -152,13 +152,13 @@ fn ask() {
 }
 
 fn heading_for(plan: SwapPlan) -> Text {
-  ads = if plan.moved.is_empty() {
+  ads = if plan.proposal.moved.is_empty() {
     ""
   } else {
-    " and move {plan.moved.size.with_noun("ad", "ads")}"
+    " and move {plan.proposal.moved.size.with_noun("ad", "ads")}"
   }
 
-  fixed = name_fixed(problems_in(plan.issue))
+  fixed = name_fixed(problems_in(plan.proposal.issue))
   "Swap {plan.swaps.size.with_noun("pair", "pairs")}{ads} to fix {fixed}"
 }
 
