@@ -39,7 +39,12 @@ pub live board = sortable.board(
 pub live is_dragging = @board.planned is not none
 
 // The issue as it would be if the item that's being dragged were dropped now.
-pub live draft = with_move(@issue, @board.planned)
+pub live draft = if @board.planned is some(move) {
+  @issue.with_move(move.id, move.to.index)
+} else {
+  @issue
+}
+
 pub live lineup = lineup_of(@draft)
 pub live empty_pages = empty_pages_of(@draft)
 pub live problem_count = count_problems(@draft)
@@ -83,9 +88,4 @@ fn save(changed: Issue) -> ignorable Bool {
   }
 
   true
-}
-
-fn with_move(take moved: Issue, planned: sortable.Move<Int>?) -> Issue {
-  if planned is some(move) { moved.move_item(move.id, move.to.index) }
-  moved
 }

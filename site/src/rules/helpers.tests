@@ -59,6 +59,17 @@ pub fn has_the_same_ends(before: Issue, after: Issue) -> Bool {
   ids.all(id => pages_of(after, id) == pages_of(before, id))
 }
 
+pub fn has_the_same_pins(before: Issue, after: Issue) -> Bool {
+  has_the_same_ends(before, after) and pinned_ranks(after) == pinned_ranks(before)
+}
+
+// For each chapter, its id if it's pinned.
+pub fn pinned_ranks(issue: Issue) -> List<Int?> {
+  issue.items
+    .filter(item => item.kind == :chapter)
+    .map(item => if item.is_pinned { some(item.id) } else { none })
+}
+
 fn pages_of(issue: Issue, id: Int) -> List<Bool> { tiles_of(issue).map(tile => tile.item_id == id) }
 
 // Whether the plan marks no more of any item's pages as on the wrong paper than it did.

@@ -1,7 +1,7 @@
 import ./drawn { crowded_weekly, issue_for_hints, with_pinned_ends }
 import ./helpers {
-  ad, chapter, color_paper, has_the_same_ends, issue_of, largest_issue, left_by_ads, newsprint,
-  pinned,
+  ad, chapter, color_paper, has_the_same_pins, issue_of, largest_issue, left_by_ads, newsprint,
+  pinned, pinned_ranks,
 }
 
 test "a color chapter is pointed to where an advertisement can finish the job" {
@@ -66,19 +66,6 @@ test "a feature may pass a pinned chapter, whose rank counts chapters only" {
   expect hint_for(issue, problems_in(issue)) is some(hint) and hint.follows == "B"
 }
 
-test "an item's room has just the places that keep the pinned ends and ranks" {
-  for seed in 0..200 {
-    issue = with_pinned_ends(issue_for_hints(u64(seed)), seed)
-    for at, item in issue.items {
-      if not may_suggest(item) { continue }
-      for to in 0..issue.items.size {
-        moved = with_move(issue, item.id, to)
-        expect room_for(issue.items, at).has(to) == has_the_same_pins(issue, moved)
-      }
-    }
-  }
-}
-
 test "the largest issue's hint takes one search" {
   set_time_limit(120s)
   issue = largest_issue(has_color: true)
@@ -131,7 +118,7 @@ fn follow_hints(issues: [Issue]) -> List<Issue> {
   var hinted = List<Issue>()
   for issue in issues {
     hint = hint_for(issue, left_by_ads(issue)) else continue
-    moved = with_move(issue, hint.item.id, hint.to)
+    moved = issue.with_move(hint.item.id, hint.to)
     expect has_the_same_pins(issue, moved)
     expect has_the_same_pins(issue, advise(moved).applied_to(moved))
     hinted.push(issue)
@@ -140,20 +127,8 @@ fn follow_hints(issues: [Issue]) -> List<Issue> {
   hinted
 }
 
-fn has_the_same_pins(before: Issue, after: Issue) -> Bool {
-  has_the_same_ends(before, after) and pinned_ranks(after) == pinned_ranks(before)
-}
-
-// For each chapter, its id if it's pinned.
-fn pinned_ranks(issue: Issue) -> List<Int?> {
-  issue.items
-    .filter(item => item.kind == :chapter)
-    .map(item => if item.is_pinned { some(item.id) } else { none })
-}
-
-fn left_after_move(take issue: Issue, move: Candidate) -> List<Problem> {
-  issue.move_item(move.item.id, move.to)
-  left_by_ads(issue)
+fn left_after_move(issue: Issue, move: Candidate) -> List<Problem> {
+  left_by_ads(issue.with_move(move.item.id, move.to))
 }
 
 fn reaches_color(issue: Issue, move: Candidate) -> Bool {

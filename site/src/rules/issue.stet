@@ -114,6 +114,11 @@ pub fn Issue.move_item(edit self, id: Int, to: Size) {
   @items.insert(min(to, @items.size), moved)
 }
 
+pub fn Issue.with_move(take self, id: Int, to: Size) -> Issue {
+  @move_item(id, to)
+  self
+}
+
 // What was at one position is now at `to`, or else last, and the others are in the same order.
 spec fn is_move<T: Equal + Copy>(before: [T], was: Int, after: [T], to: Int) -> Bool {
   now = min(to, before.size - 1)
