@@ -4,7 +4,7 @@ import ./bundle { Paper }
 import ./issue { Issue }
 import ./item { Item }
 import ./lineup { Placed }
-import ./problems { Fault }
+import ./problems { Fault, Problem }
 
 // Writes "7" or "7–9".
 pub fn page_range(issue: Issue, first: Int, last: Int) -> Text {
@@ -22,6 +22,15 @@ pub fn name_pages(issue: Issue, numbers: [Int]) -> Text {
 
   noun = if numbers.size == 1 { "page" } else { "pages" }
   "{noun} {ranges.join(", ")}"
+}
+
+pub fn name_place(follows: Text?) -> Text {
+  if follows is some(title) { "after {title}" } else { "at the front" }
+}
+
+// Writes "everything" or "2 of 3".
+pub fn name_fixed(present: [Problem], left: [Problem]) -> Text {
+  if left.is_empty() { "everything" } else { "{present.size - left.size} of {present.size}" }
 }
 
 pub table name_fault(fault: Fault) -> Str {

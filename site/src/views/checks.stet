@@ -1,13 +1,14 @@
 // What's wrong with the issue, and what would put it right.
 import icons { Icon }
 import ../advisor
-import ./advice { Advice, Swaps }
+import ./ad_moves { AdMoves }
 import ../desk
 import ../rules/bundle { papers_of, size_for }
 import ./bundles { add_bundle }
 import ../rules/standing { is_passed, standing_of }
 import ../rules/wording { explain, name_fault, name_pages }
 import ./legend { Legend }
+import ./swaps { Swaps }
 import ../workspace
 
 pub view Checks() {
@@ -18,7 +19,7 @@ pub view Checks() {
     <div class="scrolls checks" tabindex="-1">
       if desk.draft.pages_over() > 0 { <TooLong/> }
       if desk.issue.pages_over() == 0 and not advisor.problems.is_empty() {
-        <Advice/>
+        <AdMoves/>
         if not advisor.problems_left.is_empty() { <Swaps/> }
       }
       if is_passed(desk.draft) { <Passed/> }
