@@ -1,6 +1,6 @@
 import test_tabs { css, open_tab, role }
 import ./rules/helpers { ad, chapter, color_paper, issue_of, largest_issue, newsprint }
-import ./steps { open_issue, open_one_chapter, saved_text, verdict }
+import ./steps { on_page, open_issue, open_one_chapter, saved_text, verdict }
 
 with test_tabs
 
@@ -16,6 +16,33 @@ test "the plan shows every printed page once, and marks the spare ones empty" {
   tab.click("Save")
   expect tab.is_visible(role(:button, "Page 406: Contents & Next Week, page 2"))
   expect tab.is_visible(role(:button, "Page 407: Empty"))
+}
+
+test "the example in README.md runs as shown" {
+  set_time_limit(120s)
+  tab = open_tab("/")
+  expect verdict(tab) == "4 problems" and tab.is_visible("Move 2 ads to fix everything")
+  expect tab.texts(css(".move > *")) == [
+    "Melon Bread Co.",
+    "From page 127 to 50, after Ghost Line Express",
+    "Pocket Dictionary",
+    "From page 237 to 261, after Paper Crane War",
+  ]
+  tab.click("Preview")
+  expect on_page(tab, 50) == "Melon Bread Co., page 1" and verdict(tab) == "4 problems"
+  tab.click("Move the ads")
+  expect verdict(tab) == "No problems" and tab.texts(css(".stamp")) == ["Passed"]
+  tab.click("See the contents")
+  tab.click("Copy as text")
+  copied = tab.copied() else panic("nothing was copied")
+  expect copied.lines().size == 1 + 25
+  expect copied.lines()[..5] == [
+    "Weekly Comet No. 7",
+    "1\tNew Year Prize Draw\t\tColor",
+    "5\tThunder Ronin\tAoi Kurosawa\tColor",
+    "31\tGhost Line Express\tRen Hayami",
+    "51\tLast Serve!\tMika Tachibana",
+  ]
 }
 
 test "the pages run from right to left, and a picture's halves touch" {
